@@ -1,0 +1,54 @@
+// A quantity that varies over the stage, such as heat, kept at the corners of a square grid.
+import ./geometry { Point, point, stage_height, stage_width }
+
+pub data Field { cell: F64, columns: Int, rows: Int, values: List<F64> }
+
+pub fn Field.new(cell: F64 = 8.0) -> Field {
+  columns = (stage_width / cell).to_int_clamped(1, 1000) + 1
+  rows = (stage_height / cell).to_int_clamped(1, 1000) + 1
+  Field { cell, columns, rows, values: List.filled(columns * rows, 0.0) }
+}
+
+pub fn Field.place_of(self, index: Int) -> Point {
+  point(F64(index % @columns) * @cell, F64(index / @columns) * @cell)
+}
+
+// Blends the four corners around a place. It's 0 off the stage.
+pub fn Field.at(self, place: Point) -> F64 {
+  x = place.x / @cell
+  y = place.y / @cell
+  if not (0.0 <= x < F64(@columns - 1) and 0.0 <= y < F64(@rows - 1)) { return 0.0 }
+
+  above = y.floor().to_int_clamped(0, 1000) * @columns + x.floor().to_int_clamped(0, 1000)
+  below = above + @columns
+  across = x - x.floor()
+  top = @values[above] + (@values[above + 1] - @values[above]) * across
+  bottom = @values[below] + (@values[below + 1] - @values[below]) * across
+  top + (bottom - top) * (y - y.floor())
+}
+
+// Points uphill, and is as long as the rise for each unit.
+pub fn Field.slope(self, place: Point) -> Point {
+  across = @at(point(place.x + @cell, place.y)) - @at(point(place.x - @cell, place.y))
+  down = @at(point(place.x, place.y + @cell)) - @at(point(place.x, place.y - @cell))
+  point(across, down) / (2.0 * @cell)
+}
+
+// The index of each corner in a circle, with its nearness, which is 1 at the center and 0 at the
+// rim.
+pub fn Field.around(self, center: Point, radius: F64) -> List<(Int, F64)> {
+  left = ((center.x - radius) / @cell).to_int_clamped(0, @columns - 1)
+  right = ((center.x + radius) / @cell).to_int_clamped(0, @columns - 1)
+  top = ((center.y - radius) / @cell).to_int_clamped(0, @rows - 1)
+  bottom = ((center.y + radius) / @cell).to_int_clamped(0, @rows - 1)
+
+  var corners = List<(Int, F64)>()
+  for row in top..=bottom {
+    for column in left..=right {
+      gap = point(F64(column) * @cell - center.x, F64(row) * @cell - center.y).length()
+      if gap < radius { corners.push((row * @columns + column, 1.0 - gap / radius)) }
+    }
+  }
+
+  corners
+}
