@@ -1,0 +1,113 @@
+// The itch, and the rules that it always keeps. Other files suggest where its sparks should go, but
+// only this one can move, add or remove them.
+import ./bear
+import ./geometry { Point, point, sunflower_seed, zero }
+import ./runoff { Drop, Runoff }
+
+pub const claw_radius = 26.0
+
+// The most sparks that the bear has room for. The puddle has no limit.
+pub const capacity = 800
+
+// `eagerness` is from 0 to 1. Sparks differ in it, so that a pool strings out as it travels.
+pub data Spark { place: Point, velocity: Point = zero, eagerness: F64 = 0.5 }
+
+pub type Itch {
+  // These are the sparks that are still in the bear.
+  pub readonly sparks: List<Spark> = [],
+  pub readonly runoff: Runoff = Runoff(),
+  pub readonly poured: Int = 0,
+  pub readonly claw: Point? = none,
+}
+  // Itch is neither made nor lost.
+  claim @sparks.size + @runoff.sparks() == @poured
+  // The claw never catches it.
+  claim every spark in @sparks { not touches(@claw, spark.place) }
+  // It stays inside the outline.
+  claim every spark in @sparks { bear.holds(spark.place) }
+  claim @sparks.size <= capacity
+
+pub fn Itch.new() -> Itch { Itch {} }
+
+pub fn touches(claw: Point?, place: Point) -> Bool {
+  tip = claw else return false
+  across = place.x - tip.x
+  down = place.y - tip.y
+  down.abs() < claw_radius and across * across + down * down < claw_radius * claw_radius
+}
+
+fn is_free(claw: Point?, place: Point) -> Bool { bear.holds(place) and not touches(claw, place) }
+
+// Adds a spark if there's room for it. This is the only way that itch is made.
+pub fn Itch.pour(edit self, spark: Spark) {
+  spec has_room = old @sparks.size < capacity and is_free(old @claw, spark.place)
+  claim if has_room { @poured == old @poured + 1 } else { identical(self, old self) }
+
+  if @sparks.size >= capacity or not is_free(@claw, spark.place) { return }
+  @sparks.push(spark)
+  @poured += 1
+}
+
+// Puts the claw down, and every spark that was under it slips aside.
+pub fn Itch.dodge(edit self, claw: Point) {
+  claim identical(@claw, some(claw)) and @sparks.size == old @sparks.size
+
+  @sparks = @sparks.map(spark => dodged(spark, claw))
+  @claw = claw
+}
+
+pub fn Itch.lift_claw(edit self) { @claw = none }
+
+fn dodged(spark: Spark, claw: Point) -> Spark {
+  if touches(claw, spark.place) {
+    Spark { ..spark, place: way_out(spark.place, claw) }
+  } else {
+    spark
+  }
+}
+
+// A spark slips straight out to the claw's rim if it can. If it's cornered against the outline, it
+// squirts past to the nearest free place.
+fn way_out(place: Point, claw: Point) -> Point {
+  claim is_free(claw, result)
+
+  rim = claw + (place - claw).normalize_or_zero() * (claw_radius + 0.5)
+  if is_free(claw, rim) { return rim }
+  for index in 0..1000 {
+    nearby = place + sunflower_seed(index, 4.0)
+    if is_free(claw, nearby) { return nearby }
+  }
+
+  // No nook of this bear is deep enough to get here, but the rule doesn't have to rest on that. One
+  // claw can't cover both ends of the back.
+  if claw.y > 500.0 { point(320, 400) } else { point(320, 600) }
+}
+
+// Moves each spark at its new velocity, unless that would take it somewhere that it can't be.
+pub fn Itch.drift(edit self, velocities: [Point], seconds: F64) {
+  require velocities.size == @sparks.size
+  claim @sparks.size == old @sparks.size
+
+  for i, velocity in velocities { @sparks[i] = drifted(@sparks[i], velocity, seconds, @claw) }
+}
+
+fn drifted(spark: Spark, velocity: Point, seconds: F64, claw: Point?) -> Spark {
+  place = spark.place + velocity * seconds
+  if is_free(claw, place) {
+    Spark { ..spark, place, velocity }
+  } else {
+    Spark { ..spark, velocity: zero }
+  }
+}
+
+// Rain has reached the toe, and washes the sparks that are there into the drop that hangs from it.
+pub fn Itch.rinse_toe(edit self) {
+  claim @poured == old @poured
+  claim identical(@sparks, (old @sparks).filter(spark => not bear.is_at_toe(spark.place)))
+
+  before = @sparks.size
+  @sparks.retain(spark => not bear.is_at_toe(spark.place))
+  @runoff.gather(Drop { sparks: before - @sparks.size, has_rain: true })
+}
+
+pub fn Itch.drip(edit self) { @runoff.drip() }

@@ -1,0 +1,48 @@
+import ./geometry { distance, heading }
+
+fn itch_at(places: [Point]) -> Itch {
+  var itch = Itch()
+  for place in places { itch.pour(Spark { place }) }
+  itch
+}
+
+test "itch can't be poured outside the bear, or past what it has room for" {
+  expect itch_at([point(20, 20), bear.middle_of_back]).poured == 1
+  expect itch_at(List.filled(900, bear.middle_of_back)).poured == 800
+}
+
+test "a spark under the claw slips to its rim, and one beyond it stays" {
+  var itch = itch_at([point(310, 450), point(300, 480)])
+  itch.dodge(point(300, 450))
+  expect itch.sparks.map(spark => spark.place) == [point(326.5, 450), point(300, 480)]
+}
+
+test "a spark that's cornered anywhere along the outline gets out, and doesn't go far" {
+  for edge in bear.outline {
+    for turn in 0..12 {
+      place = edge + heading(F64(turn) * 0.52) * 8.0
+      if not bear.holds(place) { continue }
+      for claw in [place, edge, edge.mix(place, 3.0)] {
+        escape = way_out(place, claw)
+        expect distance(escape, claw) >= 26.0 and distance(escape, place) < 56.0
+      }
+    }
+  }
+}
+
+test "a spark drifts, but not into the claw or out of the bear" {
+  var itch = itch_at([point(300, 400), point(300, 500), point(300, 600)])
+  itch.dodge(point(350, 500))
+  itch.drift([point(20, 0), point(80, 0), point(900, 0)], 0.5)
+  expect itch.sparks.map(spark => spark.place.x) == [310.0, 300.0, 300.0]
+}
+
+test "a spark at the toe hangs, falls and lands in the puddle" {
+  var itch = itch_at([point(498, 795), bear.middle_of_back])
+  itch.rinse_toe()
+  expect itch.sparks.size == 1 and itch.runoff.hanging.sparks == 1
+  itch.drip()
+  expect itch.runoff.falling.sparks == 1 and itch.runoff.puddle == 0
+  itch.drip()
+  expect itch.runoff.falling.is_empty() and itch.runoff.puddle == 1
+}
