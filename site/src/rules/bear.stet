@@ -8,6 +8,7 @@ pub const outline: List<Point> = crown
   + right_cheek
   + right_arm
   + right_leg
+  + seat
   + left_foot
   + left_flank
   + left_arm
@@ -26,8 +27,10 @@ const right_arm = curve([
 
 const right_leg = curve([
   (472, 450), (481, 520), (498, 590), (503, 650), (514, 698), (534, 740), (534, 782), (506, 808),
-  (468, 802), (440, 770), (410, 742), (370, 728), (328, 727), (298, 722),
+  (464, 812), (420, 797), (376, 765), (344, 727),
 ])
+
+const seat = curve([(344, 727), (320, 727), (298, 722)])
 
 const left_foot = curve([
   (298, 722), (292, 770), (289, 820), (278, 853), (228, 858), (168, 857), (146, 842), (155, 818),

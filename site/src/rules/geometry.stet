@@ -1,4 +1,5 @@
 // Points and curves on the stage, which is the box that holds the awning, the bear and the puddle.
+import math { tau }
 import vectors
 
 pub const stage_width = 640.0
@@ -57,4 +58,9 @@ pub fn curve(knots: [(F64, F64)], steps: Int = 4) -> List<Point> {
 
   line.push(points[last])
   line
+}
+
+// An ellipse, as a line that ends where it began.
+pub fn oval(center: Point, radii: Point, tilt: F64 = 0.0) -> List<Point> {
+  List.filled_by(21, i => center + (heading(tau * F64(i) / 20.0) * radii).rotate(heading(tilt)))
 }

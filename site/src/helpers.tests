@@ -1,0 +1,28 @@
+// Steps for page tests, which name places in the stage's units.
+import test_tabs { BrowserTab, TestColor, css, open_blank_tab, wait }
+
+// The window is small and slow, so that tests are quick. Its stage is half size, 240 pixels in.
+pub fn open_street() -> BrowserTab {
+  tab = open_blank_tab()
+  tab.resize(800, 500)
+  tab.set_frame_rate(10)
+  tab.visit("/")
+  wait(300ms)
+  tab
+}
+
+pub fn color(tab: BrowserTab, x: F64, y: F64) -> TestColor {
+  tab.color_at(css("canvas"), 240.0 + x / 2.0, y / 2.0)
+}
+
+pub type Hue = dark | pale | pink | orange | green | blue
+
+// What a person would call the color at a place.
+pub fn hue(tab: BrowserTab, x: F64, y: F64) -> Hue {
+  TestColor { r, g, b, .. } = color(tab, x, y)
+  if max(r, max(g, b)) < 110 { return :dark }
+  if r > g + 30 and b > g { return :pink }
+  if r > g + 30 and g > b { return :orange }
+  if g > r + 30 and g > b { return :green }
+  if b > r + 30 { :blue } else { :pale }
+}

@@ -1,0 +1,78 @@
+// Puts each frame together. Whatever shines is drawn once, on a layer that's then used again,
+// blurred, for its halo.
+import browser
+import ../camera { Camera }
+import ../rules/geometry { point, stage_height, stage_width }
+import ./body
+import ./layer { Layer }
+import ./neon { Pen }
+import ./street
+
+// The lights have a margin round the stage, so that their halo isn't cut off.
+const lights_corner = point(-80, -60)
+const lights_size = point(stage_width + 160.0, stage_height + 120.0)
+
+pub type Scene {
+  pub readonly camera: Camera,
+  pub readonly pixel_ratio: F64,
+  screen: Layer,
+  backdrop: Layer,
+  lights: Layer,
+  // Each of these is half as sharp as the one before.
+  blurs: List<Layer>,
+}
+
+pub fn Scene.new(canvas: HTMLCanvasElement, camera: Camera, pixel_ratio: F64) -> Scene {
+  (from, to) = camera.corners()
+  sharpness = camera.scale * pixel_ratio
+  backdrop = Layer.offscreen(from, to - from, sharpness)
+  street.paint(backdrop.pen, from, to)
+  Scene {
+    camera,
+    pixel_ratio,
+    screen: Layer(canvas, from, to - from, sharpness),
+    backdrop,
+    lights: Layer.offscreen(lights_corner, lights_size, sharpness),
+    blurs: [0.4, 0.2, 0.1, 0.05, 0.025].map(
+      each => Layer.offscreen(lights_corner, lights_size, each)
+    ),
+  }
+}
+
+pub fn Scene.paint(self) {
+  @lights.clear()
+  @paint_lights(@lights.pen)
+
+  pen = @screen.pen
+  @backdrop.draw_on(pen)
+  @lights.draw_on(pen)
+  @paint_halo(pen)
+}
+
+fn Scene.paint_lights(self, pen: Pen) {
+  body.paint_coat(pen)
+  body.paint_outline(pen)
+}
+
+// Shrinking a picture by halves and growing it back blurs it, far more cheaply than a shadow or a
+// filter would.
+fn Scene.paint_halo(self, pen: Pen) {
+  for i, blur in @blurs {
+    blur.clear()
+    blur.pen.global_alpha = 1
+    (if i == 0 { @lights } else { @blurs[i - 1] }).draw_on(blur.pen)
+  }
+
+  for i in reverse 2..@blurs.size {
+    sharper = @blurs[i - 1].pen
+    sharper.global_alpha = 0.8
+    sharper.global_composite_operation = :lighter
+    @blurs[i].draw_on(sharper)
+  }
+
+  pen.save()
+  pen.global_composite_operation = :screen
+  pen.global_alpha = 0.6
+  @blurs[1].draw_on(pen)
+  pen.restore()
+}

@@ -1,0 +1,31 @@
+// The canvas, and the loop that keeps it moving.
+import browser
+import ./camera { Camera }
+import ./paint/scene { Scene }
+
+fn camera_for(canvas: HTMLCanvasElement) -> Camera {
+  Camera(F64(max(1, canvas.client_width)), F64(max(1, canvas.client_height)))
+}
+
+// More pixels than this cost time, and neon is too soft to show them.
+fn pixel_ratio() -> F64 { min(window.device_pixel_ratio, 2.0) }
+
+fn animate(canvas: HTMLCanvasElement) {
+  var scene = Scene(canvas, camera_for(canvas), pixel_ratio())
+  loop {
+    _ = await Window.next_frame()
+    if scene.camera != camera_for(canvas) or scene.pixel_ratio != pixel_ratio() {
+      scene = Scene(canvas, camera_for(canvas), pixel_ratio())
+    }
+
+    scene.paint()
+  }
+}
+
+pub view Stage() {
+  <canvas
+    role="img"
+    aria-label="A neon bear above a wet street"
+    on.mount={await animate(element)}
+  ></canvas>
+}
