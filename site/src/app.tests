@@ -17,3 +17,9 @@ test "the picture is fitted again when the window changes" {
   expect tab.color_at(css("canvas"), 159, 140).r > 240
   expect not tab.overflows_horizontally(css("html"))
 }
+
+test "the itch starts as a pink pool in the middle of the back" {
+  tab = open_street()
+  expect hue(tab, 322, 450) == :pink and hue(tab, 290, 470) == :pink
+  expect hue(tab, 210, 450) == :dark and hue(tab, 430, 450) == :dark
+}

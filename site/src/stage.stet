@@ -2,6 +2,7 @@
 import browser
 import ./camera { Camera }
 import ./paint/scene { Scene }
+import ./play
 
 fn camera_for(canvas: HTMLCanvasElement) -> Camera {
   Camera(F64(max(1, canvas.client_width)), F64(max(1, canvas.client_height)))
@@ -12,13 +13,18 @@ fn pixel_ratio() -> F64 { min(window.device_pixel_ratio, 2.0) }
 
 fn animate(canvas: HTMLCanvasElement) {
   var scene = Scene(canvas, camera_for(canvas), pixel_ratio())
+  var last_frame = await Window.next_frame()
   loop {
-    _ = await Window.next_frame()
+    now = await Window.next_frame()
+
+    // A hidden tab gets no frames, so a long gap counts as a short one.
+    play.advance((now - last_frame).clamp(1.0, 100.0) / 1000.0)
+    last_frame = now
     if scene.camera != camera_for(canvas) or scene.pixel_ratio != pixel_ratio() {
       scene = Scene(canvas, camera_for(canvas), pixel_ratio())
     }
 
-    scene.paint()
+    scene.paint(play.world)
   }
 }
 

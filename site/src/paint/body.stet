@@ -52,19 +52,13 @@ fn tuft(x: F64, y: F64) -> List<Point> {
 
 // This goes under whatever is inside the bear.
 pub fn paint_coat(pen: Pen) {
-  trace_outline(pen)
-  fill(pen, honey, 0.012)
   tubes(pen, fur, honey, 2, brightness: 0.14)
   tubes(pen, inner_ears + pads + creases + [tail], honey, 3.4, brightness: 0.7)
 }
 
 pub fn paint_outline(pen: Pen) {
-  trace_outline(pen)
-  tube(pen, honey, 6)
-}
-
-fn trace_outline(pen: Pen) {
   pen.begin_path()
   trace(pen, bear.outline)
   pen.close_path()
+  tube(pen, honey, 6)
 }

@@ -9,7 +9,7 @@ pub data Color { red: F64, green: F64, blue: F64 }
 pub Color is vector
 
 pub const white = rgb(255, 255, 255)
-pub const honey = rgb(255, 196, 92)
+pub const honey = rgb(255, 186, 64)
 pub const pink = rgb(255, 46, 154)
 pub const orange = rgb(255, 104, 16)
 pub const green = rgb(52, 235, 128)
@@ -79,4 +79,44 @@ pub fn glow(pen: Pen, center: Point, radii: Point, color: Color, opacity: F64) {
 // A number from 0 to 1 that looks random, but is the same in every frame.
 pub fn scatter(index: Int, salt: F64) -> F64 {
   ((F64(index) * 12.9898 + salt * 78.233).sin() * 43758.5453).floor_mod(1.0)
+}
+
+// Begins a path of closed lines, and rounds off their corners.
+pub fn trace_blobs(pen: Pen, lines: [List<Point>]) {
+  pen.begin_path()
+  for line in lines {
+    start = line[line.size - 1].mix(line[0], 0.5)
+    pen.move_to(start.x, start.y)
+    for i, corner in line {
+      end = corner.mix(line[(i + 1) % line.size], 0.5)
+      pen.quadratic_curve_to(corner.x, corner.y, end.x, end.y)
+    }
+
+    pen.close_path()
+  }
+}
+
+// Makes blobs look wet and round, with light along their upper left and shade along their lower
+// right.
+pub fn gloss(pen: Pen, lines: [List<Point>]) {
+  pen.save()
+  trace_blobs(pen, lines)
+  pen.clip()
+  pen.translate(-4, -6)
+  trace_blobs(pen, lines)
+  stroke(pen, night, 0.16, 12)
+  pen.translate(8, 11)
+  trace_blobs(pen, lines)
+  stroke(pen, white, 0.45, 2.2)
+  pen.restore()
+}
+
+// Adds a four-pointed star to the path.
+pub fn trace_glint(pen: Pen, center: Point, radius: F64) {
+  Point { x, y } = center
+  pen.move_to(x, y - radius)
+  pen.quadratic_curve_to(x, y, x + radius, y)
+  pen.quadratic_curve_to(x, y, x, y + radius)
+  pen.quadratic_curve_to(x, y, x - radius, y)
+  pen.quadratic_curve_to(x, y, x, y - radius)
 }

@@ -7,6 +7,8 @@ import ./body
 import ./layer { Layer }
 import ./neon { Pen }
 import ./street
+import ../rules/world { World }
+import ./pool
 
 // The lights have a margin round the stage, so that their halo isn't cut off.
 const lights_corner = point(-80, -60)
@@ -39,18 +41,19 @@ pub fn Scene.new(canvas: HTMLCanvasElement, camera: Camera, pixel_ratio: F64) ->
   }
 }
 
-pub fn Scene.paint(self) {
+pub fn Scene.paint(self, world: World) {
   @lights.clear()
-  @paint_lights(@lights.pen)
+  paint_lights(@lights.pen, world)
 
   pen = @screen.pen
   @backdrop.draw_on(pen)
-  @lights.draw_on(pen)
   @paint_halo(pen)
+  @lights.draw_on(pen)
 }
 
-fn Scene.paint_lights(self, pen: Pen) {
+fn paint_lights(pen: Pen, world: World) {
   body.paint_coat(pen)
+  pool.paint(pen, world.itch.sparks, world.seconds)
   body.paint_outline(pen)
 }
 
@@ -71,8 +74,8 @@ fn Scene.paint_halo(self, pen: Pen) {
   }
 
   pen.save()
-  pen.global_composite_operation = :screen
-  pen.global_alpha = 0.6
+  pen.global_composite_operation = :lighter
+  pen.global_alpha = 0.7
   @blurs[1].draw_on(pen)
   pen.restore()
 }

@@ -111,3 +111,16 @@ pub fn Itch.rinse_toe(edit self) {
 }
 
 pub fn Itch.drip(edit self) { @runoff.drip() }
+
+// The middle of the itch that's in the bear.
+pub fn Itch.center(self) -> Point {
+  var total = zero
+  for spark in @sparks { total += spark.place }
+  if @sparks.is_empty() { bear.middle_of_back } else { total / F64(@sparks.size) }
+}
+
+// How far the average spark is from that middle.
+pub fn Itch.spread(self) -> F64 {
+  center = @center()
+  @sparks.sum(spark => (spark.place - center).length()) / F64(max(1, @sparks.size))
+}

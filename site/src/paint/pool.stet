@@ -1,0 +1,30 @@
+// The itch in the bear: a glossy pink liquid, with every spark glittering inside it.
+import browser
+import ../rules/field { Field }
+import ../rules/itch { Spark }
+import ./contour { shorelines }
+import ./neon { Pen, fill, gloss, pink, rgb, trace_blobs, trace_glint, tube, white }
+
+pub fn paint(pen: Pen, sparks: [Spark], seconds: F64) {
+  var thickness = Field(cell: 5)
+  for spark in sparks {
+    for (index, nearness) in thickness.around(spark.place, 14) {
+      thickness.values[index] += nearness * nearness * (3.0 - 2.0 * nearness)
+    }
+  }
+
+  shores = shorelines(thickness, 0.66)
+  trace_blobs(pen, shores)
+  fill(pen, rgb(214, 14, 116), 0.9)
+  gloss(pen, shores)
+  trace_blobs(pen, shores)
+  tube(pen, pink, 2.6)
+
+  pen.begin_path()
+  for spark in sparks {
+    twinkle = max(0.0, (seconds * (1.5 + spark.eagerness) + spark.eagerness * 900.0).sin()).powi(24)
+    trace_glint(pen, spark.place, 1.7 + 4.5 * twinkle)
+  }
+
+  fill(pen, pink.mix(white, 0.8), 0.9)
+}
