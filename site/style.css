@@ -23,7 +23,7 @@ main {
   user-select: none;
 }
 
-canvas { display: block; width: 100%; height: 100% }
+canvas { display: block; width: 100%; height: 100%; cursor: none; touch-action: none }
 
 /* camera.stet leaves room for the title and the controls, so its sizes have to match these. */
 main > header {

@@ -1,5 +1,5 @@
 import test_tabs { css, role, wait }
-import ./helpers { color, hue, open_street }
+import ./helpers { color, hue, open_street, point_to, shows_itch, touch }
 
 with test_tabs
 
@@ -22,4 +22,29 @@ test "the itch starts as a pink pool in the middle of the back" {
   tab = open_street()
   expect hue(tab, 322, 450) == :pink and hue(tab, 290, 470) == :pink
   expect hue(tab, 210, 450) == :dark and hue(tab, 430, 450) == :dark
+}
+
+test "a pressed claw opens a hole in the itch, and a hovering one doesn't" {
+  tab = open_street()
+  point_to(tab, 298, 436)
+  wait(500ms)
+  expect shows_itch(tab, 322, 450)
+  tab.pointer_down()
+  wait(500ms)
+  expect not shows_itch(tab, 322, 450)
+  tab.pointer_up()
+  wait(4s)
+  expect shows_itch(tab, 322, 450)
+}
+
+test "a second finger neither moves nor lifts the claw, but an interruption lifts it" {
+  tab = open_street()
+  touch(tab, 298, 436)
+  touch(tab, 322, 600, finger: 2)
+  tab.finger_up(finger: 2)
+  wait(4s)
+  expect not shows_itch(tab, 322, 450)
+  tab.cancel_touch()
+  wait(4s)
+  expect shows_itch(tab, 322, 450)
 }

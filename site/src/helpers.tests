@@ -11,6 +11,19 @@ pub fn open_street() -> BrowserTab {
   tab
 }
 
+pub fn point_to(tab: BrowserTab, x: F64, y: F64) {
+  tab.point_at(css("canvas"), 240.0 + x / 2.0, y / 2.0)
+}
+
+pub fn touch(tab: BrowserTab, x: F64, y: F64, finger: Int = 1) {
+  tab.finger_down(css("canvas"), 240.0 + x / 2.0, y / 2.0, finger: finger)
+}
+
+// Whether there's liquid itch at a place, and not just its halo.
+pub fn shows_itch(tab: BrowserTab, x: F64, y: F64) -> Bool {
+  hue(tab, x, y) == :pink and color(tab, x, y).r > 200
+}
+
 pub fn color(tab: BrowserTab, x: F64, y: F64) -> TestColor {
   tab.color_at(css("canvas"), 240.0 + x / 2.0, y / 2.0)
 }

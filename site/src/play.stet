@@ -1,6 +1,50 @@
 // The page's state, and all that a person can do to it.
+import ./rules/geometry { Point }
+import ./rules/hand { Hand }
 import ./rules/world { World }
 
 pub var world = World()
+pub var hand = Hand()
 
-pub fn advance(seconds: F64) { @world.advance(seconds) }
+// The id of the pointer that's pressed. Any other is ignored until that one lets go.
+var holder: Int? = none
+
+pub fn advance(seconds: F64) {
+  stroke = @hand.take_stroke()
+  @world.advance(seconds, stroke)
+}
+
+pub fn press(pointer: Int, place: Point) {
+  if is_ignored(pointer) { return }
+  @holder = pointer
+  @hand.press(place)
+}
+
+pub fn move(pointer: Int, place: Point) {
+  if not is_ignored(pointer) { @hand.move_to(place) }
+}
+
+pub fn release(pointer: Int) {
+  if is_ignored(pointer) { return }
+  @holder = none
+  @hand.lift()
+}
+
+pub fn leave(pointer: Int) {
+  if not is_ignored(pointer) { let_go() }
+}
+
+fn is_ignored(pointer: Int) -> Bool { @holder is some(holder) and holder != pointer }
+
+fn let_go() {
+  @holder = none
+  @hand.leave()
+}
+
+// A button that's let go in another window may never be reported.
+task let_go_on_blur {
+  loop {
+    await Window.wait_for(["blur"])
+    let_go()
+  }
+}

@@ -3,6 +3,7 @@ import browser
 import ./camera { Camera }
 import ./paint/scene { Scene }
 import ./play
+import ./rules/geometry { Point, point }
 
 fn camera_for(canvas: HTMLCanvasElement) -> Camera {
   Camera(F64(max(1, canvas.client_width)), F64(max(1, canvas.client_height)))
@@ -24,8 +25,12 @@ fn animate(canvas: HTMLCanvasElement) {
       scene = Scene(canvas, camera_for(canvas), pixel_ratio())
     }
 
-    scene.paint(play.world)
+    scene.paint(play.world, play.hand)
   }
+}
+
+fn place_of(event: PointerEvent) -> Point {
+  Camera(event.width, event.height).to_stage(point(event.x, event.y))
 }
 
 pub view Stage() {
@@ -33,5 +38,10 @@ pub view Stage() {
     role="img"
     aria-label="A neon bear above a wet street"
     on.mount={await animate(element)}
+    on.pointerdown={if event.button == 0 { play.press(event.id, place_of(event)) }}
+    on.pointermove={play.move(event.id, place_of(event))}
+    on.pointerup={play.release(event.id)}
+    on.pointercancel={play.leave(event.id)}
+    on.pointerleave={play.leave(event.id)}
   ></canvas>
 }

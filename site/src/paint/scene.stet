@@ -9,6 +9,8 @@ import ./neon { Pen }
 import ./street
 import ../rules/world { World }
 import ./pool
+import ../rules/hand { Hand }
+import ./tools
 
 // The lights have a margin round the stage, so that their halo isn't cut off.
 const lights_corner = point(-80, -60)
@@ -41,7 +43,7 @@ pub fn Scene.new(canvas: HTMLCanvasElement, camera: Camera, pixel_ratio: F64) ->
   }
 }
 
-pub fn Scene.paint(self, world: World) {
+pub fn Scene.paint(self, world: World, hand: Hand) {
   @lights.clear()
   paint_lights(@lights.pen, world)
 
@@ -49,6 +51,7 @@ pub fn Scene.paint(self, world: World) {
   @backdrop.draw_on(pen)
   @paint_halo(pen)
   @lights.draw_on(pen)
+  tools.paint(pen, hand)
 }
 
 fn paint_lights(pen: Pen, world: World) {
@@ -62,20 +65,14 @@ fn paint_lights(pen: Pen, world: World) {
 fn Scene.paint_halo(self, pen: Pen) {
   for i, blur in @blurs {
     blur.clear()
-    blur.pen.global_alpha = 1
     (if i == 0 { @lights } else { @blurs[i - 1] }).draw_on(blur.pen)
   }
 
-  for i in reverse 2..@blurs.size {
-    sharper = @blurs[i - 1].pen
-    sharper.global_alpha = 0.8
-    sharper.global_composite_operation = :lighter
-    @blurs[i].draw_on(sharper)
-  }
+  for i in reverse 2..@blurs.size { @blurs[i].draw_on(@blurs[i - 1].pen) }
 
   pen.save()
   pen.global_composite_operation = :lighter
-  pen.global_alpha = 0.7
+  pen.global_alpha = 0.8
   @blurs[1].draw_on(pen)
   pen.restore()
 }

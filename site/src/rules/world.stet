@@ -1,9 +1,10 @@
 // Everything on the stage that changes, and how one moment leads to the next.
 import random
 import ./bear
-import ./geometry { Point, heading, limited, sunflower_seed, zero }
+import ./geometry { Point, heading, limited, ramp, sunflower_seed, zero }
 import ./itch { Itch, Spark }
 import ./liquid { Urge }
+import ./hand { Stroke }
 
 pub const first_pool = 360
 
@@ -22,11 +23,20 @@ pub fn World.new() -> World {
   World { itch, rng }
 }
 
-pub fn World.advance(edit self, seconds: F64) {
+// `stroke` is what the hand did in that time, or none if it was lifted.
+pub fn World.advance(edit self, seconds: F64, stroke: Stroke?) {
   claim @itch.poured == old @itch.poured
 
   steps = (seconds / longest_step).ceil().to_int_clamped(1, 100_000)
-  for _ in 0..steps { @step(seconds / F64(steps)) }
+  for index in 0..steps {
+    @itch.lift_claw()
+    if stroke is some(whole) { @use_tool(whole.part(index, steps)) }
+    @step(seconds / F64(steps))
+  }
+}
+
+fn World.use_tool(edit self, stroke: Stroke) {
+  for piece in stroke.pieces() { @itch.dodge(piece.to) }
 }
 
 fn World.step(edit self, seconds: F64) {
@@ -37,7 +47,7 @@ fn World.step(edit self, seconds: F64) {
 }
 
 fn World.urge(self, spark: Spark, center: Point) -> Urge {
-  Urge { pull: restlessness(spark, center, @seconds) }
+  Urge { pull: restlessness(spark, center, @seconds) + fright(spark, @itch.claw) }
 }
 
 // An itch that's left alone never quite lies still, and its stray beads slowly find each other.
@@ -45,4 +55,10 @@ fn restlessness(spark: Spark, center: Point, seconds: F64) -> Point {
   Point { x, y } = spark.place
   sway = Point { x: (y * 0.04 + seconds * 1.3).sin(), y: (x * 0.045 - seconds * 1.1).sin() }
   sway * 34.0 + limited((center - spark.place) * 0.4, 26)
+}
+
+// The itch feels the claw coming, and bulges away ahead of it.
+fn fright(spark: Spark, claw: Point?) -> Point {
+  away = spark.place - (claw else return zero)
+  away.normalize_or_zero() * (2000.0 * ramp(away.length(), 50, 22))
 }

@@ -1,0 +1,31 @@
+// The tool in the person's hand, which stands in for the pointer.
+import browser
+import ../rules/hand { Hand }
+import ./neon { Pen, fill, night, orange, tube, violet, white }
+
+pub fn paint(pen: Pen, hand: Hand) {
+  place = hand.place else return
+  pen.save()
+  pen.translate(place.x, place.y)
+  match hand.tool {
+    :claw => paint_claw(pen, hand.is_down)
+  }
+
+  pen.restore()
+}
+
+// While it's down, all of it fits in the circle that the itch keeps out of. Lifted, it looms
+// larger.
+fn paint_claw(pen: Pen, is_down: Bool) {
+  if not is_down { pen.scale(1.3, 1.3) }
+  pen.begin_path()
+  for (x, y) in [(-11.0, -2.0), (0.0, 0.0), (11.0, 2.0)] {
+    pen.move_to(x - 2.0, y - 12.0)
+    pen.quadratic_curve_to(x + 1.0, y - 17.0, x + 4.0, y - 12.0)
+    pen.quadratic_curve_to(x + 7.0, y + 4.0, x - 5.0, y + 15.0)
+    pen.quadratic_curve_to(x, y + 2.0, x - 2.0, y - 12.0)
+  }
+
+  tube(pen, if is_down { orange } else { violet }, 2.4)
+  if is_down { fill(pen, white, 1) } else { fill(pen, night, 0.4) }
+}

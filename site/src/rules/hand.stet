@@ -1,0 +1,55 @@
+// Turns presses and moves, which come at any time, into one stroke for each frame.
+import ./geometry { Point, distance }
+
+pub type Tool = claw
+
+pub data Stroke { tool: Tool, from: Point, to: Point }
+
+pub fn Stroke.length(self) -> F64 { distance(@from, @to) }
+
+// One of `count` equal parts.
+pub fn Stroke.part(self, index: Int, count: Int) -> Stroke {
+  from = @from.mix(@to, F64(index) / F64(count))
+  to = if index + 1 == count { @to } else { @from.mix(@to, F64(index + 1) / F64(count)) }
+  Stroke { tool: @tool, from, to }
+}
+
+// Parts so short that even the quickest swipe can't jump over anything.
+pub fn Stroke.pieces(self) -> List<Stroke> {
+  count = (@length() / 10.0).ceil().to_int_clamped(1, 1000)
+  List.filled_by(count, index => @part(index, count))
+}
+
+pub type Hand {
+  pub readonly tool: Tool = :claw,
+  pub readonly place: Point? = none,
+  pub readonly is_down: Bool = false,
+  // What it has done since the last frame.
+  stroke: Stroke? = none,
+}
+
+pub fn Hand.new() -> Hand { Hand {} }
+
+pub fn Hand.press(edit self, place: Point) {
+  @place = place
+  @is_down = true
+  @stroke = Stroke { tool: @tool, from: place, to: place }
+}
+
+pub fn Hand.move_to(edit self, place: Point) {
+  @place = place
+  if @is_down and edit @stroke is some(stroke) { stroke.to = place }
+}
+
+pub fn Hand.lift(edit self) { @is_down = false }
+
+pub fn Hand.leave(edit self) {
+  @lift()
+  @place = none
+}
+
+pub fn Hand.take_stroke(edit self) -> Stroke? {
+  stroke = try @stroke.take()
+  if @is_down { @stroke = Stroke { ..stroke, from: stroke.to } }
+  stroke
+}
