@@ -1,9 +1,10 @@
 import test_tabs { css, role, wait }
-import ./helpers { color, hue, open_street, point_to, shows_itch, touch }
+import ./helpers { color, drag, hue, open_street, point_to, shows_itch, touch }
 
 with test_tabs
 
 test "the bear's outline is lit against a dark street" {
+  set_time_limit(3m)
   tab = open_street()
   expect tab.name_of(role(:heading)) == "A Little to the Left"
   expect color(tab, 318, 168).r > 240
@@ -11,6 +12,7 @@ test "the bear's outline is lit against a dark street" {
 }
 
 test "the picture is fitted again when the window changes" {
+  set_time_limit(3m)
   tab = open_street()
   tab.resize(320, 688)
   wait(300ms)
@@ -19,12 +21,14 @@ test "the picture is fitted again when the window changes" {
 }
 
 test "the itch starts as a pink pool in the middle of the back" {
+  set_time_limit(3m)
   tab = open_street()
   expect hue(tab, 322, 450) == :pink and hue(tab, 290, 470) == :pink
   expect hue(tab, 210, 450) == :dark and hue(tab, 430, 450) == :dark
 }
 
 test "a pressed claw opens a hole in the itch, and a hovering one doesn't" {
+  set_time_limit(3m)
   tab = open_street()
   point_to(tab, 298, 436)
   wait(500ms)
@@ -38,6 +42,7 @@ test "a pressed claw opens a hole in the itch, and a hovering one doesn't" {
 }
 
 test "a second finger neither moves nor lifts the claw, but an interruption lifts it" {
+  set_time_limit(3m)
   tab = open_street()
   touch(tab, 298, 436)
   touch(tab, 322, 600, finger: 2)
@@ -47,4 +52,13 @@ test "a second finger neither moves nor lifts the claw, but an interruption lift
   tab.cancel_touch()
   wait(4s)
   expect shows_itch(tab, 322, 450)
+}
+
+test "a scratch smoulders orange, and then fades" {
+  set_time_limit(3m)
+  tab = open_street()
+  drag(tab, (200.0, 700.0), (200.0, 780.0))
+  expect hue(tab, 200, 730) == :orange
+  wait(18s)
+  expect hue(tab, 200, 730) == :dark
 }

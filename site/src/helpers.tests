@@ -15,6 +15,19 @@ pub fn point_to(tab: BrowserTab, x: F64, y: F64) {
   tab.point_at(css("canvas"), 240.0 + x / 2.0, y / 2.0)
 }
 
+// Presses, moves in a straight line for this many tenths of a second, and lets go.
+pub fn drag(tab: BrowserTab, from: (F64, F64), to: (F64, F64), tenths: Int = 10) {
+  point_to(tab, from.0, from.1)
+  tab.pointer_down()
+  for step in 1..=tenths {
+    share = F64(step) / F64(tenths)
+    point_to(tab, from.0 + (to.0 - from.0) * share, from.1 + (to.1 - from.1) * share)
+    wait(100ms)
+  }
+
+  tab.pointer_up()
+}
+
 pub fn touch(tab: BrowserTab, x: F64, y: F64, finger: Int = 1) {
   tab.finger_down(css("canvas"), 240.0 + x / 2.0, y / 2.0, finger: finger)
 }

@@ -11,6 +11,7 @@ import ../rules/world { World }
 import ./pool
 import ../rules/hand { Hand }
 import ./tools
+import ./embers
 
 // The lights have a margin round the stage, so that their halo isn't cut off.
 const lights_corner = point(-80, -60)
@@ -55,9 +56,10 @@ pub fn Scene.paint(self, world: World, hand: Hand) {
 }
 
 fn paint_lights(pen: Pen, world: World) {
-  body.paint_coat(pen)
+  body.paint_coat(pen, world.warmth.fever())
+  embers.paint(pen, world.warmth.marks, world.seconds)
   pool.paint(pen, world.itch.sparks, world.seconds)
-  body.paint_outline(pen)
+  body.paint_outline(pen, world.warmth.fever())
 }
 
 // Shrinking a picture by halves and growing it back blurs it, far more cheaply than a shadow or a
@@ -72,7 +74,7 @@ fn Scene.paint_halo(self, pen: Pen) {
 
   pen.save()
   pen.global_composite_operation = :lighter
-  pen.global_alpha = 0.8
+  pen.global_alpha = 0.58
   @blurs[1].draw_on(pen)
   pen.restore()
 }

@@ -52,3 +52,10 @@ pub fn Field.around(self, center: Point, radius: F64) -> List<(Int, F64)> {
 
   corners
 }
+
+// What's too faint to matter becomes 0, since arithmetic on the very smallest floats is slow.
+pub fn Field.fade(edit self, kept: F64) {
+  for edit value in @values {
+    value = if value.abs() < 1e-4 { 0.0 } else { value * kept }
+  }
+}

@@ -5,13 +5,19 @@ import ./geometry { Point, heading, limited, ramp, sunflower_seed, zero }
 import ./itch { Itch, Spark }
 import ./liquid { Urge }
 import ./hand { Stroke }
+import ./warmth { Warmth }
 
 pub const first_pool = 360
 
 // In any longer step than this, the liquid would shake itself apart.
 const longest_step = 0.02
 
-pub type World { pub readonly itch: Itch, pub readonly seconds: F64 = 0.0, rng: random.Rng }
+pub type World {
+  pub readonly itch: Itch,
+  pub readonly warmth: Warmth = Warmth(),
+  pub readonly seconds: F64 = 0.0,
+  rng: random.Rng,
+}
 
 pub fn World.new() -> World {
   var itch = Itch(), rng = random.new(1)
@@ -30,24 +36,30 @@ pub fn World.advance(edit self, seconds: F64, stroke: Stroke?) {
   steps = (seconds / longest_step).ceil().to_int_clamped(1, 100_000)
   for index in 0..steps {
     @itch.lift_claw()
-    if stroke is some(whole) { @use_tool(whole.part(index, steps)) }
+    if stroke is some(whole) { @use_tool(whole.part(index, steps), seconds / F64(steps)) }
     @step(seconds / F64(steps))
   }
 }
 
-fn World.use_tool(edit self, stroke: Stroke) {
+fn World.use_tool(edit self, stroke: Stroke, seconds: F64) {
+  @warmth.scratch(stroke, seconds)
   for piece in stroke.pieces() { @itch.dodge(piece.to) }
 }
 
 fn World.step(edit self, seconds: F64) {
   @seconds += seconds
+  if @itch.claw is none { @warmth.lift_claw() }
+  @warmth.cool(seconds)
+
   center = @itch.center()
   urges = @itch.sparks.map(spark => @urge(spark, center))
   @itch.drift(liquid.next_velocities(@itch.sparks, urges, seconds), seconds)
 }
 
 fn World.urge(self, spark: Spark, center: Point) -> Urge {
-  Urge { pull: restlessness(spark, center, @seconds) + fright(spark, @itch.claw) }
+  warm = @warmth.urge(spark, @seconds)
+  wish = warm.pull + restlessness(spark, center, @seconds)
+  Urge { pull: wary(wish, spark, @itch.claw), looseness: warm.looseness }
 }
 
 // An itch that's left alone never quite lies still, and its stray beads slowly find each other.
@@ -57,8 +69,10 @@ fn restlessness(spark: Spark, center: Point, seconds: F64) -> Point {
   sway * 34.0 + limited((center - spark.place) * 0.4, 26)
 }
 
-// The itch feels the claw coming, and bulges away ahead of it.
-fn fright(spark: Spark, claw: Point?) -> Point {
-  away = spark.place - (claw else return zero)
-  away.normalize_or_zero() * (2000.0 * ramp(away.length(), 50, 22))
+// The itch feels the claw coming and bulges away, and forgets what it wanted until the claw has
+// gone.
+fn wary(wish: Point, spark: Spark, claw: Point?) -> Point {
+  away = spark.place - (claw else return wish)
+  gap = away.length()
+  wish * ramp(gap, 36, 80) + away.normalize_or_zero() * (2000.0 * ramp(gap, 50, 22))
 }

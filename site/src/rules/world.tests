@@ -30,3 +30,38 @@ test "the itch slips aside from a claw at any speed" {
   world.drag(:claw, [(200.0, 450.0), (322.0, 450.0)], each(150.0, 9000.0))
   expect world.sparks_near(322, 450, 26) == 0 and world.itch.sparks.size == 360
 }
+
+test "once the claw has gone, the itch creeps back to the scratch and spreads along it" {
+  var world = World()
+  world.drag(:claw, [(322.0, 330.0), (322.0, 640.0)], 600)
+  expect world.sparks_near(322, 450, 20) == 0
+  world.advance(3, none)
+  heights = world.itch.sparks.map(spark => spark.place.y).sorted()
+  expect world.itch.sparks.count(spark => (spark.place.x - 322.0).abs() < 40.0) > 320
+  expect heights[350] - heights[10] > 200.0
+}
+
+test "a slow stroke leads the itch round a corner to its end" {
+  var world = World()
+  world.drag(:claw, [(322.0, 520.0), (322.0, 620.0), (220.0, 660.0)], each(60.0, 200.0))
+  world.advance(9, none)
+  expect world.sparks_near(220, 660, 100) > 320
+}
+
+// Four seconds of scrubbing, all of it in the middle of the back.
+fn World.scrub(edit self) {
+  for _ in 0..16 {
+    @drag(:claw, [(230.0, 420.0), (410.0, 500.0), (230.0, 420.0)], 1600)
+  }
+}
+
+test "frantic scrubbing gives the itch the run of the whole bear" {
+  var world = World()
+  world.scrub()
+  world.advance(3, none)
+  for (x, y) in [(320.0, 230.0), (110.0, 500.0), (530.0, 500.0), (220.0, 800.0), (480.0, 760.0)] {
+    expect world.sparks_near(x, y, 70) > 0
+  }
+
+  expect world.itch.spread() > 160.0 and world.itch.sparks.size == 360
+}

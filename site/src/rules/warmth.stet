@@ -1,0 +1,117 @@
+// What a claw leaves behind it, and how that draws the itch.
+import ./bear
+import ./field { Field }
+import ./geometry { Point, distance, heading, point, ramp }
+import ./hand { Stroke }
+import ./itch { Spark }
+import ./liquid { Urge }
+
+// In this many seconds, a scratch cools to about a third of its heat.
+const cooling_time = 8.0
+const hottest = 1.4
+const lure_radius = 120.0
+const most_marks = 900
+
+// A short stretch of a scratch. `glow` starts at 1, and fades as the heat does.
+pub data Mark { from: Point, to: Point, glow: F64 = 1.0 }
+
+pub type Warmth {
+  // Heat builds up with each pass, and loosens the itch.
+  heat: Field = Field(),
+  // The itch senses heat from further off, and climbs this toward it.
+  lure: Field = Field(),
+  // A slow stroke combs the fur, and the itch slides the way that it lies.
+  grain_across: Field = Field(),
+  grain_down: Field = Field(),
+  pub readonly marks: List<Mark> = [],
+  // From 0 to 1, this is how hurried the last few moments of scratching were.
+  haste: F64 = 0.0,
+  // Haste that goes on builds this up, until the whole bear is hot.
+  irritation: F64 = 0.0,
+  // Where the next mark begins, while the claw is on the fur.
+  mark_start: Point? = none,
+}
+
+pub fn Warmth.new() -> Warmth { Warmth {} }
+
+// The heat that the whole bear shares. One quick swipe isn't enough to raise it.
+pub fn Warmth.fever(self) -> F64 { ramp(@irritation, 0.25, 1.25) }
+
+pub fn Warmth.at(self, place: Point) -> F64 { @heat.at(place) + @fever() }
+
+pub fn Warmth.scratch(edit self, stroke: Stroke, seconds: F64) {
+  if seconds <= 0.0 { return }
+  @haste += (ramp(stroke.length() / seconds, 400, 1200) - @haste) * min(1.0, seconds * 8.0)
+  if bear.holds(stroke.to) {
+    @irritation = min(hottest, @irritation + 0.5 * @haste * seconds)
+  }
+
+  pieces = stroke.pieces()
+  for piece in pieces {
+    if bear.holds(piece.to) {
+      @warm(piece, seconds / F64(pieces.size))
+      @comb(piece)
+      @mark(piece)
+    } else {
+      @mark_start = none
+    }
+  }
+}
+
+pub fn Warmth.lift_claw(edit self) {
+  @mark_start = none
+  @haste = 0.0
+}
+
+// A hasty claw throws its heat much wider than a slow one.
+fn Warmth.warm(edit self, piece: Stroke, seconds: F64) {
+  radius = 32.0 + 50.0 * @haste
+  dose = 0.42 * piece.length() / radius + 0.4 * seconds
+  for (index, nearness) in @heat.around(piece.to, radius) {
+    @heat.values[index] = min(hottest, @heat.values[index] + dose * nearness)
+  }
+
+  for (index, nearness) in @lure.around(piece.to, lure_radius) {
+    @lure.values[index] = max(@lure.values[index], nearness)
+  }
+}
+
+fn Warmth.comb(edit self, piece: Stroke) {
+  lie = (piece.to - piece.from).normalize_or_zero() * (1.0 - @haste)
+  firmness = min(1.0, piece.length() / 14.0)
+  for (index, nearness) in @grain_across.around(piece.to, 56) {
+    @grain_across.values[index] += (lie.x - @grain_across.values[index]) * firmness * nearness
+    @grain_down.values[index] += (lie.y - @grain_down.values[index]) * firmness * nearness
+  }
+}
+
+fn Warmth.mark(edit self, piece: Stroke) {
+  from = @mark_start else piece.from
+  @mark_start = from
+  if distance(from, piece.to) < 7.0 { return }
+  if @marks.size >= most_marks { _ = @marks.remove(0) }
+  @marks.push(Mark { from, to: piece.to })
+  @mark_start = piece.to
+}
+
+pub fn Warmth.cool(edit self, seconds: F64) {
+  kept = (-seconds / cooling_time).exp()
+  @irritation *= kept
+  @heat.fade(kept)
+  @lure.fade(kept)
+  @grain_across.fade(kept)
+  @grain_down.fade(kept)
+  for edit mark in @marks { mark.glow *= kept }
+  @marks.retain(mark => mark.glow > 0.1)
+}
+
+// A little heat leads the itch along. A lot of it makes the itch boil, and run everywhere that's
+// hot.
+pub fn Warmth.urge(self, spark: Spark, seconds: F64) -> Urge {
+  place = spark.place
+  looseness = ramp(@at(place), 0.1, 1.15)
+  grain = point(@grain_across.at(place), @grain_down.at(place))
+  led = @lure.slope(place) * (lure_radius * 230.0) + grain * (90.0 + 150.0 * spark.eagerness)
+  whim = heading(spark.eagerness * 700.0 + seconds * (spark.eagerness - 0.5) * 4.0) * 620.0
+  Urge { pull: led.mix(whim, looseness * looseness), looseness }
+}
