@@ -54,6 +54,55 @@ h1 svg {
 
 h1 .arrow { stroke: #ffe2a8 }
 
+aside {
+  position: absolute;
+  inset: auto 0 0;
+  height: 132px;
+  display: flex;
+  flex-direction: column-reverse;
+  align-items: center;
+  gap: 10px;
+  padding: 0 12px 14px;
+  pointer-events: none;
+}
+
+aside button { pointer-events: auto }
+
+.tools { display: flex; gap: 10px; width: min(100%, 420px) }
+
+/* Each button is a little neon sign, which is lit while it's in use. */
+.tools button {
+  flex: 1;
+  display: flex;
+  flex-direction: column;
+  align-items: center;
+  gap: 2px;
+  padding: 8px 0 6px;
+  border: 2px solid color-mix(in srgb, var(--glow) 35%, transparent);
+  border-radius: var(--radius);
+  background: #0b091acc;
+  color: color-mix(in srgb, var(--glow) 75%, #cfc8e6);
+  font-weight: 600;
+  letter-spacing: 0.04em;
+  cursor: pointer;
+  transition: border-color 0.2s, box-shadow 0.2s, color 0.2s;
+}
+
+.tools svg { width: 22px; height: 22px }
+.tools button:hover { border-color: var(--glow) }
+
+.tools button[aria-pressed="true"] {
+  border-color: color-mix(in srgb, var(--glow) 45%, white);
+  color: color-mix(in srgb, var(--glow) 25%, white);
+  box-shadow: 0 0 4px var(--glow), 0 0 22px -2px var(--glow), inset 0 0 14px -3px var(--glow);
+  text-shadow: 0 0 10px var(--glow);
+}
+
+.tool-claw { --glow: var(--orange) }
+.tool-balm { --glow: var(--green) }
+
+.advice { margin: 0; color: #bfb5de; font-size: 14px; line-height: 1.35; text-align: center }
+
 @media (min-aspect-ratio: 5/4) {
   /* The stage is 64% as wide as the window is high, and this is what's left on each side. */
   main { --wing: calc(50vw - 32dvh) }
@@ -61,4 +110,17 @@ h1 .arrow { stroke: #ffe2a8 }
   main > header { inset: 20% auto auto 0; width: var(--wing); height: auto }
   h1 { flex-direction: column; align-items: start; gap: 1.4vh; rotate: -4deg }
   h1 svg { height: min(7.5vh, var(--wing) / 6) }
+
+  aside {
+    inset: 22% 0 auto auto;
+    width: calc(var(--wing) - 4vh);
+    height: auto;
+    flex-direction: column;
+    gap: 2.4vh;
+  }
+
+  .tools, .advice { width: min(100%, 208px) }
+  .tools { flex-direction: column; gap: 1.6vh }
+  .tools button { flex-direction: row; justify-content: start; gap: 12px; padding: 1.3vh 18px; font-size: clamp(14px, 2.2vh, 18px) }
+  .advice { font-size: clamp(12px, 1.9vh, 16px); text-align: start }
 }

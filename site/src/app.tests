@@ -62,3 +62,17 @@ test "a scratch smoulders orange, and then fades" {
   wait(18s)
   expect hue(tab, 200, 730) == :dark
 }
+
+test "balm goes on green and stays, until the claw melts it" {
+  set_time_limit(3m)
+  tab = open_street()
+  tab.click("Balm")
+  expect tab.texts(css(".tools [aria-pressed=true]")) == ["Balm"]
+  drag(tab, (220.0, 600.0), (420.0, 600.0))
+  wait(2s)
+  expect hue(tab, 380, 600) == :green
+  tab.click("Claw")
+  drag(tab, (220.0, 600.0), (220.0, 600.0), tenths: 1)
+  wait(3s)
+  expect hue(tab, 380, 600) == :dark
+}

@@ -1,10 +1,11 @@
 // The page's state, and all that a person can do to it.
 import ./rules/geometry { Point }
-import ./rules/hand { Hand }
+import ./rules/hand { Hand, Tool }
 import ./rules/world { World }
 
 pub var world = World()
 pub var hand = Hand()
+pub live tool = @hand.tool
 
 // The id of the pointer that's pressed. Any other is ignored until that one lets go.
 var holder: Int? = none
@@ -13,6 +14,8 @@ pub fn advance(seconds: F64) {
   stroke = @hand.take_stroke()
   @world.advance(seconds, stroke)
 }
+
+pub fn pick_up(choice: Tool) { @hand.pick_up(choice) }
 
 pub fn press(pointer: Int, place: Point) {
   if is_ignored(pointer) { return }

@@ -12,6 +12,7 @@ import ./pool
 import ../rules/hand { Hand }
 import ./tools
 import ./embers
+import ./salve
 
 // The lights have a margin round the stage, so that their halo isn't cut off.
 const lights_corner = point(-80, -60)
@@ -58,7 +59,7 @@ pub fn Scene.paint(self, world: World, hand: Hand) {
 fn paint_lights(pen: Pen, world: World) {
   body.paint_coat(pen, world.warmth.fever())
   embers.paint(pen, world.warmth.marks, world.seconds)
-  pool.paint(pen, world.itch.sparks, world.seconds)
+  salve.paint(pen, world.balm, () => pool.paint(pen, world.itch.sparks, world.seconds))
   body.paint_outline(pen, world.warmth.fever())
 }
 

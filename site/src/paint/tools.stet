@@ -1,7 +1,7 @@
 // The tool in the person's hand, which stands in for the pointer.
 import browser
 import ../rules/hand { Hand }
-import ./neon { Pen, fill, night, orange, tube, violet, white }
+import ./neon { Pen, fill, green, night, orange, tube, violet, white }
 
 pub fn paint(pen: Pen, hand: Hand) {
   place = hand.place else return
@@ -9,6 +9,7 @@ pub fn paint(pen: Pen, hand: Hand) {
   pen.translate(place.x, place.y)
   match hand.tool {
     :claw => paint_claw(pen, hand.is_down)
+    :balm => paint_dollop(pen, hand.is_down)
   }
 
   pen.restore()
@@ -28,4 +29,17 @@ fn paint_claw(pen: Pen, is_down: Bool) {
 
   tube(pen, if is_down { orange } else { violet }, 2.4)
   if is_down { fill(pen, white, 1) } else { fill(pen, night, 0.4) }
+}
+
+fn paint_dollop(pen: Pen, is_down: Bool) {
+  if is_down { pen.scale(1.15, 0.8) }
+  pen.begin_path()
+  pen.move_to(4, -22)
+  pen.bezier_curve_to(0, -10, 20, -8, 20, 5)
+  pen.bezier_curve_to(20, 20, -20, 20, -20, 5)
+  pen.bezier_curve_to(-20, -6, -10, -18, 4, -22)
+  fill(pen, green, 0.25)
+  pen.move_to(-10, 2)
+  pen.quadratic_curve_to(-3, 7, 6, 4)
+  tube(pen, green, 3)
 }

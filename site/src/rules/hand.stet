@@ -1,7 +1,7 @@
 // Turns presses and moves, which come at any time, into one stroke for each frame.
 import ./geometry { Point, distance }
 
-pub type Tool = claw
+pub type Tool = claw | balm
 
 pub data Stroke { tool: Tool, from: Point, to: Point }
 
@@ -29,6 +29,12 @@ pub type Hand {
 }
 
 pub fn Hand.new() -> Hand { Hand {} }
+
+// A stroke that's under way carries on with the new tool.
+pub fn Hand.pick_up(edit self, tool: Tool) {
+  @tool = tool
+  if @is_down and edit @stroke is some(stroke) { stroke.tool = tool }
+}
 
 pub fn Hand.press(edit self, place: Point) {
   @place = place

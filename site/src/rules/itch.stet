@@ -3,6 +3,7 @@
 import ./bear
 import ./geometry { Point, point, sunflower_seed, zero }
 import ./runoff { Drop, Runoff }
+import ./balm { Balm }
 
 pub const claw_radius = 26.0
 
@@ -84,16 +85,22 @@ fn way_out(place: Point, claw: Point) -> Point {
 }
 
 // Moves each spark at its new velocity, unless that would take it somewhere that it can't be.
-pub fn Itch.drift(edit self, velocities: [Point], seconds: F64) {
+pub fn Itch.drift(edit self, velocities: [Point], seconds: F64, balm: Balm) {
   require velocities.size == @sparks.size
   claim @sparks.size == old @sparks.size
 
-  for i, velocity in velocities { @sparks[i] = drifted(@sparks[i], velocity, seconds, @claw) }
+  // Balm holds a spark fast, whatever is pulling at it.
+  claim every i, spark in old @sparks {
+    if balm.holds(spark.place) { identical(@sparks[i].place, spark.place) }
+  }
+
+  @sparks =
+    List.filled_by(@sparks.size, i => drifted(@sparks[i], velocities[i], seconds, @claw, balm))
 }
 
-fn drifted(spark: Spark, velocity: Point, seconds: F64, claw: Point?) -> Spark {
+fn drifted(spark: Spark, velocity: Point, seconds: F64, claw: Point?, balm: Balm) -> Spark {
   place = spark.place + velocity * seconds
-  if is_free(claw, place) {
+  if is_free(claw, place) and not balm.holds(spark.place) {
     Spark { ..spark, place, velocity }
   } else {
     Spark { ..spark, velocity: zero }

@@ -33,7 +33,7 @@ test "a spark that's cornered anywhere along the outline gets out, and doesn't g
 test "a spark drifts, but not into the claw or out of the bear" {
   var itch = itch_at([point(300, 400), point(300, 500), point(300, 600)])
   itch.dodge(point(350, 500))
-  itch.drift([point(20, 0), point(80, 0), point(900, 0)], 0.5)
+  itch.drift([point(20, 0), point(80, 0), point(900, 0)], 0.5, Balm())
   expect itch.sparks.map(spark => spark.place.x) == [310.0, 300.0, 300.0]
 }
 

@@ -6,6 +6,7 @@ import ./itch { Itch, Spark }
 import ./liquid { Urge }
 import ./hand { Stroke }
 import ./warmth { Warmth }
+import ./balm { Balm }
 
 pub const first_pool = 360
 
@@ -15,6 +16,7 @@ const longest_step = 0.02
 pub type World {
   pub readonly itch: Itch,
   pub readonly warmth: Warmth = Warmth(),
+  pub readonly balm: Balm = Balm(),
   pub readonly seconds: F64 = 0.0,
   rng: random.Rng,
 }
@@ -42,18 +44,34 @@ pub fn World.advance(edit self, seconds: F64, stroke: Stroke?) {
 }
 
 fn World.use_tool(edit self, stroke: Stroke, seconds: F64) {
+  match stroke.tool {
+    :claw => @scratch(stroke, seconds)
+    :balm => @smear(stroke, seconds)
+  }
+}
+
+fn World.scratch(edit self, stroke: Stroke, seconds: F64) {
   @warmth.scratch(stroke, seconds)
-  for piece in stroke.pieces() { @itch.dodge(piece.to) }
+  for piece in stroke.pieces() {
+    @balm.cut(piece.to)
+    @itch.dodge(piece.to)
+  }
+}
+
+fn World.smear(edit self, stroke: Stroke, seconds: F64) {
+  pieces = stroke.pieces()
+  for piece in pieces { @balm.dab(piece.to, seconds / F64(pieces.size)) }
 }
 
 fn World.step(edit self, seconds: F64) {
   @seconds += seconds
   if @itch.claw is none { @warmth.lift_claw() }
   @warmth.cool(seconds)
+  @balm.melt(@warmth, seconds)
 
   center = @itch.center()
   urges = @itch.sparks.map(spark => @urge(spark, center))
-  @itch.drift(liquid.next_velocities(@itch.sparks, urges, seconds), seconds)
+  @itch.drift(liquid.next_velocities(@itch.sparks, urges, seconds), seconds, @balm)
 }
 
 fn World.urge(self, spark: Spark, center: Point) -> Urge {

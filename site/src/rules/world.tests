@@ -65,3 +65,35 @@ test "frantic scrubbing gives the itch the run of the whole bear" {
 
   expect world.itch.spread() > 160.0 and world.itch.sparks.size == 360
 }
+
+fn World.places(self) -> List<Point> { @itch.sparks.map(spark => spark.place) }
+
+fn World.hold(edit self, tool: Tool, place: Point, seconds: F64) {
+  @advance(seconds, Stroke { tool, from: place, to: place })
+}
+
+fn World.cover_the_pool(edit self) {
+  for y in [400.0, 450.0, 500.0] { @drag(:balm, [(255.0, y), (390.0, y)], 400) }
+}
+
+test "balm holds the itch against a trail, until a scratch melts it all loose" {
+  var world = World()
+  world.cover_the_pool()
+  held = world.places()
+  world.drag(:claw, [(322.0, 590.0), (322.0, 660.0)], 100)
+  world.advance(4, none)
+  expect world.places() == held
+
+  world.drag(:claw, [(322.0, 545.0), (322.0, 660.0)], 100)
+  world.advance(9, none)
+  expect not held.any(place => world.balm.holds(place))
+  expect world.sparks_near(322, 660, 110) > 320
+}
+
+test "a fever melts balm that the claw never came near" {
+  var world = World()
+  world.hold(:balm, point(220, 780), 0.2)
+  expect world.balm.holds(point(220, 780))
+  world.scrub()
+  expect not world.balm.holds(point(220, 780))
+}

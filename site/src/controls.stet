@@ -1,0 +1,39 @@
+// The buttons beside the stage.
+import icons { Icon }
+import ./play
+import ./rules/hand { Tool }
+
+table label(tool: Tool) -> Str {
+  :claw => "Claw"
+  :balm => "Balm"
+}
+
+table advice(tool: Tool) -> Str {
+  :claw => "Stroke slowly, and the itch follows your warm trail. Scrub, and it runs wild."
+  :balm => "Dab it on to hold the itch fast. A scratch melts it loose again."
+}
+
+view ToolIcon(tool: Tool) {
+  match tool {
+    :claw => <Icon name={icons.paw_print}/>
+    :balm => <Icon name={icons.leaf}/>
+  }
+}
+
+pub view Controls() {
+  <aside>
+    <div class="tools" role="group" aria-label="Tools">
+      for tool in Tool.all {
+        <button
+          class="plain tool-{tool.name}"
+          aria-pressed={play.tool == tool}
+          on.click={play.pick_up(tool)}
+        >
+          <ToolIcon tool={tool}/>
+          {label(tool)}
+        </button>
+      }
+    </div>
+    <p class="advice">{advice(play.tool)}</p>
+  </aside>
+}

@@ -1,0 +1,26 @@
+import ./geometry { point }
+import ./hand { Stroke }
+
+test "a dab spreads while it's pressed" {
+  var balm = Balm()
+  balm.dab(point(320, 560), 0.02)
+  expect balm.holds(point(350, 560)) and not balm.holds(point(370, 560))
+  balm.dab(point(320, 560), 1.5)
+  expect balm.holds(point(370, 560)) and not balm.holds(point(400, 560))
+}
+
+test "balm doesn't stick to the wall" {
+  var balm = Balm()
+  balm.dab(point(140, 630), 1)
+  expect balm.holds(point(148, 630)) and not balm.holds(point(132, 630))
+}
+
+test "heat at one end melts a whole smear, and leaves a separate dab alone" {
+  var balm = Balm(), warmth = Warmth()
+  for x in 200..440 by 10 { balm.dab(point(F64(x), 600), 0.02) }
+  balm.dab(point(400, 480), 0.02)
+  warmth.scratch(Stroke { tool: :claw, from: point(190, 560), to: point(190, 640) }, 1)
+  for _ in 0..200 { balm.melt(warmth, 0.02) }
+  for x in 200..440 by 10 { expect not balm.holds(point(F64(x), 600)) }
+  expect balm.holds(point(400, 480))
+}
