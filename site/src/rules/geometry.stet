@@ -64,3 +64,19 @@ pub fn curve(knots: [(F64, F64)], steps: Int = 4) -> List<Point> {
 pub fn oval(center: Point, radii: Point, tilt: F64 = 0.0) -> List<Point> {
   List.filled_by(21, i => center + (heading(tau * F64(i) / 20.0) * radii).rotate(heading(tilt)))
 }
+
+// The points that come every `gap` along a line.
+pub fn evenly_spaced(line: [Point], gap: F64) -> List<Point> {
+  var points = List<Point>(), next = 0.0
+  for i in 1..line.size {
+    length = distance(line[i - 1], line[i])
+    while next < length {
+      points.push(line[i - 1].mix(line[i], next / length))
+      next += gap
+    }
+
+    next -= length
+  }
+
+  points
+}

@@ -108,12 +108,15 @@ fn drifted(spark: Spark, velocity: Point, seconds: F64, claw: Point?, balm: Balm
 }
 
 // Rain has reached the toe, and washes the sparks that are there into the drop that hangs from it.
-pub fn Itch.rinse_toe(edit self) {
+pub fn Itch.rinse_toe(edit self, balm: Balm) {
   claim @poured == old @poured
-  claim identical(@sparks, (old @sparks).filter(spark => not bear.is_at_toe(spark.place)))
+  claim identical(
+    @sparks,
+    (old @sparks).filter(spark => balm.holds(spark.place) or not bear.is_at_toe(spark.place)),
+  )
 
   before = @sparks.size
-  @sparks.retain(spark => not bear.is_at_toe(spark.place))
+  @sparks.retain(spark => balm.holds(spark.place) or not bear.is_at_toe(spark.place))
   @runoff.gather(Drop { sparks: before - @sparks.size, has_rain: true })
 }
 

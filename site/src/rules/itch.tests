@@ -39,7 +39,7 @@ test "a spark drifts, but not into the claw or out of the bear" {
 
 test "a spark at the toe hangs, falls and lands in the puddle" {
   var itch = itch_at([point(498, 795), bear.middle_of_back])
-  itch.rinse_toe()
+  itch.rinse_toe(Balm())
   expect itch.sparks.size == 1 and itch.runoff.hanging.sparks == 1
   itch.drip()
   expect itch.runoff.falling.sparks == 1 and itch.runoff.puddle == 0

@@ -7,16 +7,22 @@ import ./liquid { Urge }
 import ./hand { Stroke }
 import ./warmth { Warmth }
 import ./balm { Balm }
+import ./rain { Rain }
 
 pub const first_pool = 360
 
 // In any longer step than this, the liquid would shake itself apart.
 const longest_step = 0.02
 
+pub const drip_time = 0.55
+
 pub type World {
   pub readonly itch: Itch,
   pub readonly warmth: Warmth = Warmth(),
   pub readonly balm: Balm = Balm(),
+  pub rain: Rain = Rain(),
+  // From 0 to 1, this is how far it is from one drip off the toe to the next.
+  pub readonly drip_phase: F64 = 0.0,
   pub readonly seconds: F64 = 0.0,
   rng: random.Rng,
 }
@@ -68,16 +74,30 @@ fn World.step(edit self, seconds: F64) {
   if @itch.claw is none { @warmth.lift_claw() }
   @warmth.cool(seconds)
   @balm.melt(@warmth, seconds)
+  @rain.trickle(seconds)
 
   center = @itch.center()
   urges = @itch.sparks.map(spark => @urge(spark, center))
   @itch.drift(liquid.next_velocities(@itch.sparks, urges, seconds), seconds, @balm)
+  @drain(seconds)
 }
 
+fn World.drain(edit self, seconds: F64) {
+  if @rain.reaches_toe() { @itch.rinse_toe(@balm) }
+  @drip_phase += seconds / drip_time
+  if @drip_phase >= 1.0 {
+    @drip_phase -= 1.0
+    @itch.drip()
+  }
+}
+
+// Once the rain has hold of a spark, it forgets about warmth.
 fn World.urge(self, spark: Spark, center: Point) -> Urge {
   warm = @warmth.urge(spark, @seconds)
-  wish = warm.pull + restlessness(spark, center, @seconds)
-  Urge { pull: wary(wish, spark, @itch.claw), looseness: warm.looseness }
+  current = @rain.current_at(spark.place)
+  dry_wish = warm.pull + restlessness(spark, center, @seconds)
+  wish = dry_wish.mix((current.velocity - spark.velocity) * 7.0, current.grip)
+  Urge { pull: wary(wish, spark, @itch.claw), looseness: warm.looseness * (1.0 - current.grip) }
 }
 
 // An itch that's left alone never quite lies still, and its stray beads slowly find each other.

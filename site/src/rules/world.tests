@@ -97,3 +97,32 @@ test "a fever melts balm that the claw never came near" {
   world.scrub()
   expect not world.balm.holds(point(220, 780))
 }
+
+test "rain alone doesn't reach the itch" {
+  var world = World()
+  for seam in rain.Seam.all { world.rain.toggle(seam) }
+  world.advance(20, none)
+  expect world.itch.sparks.size == 360
+}
+
+test "an itch that's lured into a rivulet all ends up in the puddle" {
+  (seam, from, to) = each(
+    (rain.Seam.left, 250.0, 196.0),
+    (rain.Seam.middle, 395.0, 448.0),
+    (rain.Seam.right, 395.0, 448.0),
+  )
+  var world = World()
+  world.rain.toggle(seam)
+  world.drag(:claw, [(from, 450.0), (to, 460.0)], 80)
+  world.advance(25, none)
+  expect world.itch.runoff.puddle == 360
+}
+
+test "balm in a rivulet dams the itch" {
+  var world = World()
+  world.hold(:balm, point(498, 795), 0.5)
+  world.rain.toggle(:left)
+  world.drag(:claw, [(250.0, 450.0), (196.0, 460.0)], 80)
+  world.advance(20, none)
+  expect world.itch.sparks.size == 360 and world.sparks_near(470, 740, 130) > 300
+}

@@ -1,0 +1,124 @@
+// The awning, and the rivulets that run down the bear wherever it's parted.
+import ./geometry { Point, curve, distance, evenly_spaced, ramp, zero }
+
+// The awning can part in three places.
+pub table Seam | x: F64 {
+  left         | 150.0
+  middle       | 320.0
+  right        | 490.0
+}
+
+// Rain keeps to the partings in the fur, which all go down to one toe. None of them crosses the
+// middle of the back, so the itch has to be lured.
+fn course_below(seam: Seam) -> List<Point> {
+  line = match seam {
+    :left => curve([
+      (151, 340), (172, 378), (196, 412), (192, 458), (202, 505), (190, 552), (218, 590),
+      (282, 602), (346, 612), (388, 646), (420, 690), (436, 738), (474, 776), (500, 806),
+    ])
+    :middle => curve([
+      (320, 168), (336, 200), (372, 226), (380, 270), (384, 312), (424, 348), (450, 392),
+      (446, 440), (454, 490), (446, 545), (468, 600), (466, 660), (492, 712), (504, 762),
+      (500, 806),
+    ])
+    :right => curve([
+      (489, 339), (480, 372), (458, 406), (446, 440), (452, 490), (432, 540), (400, 578),
+      (394, 616), (400, 654), (420, 690), (436, 738), (474, 776), (500, 806),
+    ])
+  }
+
+  evenly_spaced(line, node_gap)
+}
+
+const node_gap = 8.0
+const water_speed = 190.0
+const carrying_speed = 170.0
+
+// The seconds that a seam takes to part or close.
+const parting_time = 0.5
+
+// Where a rivulet would take a spark, and how firmly it has hold of it, from 0 to 1.
+pub data Current { velocity: Point = zero, grip: F64 = 0.0 }
+
+// `water` is from 0 to 1, for each node of the course.
+pub type Rivulet {
+  pub readonly seam: Seam,
+  pub readonly is_parted: Bool = false,
+  pub readonly opening: F64 = 0.0,
+  pub readonly course: List<Point>,
+  water: List<F64>,
+}
+
+fn Rivulet.new(seam: Seam) -> Rivulet {
+  course = course_below(seam)
+  Rivulet { seam, water: List.filled(course.size, 0.0), course }
+}
+
+// How strongly it runs at a node, from 0 to 1.
+pub fn Rivulet.flow(self, node: Int) -> F64 { ramp(@water[node], 0.3, 0.7) }
+
+fn Rivulet.trickle(edit self, seconds: F64) {
+  change = (if @is_parted { seconds } else { -seconds }) / parting_time
+  @opening = (@opening + change).clamp(0.0, 1.0)
+
+  share = min(1.0, water_speed * seconds / node_gap)
+  for node in reverse 1..@water.size { @water[node] += (@water[node - 1] - @water[node]) * share }
+  @water[0] = @opening
+}
+
+fn Rivulet.current_at(self, place: Point) -> Current {
+  reach = 32.0
+  var gap = reach, nearest = 0
+  for node in @course.partition_point(each => each.y < place.y - reach)..@course.size {
+    if @course[node].y > place.y + reach { break }
+    if distance(place, @course[node]) < gap {
+      (gap, nearest) = (distance(place, @course[node]), node)
+    }
+  }
+
+  downstream = @course[min(nearest + 3, @course.size - 1)]
+  Current {
+    velocity: (downstream - place).normalize_or_zero() * carrying_speed,
+    grip: @flow(nearest) * ramp(gap, reach, 10),
+  }
+}
+
+pub type Rain { pub readonly rivulets: List<Rivulet> }
+
+pub fn Rain.new() -> Rain { Rain { rivulets: Seam.all.map(seam => Rivulet(seam)) } }
+
+pub fn Rain.is_let_in(self) -> Bool { @rivulets.any(rivulet => rivulet.is_parted) }
+
+pub fn Rain.toggle(edit self, seam: Seam) {
+  edit rivulet = @rivulets[Int(seam)]
+  rivulet.is_parted = not rivulet.is_parted
+}
+
+pub fn Rain.shut_out(edit self) {
+  for edit rivulet in @rivulets { rivulet.is_parted = false }
+}
+
+pub fn Rain.trickle(edit self, seconds: F64) {
+  for edit rivulet in @rivulets { rivulet.trickle(seconds) }
+}
+
+pub fn Rain.reaches_toe(self) -> Bool {
+  @rivulets.any(rivulet => rivulet.flow(rivulet.course.size - 1) > 0.0)
+}
+
+// Where two rivulets meet, the one with the firmer grip wins.
+pub fn Rain.current_at(self, place: Point) -> Current {
+  var strongest = Current {}
+  for rivulet in @rivulets {
+    current = rivulet.current_at(place)
+    if current.grip > strongest.grip { strongest = current }
+  }
+
+  strongest
+}
+
+// The seam that a press would pull at, if it's on the awning.
+pub fn seam_at(place: Point) -> Seam? {
+  if not (0.0 < place.y < 142.0 and -20.0 < place.x < 660.0) { return none }
+  Seam.all.min_by(seam => (seam.x - place.x).abs())
+}

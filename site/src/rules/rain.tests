@@ -1,0 +1,33 @@
+import ./geometry { point }
+import ./bear
+
+fn Rain.run_for(edit self, seconds: Int) {
+  for _ in 0..seconds * 50 { @trickle(0.02) }
+}
+
+test "every course runs downhill inside the bear, from below its seam to the toe" (seam: Seam) {
+  course = course_below(seam)
+  expect course[0].x.is_near(seam.x, 2) and bear.depth.at(course[0]).abs() < 3.0
+  expect bear.is_at_toe(course[course.size - 1])
+  for node in 1..course.size - 1 {
+    expect bear.holds(course[node]) and course[node].y > course[node - 1].y
+  }
+}
+
+test "rain trickles down below a parted seam, and drains away once it's shut" {
+  left_flank = point(196, 480)
+  var rain = Rain()
+  rain.toggle(:left)
+  rain.run_for(2)
+  expect rain.current_at(left_flank).grip == 1.0 and not rain.reaches_toe()
+  expect rain.current_at(point(450, 480)).grip == 0.0
+  rain.run_for(3)
+  rain.shut_out()
+  rain.run_for(2)
+  expect rain.current_at(left_flank).grip == 0.0 and rain.reaches_toe()
+  rain.run_for(3)
+  expect not rain.reaches_toe()
+}
+
+expect seam_at(point(0, 60)) == Seam.left and seam_at(point(380, 130)) == Seam.middle
+expect seam_at(point(396, 155)) is none and seam_at(point(800, 60)) is none
