@@ -76,3 +76,22 @@ test "balm goes on green and stays, until the claw melts it" {
   wait(3s)
   expect hue(tab, 380, 600) == :dark
 }
+
+test "pressing the awning parts it there, and Rain shuts every seam" {
+  set_time_limit(3m)
+  tab = open_street()
+  drag(tab, (490.0, 120.0), (490.0, 400.0), tenths: 2)
+  wait(3s)
+  expect tab.attribute("Rain", "aria-pressed") == "true"
+  expect hue(tab, 432, 540) == :blue and hue(tab, 202, 505) == :dark
+
+  // The press belonged to the awning, so dragging on from it didn't scratch.
+  expect hue(tab, 499, 380) == :dark
+
+  tab.click("Rain")
+  wait(3s)
+  expect tab.attribute("Rain", "aria-pressed") == "false" and hue(tab, 432, 540) == :dark
+  tab.click("Rain")
+  wait(2s)
+  expect hue(tab, 202, 505) == :blue
+}

@@ -33,6 +33,10 @@ pub view Controls() {
           {label(tool)}
         </button>
       }
+      <button class="plain tool-rain" aria-pressed={play.is_raining} on.click={play.work_awning()}>
+        <Icon name={icons.cloud_rain}/>
+        "Rain"
+      </button>
     </div>
     <p class="advice">{advice(play.tool)}</p>
   </aside>

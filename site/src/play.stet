@@ -2,10 +2,12 @@
 import ./rules/geometry { Point }
 import ./rules/hand { Hand, Tool }
 import ./rules/world { World }
+import ./rules/rain { seam_at }
 
 pub var world = World()
 pub var hand = Hand()
 pub live tool = @hand.tool
+pub live is_raining = @world.rain.is_let_in()
 
 // The id of the pointer that's pressed. Any other is ignored until that one lets go.
 var holder: Int? = none
@@ -17,10 +19,19 @@ pub fn advance(seconds: F64) {
 
 pub fn pick_up(choice: Tool) { @hand.pick_up(choice) }
 
+pub fn work_awning() {
+  if @is_raining { @world.rain.shut_out() } else { @world.rain.toggle(:left) }
+}
+
 pub fn press(pointer: Int, place: Point) {
   if is_ignored(pointer) { return }
   @holder = pointer
-  @hand.press(place)
+  if seam_at(place) is some(seam) {
+    @hand.move_to(place)
+    @world.rain.toggle(seam)
+  } else {
+    @hand.press(place)
+  }
 }
 
 pub fn move(pointer: Int, place: Point) {

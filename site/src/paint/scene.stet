@@ -13,6 +13,8 @@ import ../rules/hand { Hand }
 import ./tools
 import ./embers
 import ./salve
+import ./awning
+import ./water
 
 // The lights have a margin round the stage, so that their halo isn't cut off.
 const lights_corner = point(-80, -60)
@@ -51,6 +53,8 @@ pub fn Scene.paint(self, world: World, hand: Hand) {
 
   pen = @screen.pen
   @backdrop.draw_on(pen)
+  water.paint_downpour(pen, @screen.corner, @screen.corner + @screen.size, world.seconds)
+  awning.paint(pen, world.rain, hand.seam())
   @paint_halo(pen)
   @lights.draw_on(pen)
   tools.paint(pen, hand)
@@ -59,6 +63,12 @@ pub fn Scene.paint(self, world: World, hand: Hand) {
 fn paint_lights(pen: Pen, world: World) {
   body.paint_coat(pen, world.warmth.fever())
   embers.paint(pen, world.warmth.marks, world.seconds)
+  for rivulet in world.rain.rivulets {
+    water.paint_shower(pen, rivulet.course[0], rivulet.opening, world.seconds)
+    water.paint_rivulet(pen, rivulet, world.seconds)
+  }
+
+  awning.paint_trim(pen, world.rain)
   salve.paint(pen, world.balm, () => pool.paint(pen, world.itch.sparks, world.seconds))
   body.paint_outline(pen, world.warmth.fever())
 }

@@ -1,13 +1,14 @@
 // The tool in the person's hand, which stands in for the pointer.
 import browser
 import ../rules/hand { Hand }
-import ./neon { Pen, fill, green, night, orange, tube, violet, white }
+import ./neon { Pen, blue, fill, green, night, orange, tube, violet, white }
 
 pub fn paint(pen: Pen, hand: Hand) {
   place = hand.place else return
   pen.save()
   pen.translate(place.x, place.y)
   match hand.tool {
+    _ if hand.seam() is not none => paint_raindrop(pen)
     :claw => paint_claw(pen, hand.is_down)
     :balm => paint_dollop(pen, hand.is_down)
   }
@@ -42,4 +43,12 @@ fn paint_dollop(pen: Pen, is_down: Bool) {
   pen.move_to(-10, 2)
   pen.quadratic_curve_to(-3, 7, 6, 4)
   tube(pen, green, 3)
+}
+
+fn paint_raindrop(pen: Pen) {
+  pen.begin_path()
+  pen.move_to(0, -16)
+  pen.bezier_curve_to(28, 22, -28, 22, 0, -16)
+  fill(pen, blue, 0.5)
+  tube(pen, blue, 3)
 }

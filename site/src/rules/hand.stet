@@ -1,5 +1,6 @@
 // Turns presses and moves, which come at any time, into one stroke for each frame.
 import ./geometry { Point, distance }
+import ./rain { Seam, seam_at }
 
 pub type Tool = claw | balm
 
@@ -29,6 +30,11 @@ pub type Hand {
 }
 
 pub fn Hand.new() -> Hand { Hand {} }
+
+// The seam of the awning that it's hovering over.
+pub fn Hand.seam(self) -> Seam? {
+  if @is_down { none } else { seam_at(try @place) }
+}
 
 // A stroke that's under way carries on with the new tool.
 pub fn Hand.pick_up(edit self, tool: Tool) {

@@ -1,0 +1,80 @@
+// Rain in the air, and rain running down the bear.
+import browser
+import ../rules/geometry { Point, heading, point }
+import ../rules/rain { Rivulet }
+import ./awning
+import ./neon { Pen, blue, fill, scatter, stroke, trace, trace_blobs, trace_dot, white }
+
+// It rains all over the street, except under the awning. `from` and `to` are the window's corners.
+pub fn paint_downpour(pen: Pen, from: Point, to: Point, seconds: F64) {
+  size = to - from
+  pen.begin_path()
+  for i in 0..(size.x * size.y / 6000.0).to_int_clamped(0, 500) {
+    nearness = scatter(i, 1)
+    fallen = (scatter(i, 2) + seconds * (520.0 + 420.0 * nearness) / size.y).floor_mod(1.0)
+    place = from + point(scatter(i, 3) * (size.x + 60.0) - fallen * 60.0, fallen * size.y)
+    if awning.left_end < place.x < awning.right_end and place.y > 10.0 { continue }
+    trace(pen, [place, place + point(-0.06, 1) * (14.0 + 22.0 * nearness)])
+  }
+
+  for i in 0..(size.x / 50.0).to_int_clamped(0, 60) {
+    turn = seconds * 1.8 + scatter(i, 4)
+    x = from.x + scatter(i, turn.floor()) * size.x
+    y = 880.0 + scatter(i + 99, turn.floor()) * 120.0
+    radius = 2.0 + 13.0 * turn.floor_mod(1.0)
+    if awning.left_end < x < awning.right_end { continue }
+    pen.move_to(x + radius, y)
+    pen.ellipse(x, y, radius, radius / 4.0, 0, 0, 7)
+  }
+
+  stroke(pen, blue.mix(white, 0.2), 0.3, 1.3)
+}
+
+// The rain that falls through a parted seam, and splashes where it lands.
+pub fn paint_shower(pen: Pen, landing: Point, opening: F64, seconds: F64) {
+  if opening == 0.0 { return }
+  pen.begin_path()
+  for i in 0..(landing.y / 14.0).to_int_clamped(0, 40) {
+    fallen = (scatter(i, 5) + seconds * 520.0 / landing.y).floor_mod(1.0)
+    x = landing.x + (scatter(i, 6) - 0.5) * (46.0 - 32.0 * fallen) * opening
+    y = 40.0 + fallen * (landing.y - 44.0)
+    trace(pen, [point(x, y - 20.0), point(x, y)])
+  }
+
+  for i in 0..8 {
+    flown = (scatter(i, 7) + seconds * 2.2).floor_mod(1.0)
+    place = landing + heading(-0.5 - 0.3 * F64(i)) * (38.0 * flown) + point(0, 20.0 * flown * flown)
+    trace_dot(pen, place, 1.0 - flown)
+  }
+
+  stroke(pen, blue.mix(white, 0.25), 0.85 * opening, 1.8)
+}
+
+pub fn paint_rivulet(pen: Pen, rivulet: Rivulet, seconds: F64) {
+  course = rivulet.course
+  var left_bank = List<Point>(), right_bank = List<Point>()
+  for node, place in course {
+    along = course[min(node + 1, course.size - 1)] - course[max(node - 1, 0)]
+    swell = (F64(node) * 0.6 - seconds * 9.0).sin() + (F64(node) * 0.23 - seconds * 4.0).sin()
+    across = along.normalize_or_zero().perpendicular() * (rivulet.flow(node) * (6.0 + 1.3 * swell))
+    left_bank.push(place + across)
+    right_bank.push(place - across)
+  }
+
+  trace_blobs(pen, [left_bank + right_bank.reversed()])
+  fill(pen, blue, 0.7)
+
+  // Streaks of light slide downstream.
+  pen.begin_path()
+  for i in 0..18 {
+    traveled =
+      ((F64(i) + scatter(i, 8)) / 18.0 + seconds * 0.24).floor_mod(1.0) * F64(course.size - 2)
+    node = traveled.floor().to_int_clamped(0, course.size - 3)
+    if rivulet.flow(node) < 0.6 { continue }
+    share = traveled - F64(node)
+    drift = point(5.0 * scatter(i, 9) - 2.5, 0)
+    trace(pen, [node, node + 1].map(at => course[at].mix(course[at + 1], share) + drift))
+  }
+
+  stroke(pen, blue.mix(white, 0.8), 0.9, 2)
+}
