@@ -95,3 +95,14 @@ test "pressing the awning parts it there, and Rain shuts every seam" {
   wait(2s)
   expect hue(tab, 202, 505) == :blue
 }
+
+test "an itch that's lured into the rain leaves the bear, and turns the puddle pink" {
+  set_time_limit(3m)
+  tab = open_street()
+  tab.click("Rain")
+  wait(5s)
+  expect hue(tab, 580, 945) == :dark
+  drag(tab, (250.0, 450.0), (196.0, 460.0))
+  wait(12s)
+  expect hue(tab, 580, 945) == :pink and hue(tab, 322, 450) == :dark
+}

@@ -26,3 +26,11 @@ pub fn Layer.clear(self) { @pen.clear_rect(@corner.x, @corner.y, @size.x, @size.
 pub fn Layer.draw_on(self, pen: Pen) {
   pen.draw_image(@canvas, @corner.x, @corner.y, @size.x, @size.y)
 }
+
+// Draws one level band of it, shifted sideways.
+pub fn Layer.draw_strip_on(self, pen: Pen, top: F64, height: F64, shift: F64) {
+  sharpness = F64(@canvas.height) / @size.y
+  (source_top, source_height) = ((top - @corner.y) * sharpness, height * sharpness)
+  left = @corner.x + shift
+  pen.draw_image(@canvas, 0, source_top, @canvas.width, source_height, left, top, @size.x, height)
+}

@@ -120,3 +120,8 @@ pub fn trace_glint(pen: Pen, center: Point, radius: F64) {
   pen.quadratic_curve_to(x, y, x - radius, y)
   pen.quadratic_curve_to(x, y, x, y - radius)
 }
+
+// This is nearly always 0, and now and then flares to 1. Each `luck` has its own rhythm.
+pub fn twinkle(luck: F64, seconds: F64) -> F64 {
+  max(0.0, (seconds * (1.5 + luck) + luck * 900.0).sin()).powi(24)
+}

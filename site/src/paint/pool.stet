@@ -3,7 +3,7 @@ import browser
 import ../rules/field { Field }
 import ../rules/itch { Spark }
 import ./contour { shorelines }
-import ./neon { Pen, fill, gloss, pink, rgb, trace_blobs, trace_glint, tube, white }
+import ./neon { Pen, fill, gloss, pink, rgb, trace_blobs, trace_glint, tube, twinkle, white }
 
 pub fn paint(pen: Pen, sparks: [Spark], seconds: F64) {
   var thickness = Field(cell: 5)
@@ -22,8 +22,7 @@ pub fn paint(pen: Pen, sparks: [Spark], seconds: F64) {
 
   pen.begin_path()
   for spark in sparks {
-    twinkle = max(0.0, (seconds * (1.5 + spark.eagerness) + spark.eagerness * 900.0).sin()).powi(24)
-    trace_glint(pen, spark.place, 1.7 + 4.5 * twinkle)
+    trace_glint(pen, spark.place, 1.7 + 4.5 * twinkle(spark.eagerness, seconds))
   }
 
   fill(pen, pink.mix(white, 0.8), 0.9)

@@ -15,6 +15,7 @@ import ./embers
 import ./salve
 import ./awning
 import ./water
+import ./puddle
 
 // The lights have a margin round the stage, so that their halo isn't cut off.
 const lights_corner = point(-80, -60)
@@ -55,7 +56,9 @@ pub fn Scene.paint(self, world: World, hand: Hand) {
   @backdrop.draw_on(pen)
   water.paint_downpour(pen, @screen.corner, @screen.corner + @screen.size, world.seconds)
   awning.paint(pen, world.rain, hand.seam())
+  puddle.paint_water(pen, world.itch.runoff.puddle)
   @paint_halo(pen)
+  puddle.paint_reflection(pen, @blurs[0], world.seconds)
   @lights.draw_on(pen)
   tools.paint(pen, hand)
 }
@@ -71,6 +74,9 @@ fn paint_lights(pen: Pen, world: World) {
   awning.paint_trim(pen, world.rain)
   salve.paint(pen, world.balm, () => pool.paint(pen, world.itch.sparks, world.seconds))
   body.paint_outline(pen, world.warmth.fever())
+  puddle.paint_glints(pen, world.itch.runoff.puddle, world.seconds)
+  puddle.paint_splashes(pen, world.landed, world.drip_phase)
+  puddle.paint_drips(pen, world.itch.runoff, world.drip_phase)
 }
 
 // Shrinking a picture by halves and growing it back blurs it, far more cheaply than a shadow or a

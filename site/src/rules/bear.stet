@@ -62,7 +62,7 @@ const margin = 5.0
 
 pub fn holds(place: Point) -> Bool { depth.at(place) >= margin }
 
-pub fn is_at_toe(place: Point) -> Bool { distance(place, toe) < 22.0 }
+pub fn is_at_toe(place: Point) -> Bool { distance(place, toe) < 14.0 }
 
 fn measure_depth() -> Field {
   var field = Field()

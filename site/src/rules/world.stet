@@ -8,13 +8,14 @@ import ./hand { Stroke }
 import ./warmth { Warmth }
 import ./balm { Balm }
 import ./rain { Rain }
+import ./runoff { Drop }
 
 pub const first_pool = 360
 
 // In any longer step than this, the liquid would shake itself apart.
 const longest_step = 0.02
 
-pub const drip_time = 0.55
+const drip_time = 0.55
 
 pub type World {
   pub readonly itch: Itch,
@@ -23,6 +24,8 @@ pub type World {
   pub rain: Rain = Rain(),
   // From 0 to 1, this is how far it is from one drip off the toe to the next.
   pub readonly drip_phase: F64 = 0.0,
+  // The drops whose ripples still show, latest first. Their sparks are already in the puddle.
+  pub readonly landed: List<Drop> = [],
   pub readonly seconds: F64 = 0.0,
   rng: random.Rng,
 }
@@ -87,6 +90,8 @@ fn World.drain(edit self, seconds: F64) {
   @drip_phase += seconds / drip_time
   if @drip_phase >= 1.0 {
     @drip_phase -= 1.0
+    @landed.insert(0, @itch.runoff.falling)
+    @landed.truncate(4)
     @itch.drip()
   }
 }
