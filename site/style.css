@@ -100,6 +100,7 @@ aside button { pointer-events: auto }
 
 .tool-claw { --glow: var(--orange) }
 .tool-rain { --glow: var(--blue) }
+.tool-jar { --glow: var(--pink) }
 .tool-balm { --glow: var(--green) }
 
 .advice { margin: 0; color: #bfb5de; font-size: 14px; line-height: 1.35; text-align: center }

@@ -106,3 +106,12 @@ test "an itch that's lured into the rain leaves the bear, and turns the puddle p
   wait(12s)
   expect hue(tab, 580, 945) == :pink and hue(tab, 322, 450) == :dark
 }
+
+test "More itch pours a new pool where it's pressed" {
+  set_time_limit(3m)
+  tab = open_street()
+  tab.click("More itch")
+  expect not shows_itch(tab, 220, 740)
+  drag(tab, (230.0, 720.0), (230.0, 720.0))
+  expect shows_itch(tab, 220, 740)
+}

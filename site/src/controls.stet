@@ -6,17 +6,20 @@ import ./rules/hand { Tool }
 table label(tool: Tool) -> Str {
   :claw => "Claw"
   :balm => "Balm"
+  :jar  => "More itch"
 }
 
 table advice(tool: Tool) -> Str {
   :claw => "Stroke slowly, and the itch follows your warm trail. Scrub, and it runs wild."
   :balm => "Dab it on to hold the itch fast. A scratch melts it loose again."
+  :jar  => "Press on the bear to pour in more. It won't thank you."
 }
 
 view ToolIcon(tool: Tool) {
   match tool {
     :claw => <Icon name={icons.paw_print}/>
     :balm => <Icon name={icons.leaf}/>
+    :jar => <Icon name={icons.sparkles}/>
   }
 }
 

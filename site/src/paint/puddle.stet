@@ -10,8 +10,8 @@ import ./neon {
   tube, twinkle, white,
 }
 
-const center = point(350, 933)
-const radii = point(290, 50)
+const center = point(330, 933)
+const radii = point(284, 50)
 const landing = point(bear.toe.x, 926)
 const shore = List.filled_by(48, i => shore_at(tau * F64(i) / 48.0))
 

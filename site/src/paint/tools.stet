@@ -1,7 +1,7 @@
 // The tool in the person's hand, which stands in for the pointer.
 import browser
 import ../rules/hand { Hand }
-import ./neon { Pen, blue, fill, green, night, orange, tube, violet, white }
+import ./neon { Pen, blue, fill, green, night, orange, pink, tube, violet, white }
 
 pub fn paint(pen: Pen, hand: Hand) {
   place = hand.place else return
@@ -11,6 +11,7 @@ pub fn paint(pen: Pen, hand: Hand) {
     _ if hand.seam() is not none => paint_raindrop(pen)
     :claw => paint_claw(pen, hand.is_down)
     :balm => paint_dollop(pen, hand.is_down)
+    :jar => paint_jar(pen, hand.is_down)
   }
 
   pen.restore()
@@ -51,4 +52,17 @@ fn paint_raindrop(pen: Pen) {
   pen.bezier_curve_to(28, 22, -28, 22, 0, -16)
   fill(pen, blue, 0.5)
   tube(pen, blue, 3)
+}
+
+// Its mouth is at the pointer, and it tips up to pour.
+fn paint_jar(pen: Pen, is_down: Bool) {
+  pen.rotate(if is_down { -2.3 } else { -0.6 })
+  pen.begin_path()
+  pen.round_rect(-16, 12, 32, 40, 9)
+  fill(pen, night, 0.7)
+  pen.round_rect(-9, 2, 18, 10, 3)
+  tube(pen, violet, 3)
+  pen.begin_path()
+  pen.round_rect(-11, if is_down { 17 } else { 27 }, 22, 20, 5)
+  fill(pen, pink, 1)
 }

@@ -64,6 +64,19 @@ pub fn holds(place: Point) -> Bool { depth.at(place) >= margin }
 
 pub fn is_at_toe(place: Point) -> Bool { distance(place, toe) < 14.0 }
 
+// Whether the straight way from one place to another stays on the fur, but for its last few units.
+pub fn is_in_sight(from: Point, to: Point) -> Bool {
+  length = distance(from, to)
+  var traveled = 0.0
+  while traveled < length - 12.0 {
+    clearance = depth.at(from.mix(to, traveled / length))
+    if clearance < 2.0 { return false }
+    traveled += clearance
+  }
+
+  true
+}
+
 fn measure_depth() -> Field {
   var field = Field()
   for index in 0..field.values.size { field.values[index] = exact_depth(field.place_of(index)) }

@@ -16,3 +16,8 @@ test "every place that the bear holds is inside the outline that's drawn" {
     }
   }
 }
+
+test "the flank is in sight of the shoulder, but not of the arm beside it" {
+  expect is_in_sight(point(450, 490), point(450, 340))
+  expect not is_in_sight(point(450, 490), point(520, 490))
+}

@@ -2,7 +2,7 @@
 import ./geometry { Point, distance }
 import ./rain { Seam, seam_at }
 
-pub type Tool = claw | balm
+pub type Tool = claw | balm | jar
 
 pub data Stroke { tool: Tool, from: Point, to: Point }
 

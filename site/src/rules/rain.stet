@@ -32,7 +32,7 @@ fn course_below(seam: Seam) -> List<Point> {
 
 const node_gap = 8.0
 const water_speed = 190.0
-const carrying_speed = 170.0
+const carrying_speed = 135.0
 
 // The seconds that a seam takes to part or close.
 const parting_time = 0.5
@@ -67,7 +67,7 @@ fn Rivulet.trickle(edit self, seconds: F64) {
 }
 
 fn Rivulet.current_at(self, place: Point) -> Current {
-  reach = 32.0
+  reach = 20.0
   var gap = reach, nearest = 0
   for node in @course.partition_point(each => each.y < place.y - reach)..@course.size {
     if @course[node].y > place.y + reach { break }
@@ -79,7 +79,7 @@ fn Rivulet.current_at(self, place: Point) -> Current {
   downstream = @course[min(nearest + 3, @course.size - 1)]
   Current {
     velocity: (downstream - place).normalize_or_zero() * carrying_speed,
-    grip: @flow(nearest) * ramp(gap, reach, 10),
+    grip: @flow(nearest) * ramp(gap, reach, 6),
   }
 }
 

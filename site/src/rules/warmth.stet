@@ -1,7 +1,7 @@
 // What a claw leaves behind it, and how that draws the itch.
 import ./bear
 import ./field { Field }
-import ./geometry { Point, distance, heading, point, ramp }
+import ./geometry { Point, distance, heading, limited, point, ramp }
 import ./hand { Stroke }
 import ./itch { Spark }
 import ./liquid { Urge }
@@ -71,8 +71,12 @@ fn Warmth.warm(edit self, piece: Stroke, seconds: F64) {
     @heat.values[index] = min(hottest, @heat.values[index] + dose * nearness)
   }
 
+  // If the itch could sense warmth across the air, it would get stuck on the wrong side of an
+  // armpit.
   for (index, nearness) in @lure.around(piece.to, lure_radius) {
-    @lure.values[index] = max(@lure.values[index], nearness)
+    if nearness > @lure.values[index] and bear.is_in_sight(piece.to, @lure.place_of(index)) {
+      @lure.values[index] = nearness
+    }
   }
 }
 
@@ -111,7 +115,8 @@ pub fn Warmth.urge(self, spark: Spark, seconds: F64) -> Urge {
   place = spark.place
   looseness = ramp(@at(place), 0.1, 1.15)
   grain = point(@grain_across.at(place), @grain_down.at(place))
-  led = @lure.slope(place) * (lure_radius * 230.0) + grain * (90.0 + 150.0 * spark.eagerness)
+  toward_warmth = limited(@lure.slope(place) * lure_radius, 1)
+  led = toward_warmth * 230.0 + grain * (90.0 + 150.0 * spark.eagerness)
   whim = heading(spark.eagerness * 700.0 + seconds * (spark.eagerness - 0.5) * 4.0) * 620.0
   Urge { pull: led.mix(whim, looseness * looseness), looseness }
 }

@@ -1,7 +1,8 @@
 // Everything on the stage that changes, and how one moment leads to the next.
+import math { tau }
 import random
 import ./bear
-import ./geometry { Point, heading, limited, ramp, sunflower_seed, zero }
+import ./geometry { Point, distance, heading, limited, point, ramp, sunflower_seed, zero }
 import ./itch { Itch, Spark }
 import ./liquid { Urge }
 import ./hand { Stroke }
@@ -16,6 +17,9 @@ pub const first_pool = 360
 const longest_step = 0.02
 
 const drip_time = 0.55
+
+// This is in sparks a second.
+const pouring_rate = 150.0
 
 pub type World {
   pub readonly itch: Itch,
@@ -42,7 +46,12 @@ pub fn World.new() -> World {
 
 // `stroke` is what the hand did in that time, or none if it was lifted.
 pub fn World.advance(edit self, seconds: F64, stroke: Stroke?) {
-  claim @itch.poured == old @itch.poured
+  spec is_pouring = stroke is some(Stroke { tool: :jar, .. })
+  claim @itch.poured == old @itch.poured or (is_pouring and @itch.poured > old @itch.poured)
+  claim @itch.runoff.puddle >= old @itch.runoff.puddle
+
+  // The claw that the itch keeps clear of is the one in the person's hand.
+  claim if stroke is some(Stroke { tool: :claw, to, .. }) { identical(@itch.claw, some(to)) }
 
   steps = (seconds / longest_step).ceil().to_int_clamped(1, 100_000)
   for index in 0..steps {
@@ -56,6 +65,7 @@ fn World.use_tool(edit self, stroke: Stroke, seconds: F64) {
   match stroke.tool {
     :claw => @scratch(stroke, seconds)
     :balm => @smear(stroke, seconds)
+    :jar => @pour(stroke, seconds)
   }
 }
 
@@ -70,6 +80,16 @@ fn World.scratch(edit self, stroke: Stroke, seconds: F64) {
 fn World.smear(edit self, stroke: Stroke, seconds: F64) {
   pieces = stroke.pieces()
   for piece in pieces { @balm.dab(piece.to, seconds / F64(pieces.size)) }
+}
+
+// No spark is poured on top of another, since on balm they'd pile up out of sight.
+fn World.pour(edit self, stroke: Stroke, seconds: F64) {
+  for _ in 0..(pouring_rate * seconds + @rng.float()).floor().to_int_clamped(0, 10) {
+    splash = heading(tau * @rng.float()) * (12.0 * @rng.float().sqrt())
+    place = stroke.from.mix(stroke.to, @rng.float()) + splash
+    if @itch.sparks.any(spark => distance(spark.place, place) < 2.5) { continue }
+    @itch.pour(Spark { place, velocity: point(0, 90), eagerness: @rng.float() })
+  }
 }
 
 fn World.step(edit self, seconds: F64) {
@@ -96,13 +116,15 @@ fn World.drain(edit self, seconds: F64) {
   }
 }
 
-// Once the rain has hold of a spark, it forgets about warmth.
+// Once the rain has hold of a spark, it forgets about warmth. It also clings less, so the
+// pool is teased away a little at a time.
 fn World.urge(self, spark: Spark, center: Point) -> Urge {
   warm = @warmth.urge(spark, @seconds)
   current = @rain.current_at(spark.place)
   dry_wish = warm.pull + restlessness(spark, center, @seconds)
   wish = dry_wish.mix((current.velocity - spark.velocity) * 7.0, current.grip)
-  Urge { pull: wary(wish, spark, @itch.claw), looseness: warm.looseness * (1.0 - current.grip) }
+  looseness = warm.looseness + (0.55 - warm.looseness) * current.grip
+  Urge { pull: wary(wish, spark, @itch.claw), looseness }
 }
 
 // An itch that's left alone never quite lies still, and its stray beads slowly find each other.

@@ -105,16 +105,24 @@ test "rain alone doesn't reach the itch" {
   expect world.itch.sparks.size == 360
 }
 
-test "an itch that's lured into a rivulet all ends up in the puddle" {
-  (seam, from, to) = each(
-    (rain.Seam.left, 250.0, 196.0),
-    (rain.Seam.middle, 395.0, 448.0),
-    (rain.Seam.right, 395.0, 448.0),
-  )
+// What a patient person does: strokes from a spark across the back to the water, and waits. A trail
+// has to stay on the fur, so the way out of an arm is over the shoulder.
+fn World.coax_toward(edit self, seam: rain.Seam) {
+  Point { x, y } = (@itch.sparks.first() else return).place
+  is_in_arm = (x - 320.0).abs() > 150.0 and y < 570.0
+  turn = if is_in_arm { (x.clamp(160.0, 480.0), 390.0) } else { (322.0, y.clamp(300.0, 650.0)) }
+  @drag(:claw, [(x, y), turn, (if seam == :left { 196.0 } else { 450.0 }, 480.0)], 100)
+  @advance(8, none)
+}
+
+test "a few patient strokes toward any rivulet put the whole itch in the puddle" {
+  set_time_limit(3m)
+  seam = each(rain.Seam.all)
   var world = World()
+  if each(false, true) { world.scrub() }
   world.rain.toggle(seam)
-  world.drag(:claw, [(from, 450.0), (to, 460.0)], 80)
-  world.advance(25, none)
+  for _ in 0..10 { world.coax_toward(seam) }
+  world.advance(2, none)
   expect world.itch.runoff.puddle == 360
 }
 
@@ -125,4 +133,47 @@ test "balm in a rivulet dams the itch" {
   world.drag(:claw, [(250.0, 450.0), (196.0, 460.0)], 80)
   world.advance(20, none)
   expect world.itch.sparks.size == 360 and world.sparks_near(470, 740, 130) > 300
+}
+
+test "the jar adds itch on the bear, up to what it can hold, and none on the wall" {
+  var world = World()
+  world.hold(:jar, point(60, 700), 1)
+  expect world.itch.poured == 360
+  world.hold(:jar, point(322, 640), 1)
+  expect 420 < world.itch.poured <= 510
+  world.hold(:jar, point(322, 640), 8)
+  expect world.itch.poured == 800
+}
+
+test "itch that's poured on balm doesn't pile up" {
+  var world = World()
+  world.hold(:balm, point(322, 640), 0.5)
+  world.hold(:jar, point(322, 640), 5)
+  expect world.sparks_near(322, 640, 20) < 70
+}
+
+// A place is given in steps of four units, so it may be anywhere on the stage or beside it.
+type Move = use(Tool, u8, u8) | pull(rain.Seam) | rest
+
+test "whatever is done, the itch stays in the bear and clear of the claw, at a sane speed" (
+  moves: List<Move>,
+) {
+  set_time_limit(3m)
+  var world = World(), from = bear.middle_of_back
+  for move in moves {
+    match move {
+      :use(tool, x, y) => {
+        to = point(F64(x) * 4.0, F64(y) * 4.0)
+        world.advance(frame, Stroke { tool, from, to })
+        from = to
+        if tool == :claw { expect world.sparks_near(to.x, to.y, 26) == 0 }
+      }
+      :pull(seam) => world.rain.toggle(seam)
+      :rest => world.advance(frame, none)
+    }
+
+    expect world.itch.sparks.all(
+      spark => bear.depth.at(spark.place) > 0.0 and spark.velocity.length() < 500.0
+    )
+  }
 }
