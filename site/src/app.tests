@@ -1,4 +1,4 @@
-import test_tabs { css, role, wait }
+import test_tabs { BrowserTab, css, role, wait }
 import ./helpers { color, drag, hue, open_street, point_to, shows_itch, touch }
 
 with test_tabs
@@ -96,15 +96,27 @@ test "pressing the awning parts it there, and Rain shuts every seam" {
   expect hue(tab, 202, 505) == :blue
 }
 
-test "an itch that's lured into the rain leaves the bear, and turns the puddle pink" {
+// How far down the stage the top of the right shoulder is.
+fn shoulder_height(tab: BrowserTab) -> Int {
+  for y in 300..440 by 2 {
+    if color(tab, 470, F64(y)).g > 180 { return y }
+  }
+
+  panic("the shoulder isn't drawn")
+}
+
+test "an itch that's lured into the rain turns the puddle pink, and the shoulders sink" {
   set_time_limit(3m)
   tab = open_street()
   tab.click("Rain")
   wait(5s)
-  expect hue(tab, 580, 945) == :dark
+  expect hue(tab, 580, 935) == :dark and shoulder_height(tab) < 330
   drag(tab, (250.0, 450.0), (196.0, 460.0))
-  wait(12s)
-  expect hue(tab, 580, 945) == :pink and hue(tab, 322, 450) == :dark
+  wait(8s)
+  drag(tab, (290.0, 500.0), (200.0, 540.0))
+  wait(14s)
+  expect hue(tab, 580, 935) == :pink and hue(tab, 322, 450) == :dark
+  expect shoulder_height(tab) > 365
 }
 
 test "More itch pours a new pool where it's pressed" {

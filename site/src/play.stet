@@ -1,10 +1,12 @@
 // The page's state, and all that a person can do to it.
 import ./rules/geometry { Point }
-import ./rules/hand { Hand, Tool }
+import ./rules/hand { Hand, Stroke, Tool }
 import ./rules/world { World }
 import ./rules/rain { seam_at }
+import ./rules/pose { Pose }
 
 pub var world = World()
+pub var pose = Pose {}
 pub var hand = Hand()
 pub live tool = @hand.tool
 pub live is_raining = @world.rain.is_let_in()
@@ -13,8 +15,13 @@ pub live is_raining = @world.rain.is_let_in()
 var holder: Int? = none
 
 pub fn advance(seconds: F64) {
-  stroke = @hand.take_stroke()
+  stroke = @hand.take_stroke().map(shown => on_the_bear(shown))
   @world.advance(seconds, stroke)
+  @pose.follow(@world, seconds, Window.matches_media("(prefers-reduced-motion: reduce)"))
+}
+
+fn on_the_bear(shown: Stroke) -> Stroke {
+  Stroke { ..shown, from: @pose.unbend(shown.from), to: @pose.unbend(shown.to) }
 }
 
 pub fn pick_up(choice: Tool) { @hand.pick_up(choice) }

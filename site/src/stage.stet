@@ -25,7 +25,7 @@ fn animate(canvas: HTMLCanvasElement) {
       scene = Scene(canvas, camera_for(canvas), pixel_ratio())
     }
 
-    scene.paint(play.world, play.hand)
+    scene.paint(play.world, play.pose, play.hand)
   }
 }
 

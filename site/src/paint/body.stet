@@ -4,6 +4,7 @@ import math { tau }
 import ../rules/bear
 import ../rules/geometry { Point, curve, heading, oval, point }
 import ./neon { Pen, fill, orange, fill, honey, rgb, trace, tube, tubes }
+import ../rules/pose { Pose }
 
 const inner_ears: List<List<Point>> = [
   curve([(243, 187), (238, 172), (248, 164), (260, 173)]),
@@ -51,20 +52,20 @@ fn tuft(x: F64, y: F64) -> List<Point> {
 }
 
 // This goes under whatever is inside the bear.
-pub fn paint_coat(pen: Pen, fever: F64) {
-  trace_outline(pen)
+pub fn paint_coat(pen: Pen, pose: Pose, fever: F64) {
+  trace_outline(pen, pose)
   fill(pen, orange, 0.13 * fever)
-  tubes(pen, fur, honey, 2, brightness: 0.14)
-  tubes(pen, inner_ears + pads + creases + [tail], honey, 3.4, brightness: 0.7)
+  tubes(pen, pose.bend_lines(fur), honey, 2, brightness: 0.14)
+  tubes(pen, pose.bend_lines(inner_ears + pads + creases + [tail]), honey, 3.4, brightness: 0.7)
 }
 
-pub fn paint_outline(pen: Pen, fever: F64) {
-  trace_outline(pen)
+pub fn paint_outline(pen: Pen, pose: Pose, fever: F64) {
+  trace_outline(pen, pose)
   tube(pen, honey.mix(orange, fever), 6)
 }
 
-fn trace_outline(pen: Pen) {
+fn trace_outline(pen: Pen, pose: Pose) {
   pen.begin_path()
-  trace(pen, bear.outline)
+  trace(pen, pose.bend_line(bear.outline))
   pen.close_path()
 }

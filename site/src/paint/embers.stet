@@ -3,11 +3,13 @@ import browser
 import ../rules/geometry { Point, point, ramp }
 import ../rules/warmth { Mark }
 import ./neon { Pen, honey, orange, rgb, scatter, stroke, trace }
+import ../rules/pose { Pose }
 
 // Marks that glow about as much as each other are drawn together, in this many batches.
 const shades = 20
 
-pub fn paint(pen: Pen, marks: [Mark], seconds: F64) {
+pub fn paint(pen: Pen, pose: Pose, unbent: [Mark], seconds: F64) {
+  marks = unbent.map(mark => Mark { ..mark, from: pose.bend(mark.from), to: pose.bend(mark.to) })
   var start = 0
   while start < marks.size {
     shade = shade_of(marks[start])

@@ -4,8 +4,9 @@ import ../rules/field { Field }
 import ../rules/itch { Spark }
 import ./contour { shorelines }
 import ./neon { Pen, fill, gloss, pink, rgb, trace_blobs, trace_glint, tube, twinkle, white }
+import ../rules/pose { Pose }
 
-pub fn paint(pen: Pen, sparks: [Spark], seconds: F64) {
+pub fn paint(pen: Pen, pose: Pose, sparks: [Spark], seconds: F64) {
   var thickness = Field(cell: 5)
   for spark in sparks {
     for (index, nearness) in thickness.around(spark.place, 14) {
@@ -13,7 +14,7 @@ pub fn paint(pen: Pen, sparks: [Spark], seconds: F64) {
     }
   }
 
-  shores = shorelines(thickness, 0.66)
+  shores = pose.bend_lines(shorelines(thickness, 0.66))
   trace_blobs(pen, shores)
   fill(pen, rgb(214, 14, 116), 0.9)
   gloss(pen, shores)
@@ -22,7 +23,7 @@ pub fn paint(pen: Pen, sparks: [Spark], seconds: F64) {
 
   pen.begin_path()
   for spark in sparks {
-    trace_glint(pen, spark.place, 1.7 + 4.5 * twinkle(spark.eagerness, seconds))
+    trace_glint(pen, pose.bend(spark.place), 1.7 + 4.5 * twinkle(spark.eagerness, seconds))
   }
 
   fill(pen, pink.mix(white, 0.8), 0.9)

@@ -16,6 +16,7 @@ import ./salve
 import ./awning
 import ./water
 import ./puddle
+import ../rules/pose { Pose }
 
 // The lights have a margin round the stage, so that their halo isn't cut off.
 const lights_corner = point(-80, -60)
@@ -48,9 +49,9 @@ pub fn Scene.new(canvas: HTMLCanvasElement, camera: Camera, pixel_ratio: F64) ->
   }
 }
 
-pub fn Scene.paint(self, world: World, hand: Hand) {
+pub fn Scene.paint(self, world: World, pose: Pose, hand: Hand) {
   @lights.clear()
-  paint_lights(@lights.pen, world)
+  paint_lights(@lights.pen, world, pose)
 
   pen = @screen.pen
   @backdrop.draw_on(pen)
@@ -63,20 +64,19 @@ pub fn Scene.paint(self, world: World, hand: Hand) {
   tools.paint(pen, hand)
 }
 
-fn paint_lights(pen: Pen, world: World) {
-  body.paint_coat(pen, world.warmth.fever())
-  embers.paint(pen, world.warmth.marks, world.seconds)
-  for rivulet in world.rain.rivulets {
-    water.paint_shower(pen, rivulet.course[0], rivulet.opening, world.seconds)
-    water.paint_rivulet(pen, rivulet, world.seconds)
-  }
+fn paint_lights(pen: Pen, world: World, pose: Pose) {
+  World { itch, warmth, balm, rain, seconds, .. } = world
+  awning.paint_trim(pen, rain)
 
-  awning.paint_trim(pen, world.rain)
-  salve.paint(pen, world.balm, () => pool.paint(pen, world.itch.sparks, world.seconds))
-  body.paint_outline(pen, world.warmth.fever())
-  puddle.paint_glints(pen, world.itch.runoff.puddle, world.seconds)
+  body.paint_coat(pen, pose, warmth.fever())
+  embers.paint(pen, pose, warmth.marks, seconds)
+  for rivulet in rain.rivulets { water.paint_rivulet(pen, pose, rivulet, seconds) }
+  salve.paint(pen, pose, balm, () => pool.paint(pen, pose, itch.sparks, seconds))
+  body.paint_outline(pen, pose, warmth.fever())
+
+  puddle.paint_glints(pen, itch.runoff.puddle, seconds)
   puddle.paint_splashes(pen, world.landed, world.drip_phase)
-  puddle.paint_drips(pen, world.itch.runoff, world.drip_phase)
+  puddle.paint_drips(pen, itch.runoff, world.drip_phase)
 }
 
 // Shrinking a picture by halves and growing it back blurs it, far more cheaply than a shadow or a

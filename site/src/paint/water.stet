@@ -4,6 +4,7 @@ import ../rules/geometry { Point, heading, point }
 import ../rules/rain { Rivulet }
 import ./awning
 import ./neon { Pen, blue, fill, scatter, stroke, trace, trace_blobs, trace_dot, white }
+import ../rules/pose { Pose }
 
 // It rains all over the street, except under the awning. `from` and `to` are the window's corners.
 pub fn paint_downpour(pen: Pen, from: Point, to: Point, seconds: F64) {
@@ -31,7 +32,7 @@ pub fn paint_downpour(pen: Pen, from: Point, to: Point, seconds: F64) {
 }
 
 // The rain that falls through a parted seam, and splashes where it lands.
-pub fn paint_shower(pen: Pen, landing: Point, opening: F64, seconds: F64) {
+fn paint_shower(pen: Pen, landing: Point, opening: F64, seconds: F64) {
   if opening == 0.0 { return }
   pen.begin_path()
   for i in 0..(landing.y / 14.0).to_int_clamped(0, 40) {
@@ -50,8 +51,14 @@ pub fn paint_shower(pen: Pen, landing: Point, opening: F64, seconds: F64) {
   stroke(pen, blue.mix(white, 0.25), 0.85 * opening, 1.8)
 }
 
-pub fn paint_rivulet(pen: Pen, rivulet: Rivulet, seconds: F64) {
-  course = rivulet.course
+pub fn paint_rivulet(pen: Pen, pose: Pose, rivulet: Rivulet, seconds: F64) {
+  course = pose.bend_line(rivulet.course)
+  paint_shower(pen, course[0], rivulet.opening, seconds)
+  paint_stream(pen, course, rivulet, seconds)
+  paint_streaks(pen, course, rivulet, seconds)
+}
+
+fn paint_stream(pen: Pen, course: [Point], rivulet: Rivulet, seconds: F64) {
   var left_bank = List<Point>(), right_bank = List<Point>()
   for node, place in course {
     along = course[min(node + 1, course.size - 1)] - course[max(node - 1, 0)]
@@ -63,8 +70,10 @@ pub fn paint_rivulet(pen: Pen, rivulet: Rivulet, seconds: F64) {
 
   trace_blobs(pen, [left_bank + right_bank.reversed()])
   fill(pen, blue, 0.7)
+}
 
-  // Streaks of light slide downstream.
+// Streaks of light slide downstream.
+fn paint_streaks(pen: Pen, course: [Point], rivulet: Rivulet, seconds: F64) {
   pen.begin_path()
   for i in 0..18 {
     traveled =

@@ -5,7 +5,8 @@ import ./geometry { Point, point, sunflower_seed, zero }
 import ./runoff { Drop, Runoff }
 import ./balm { Balm }
 
-pub const claw_radius = 26.0
+// This leaves room for the talons, and for the liquid that's drawn around a spark.
+pub const claw_radius = 32.0
 
 // The most sparks that the bear has room for. The puddle has no limit.
 pub const capacity = 800

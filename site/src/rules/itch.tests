@@ -12,9 +12,9 @@ test "itch can't be poured outside the bear, or past what it has room for" {
 }
 
 test "a spark under the claw slips to its rim, and one beyond it stays" {
-  var itch = itch_at([point(310, 450), point(300, 480)])
+  var itch = itch_at([point(310, 450), point(300, 483)])
   itch.dodge(point(300, 450))
-  expect itch.sparks.map(spark => spark.place) == [point(326.5, 450), point(300, 480)]
+  expect itch.sparks.map(spark => spark.place) == [point(332.5, 450), point(300, 483)]
 }
 
 test "a spark that's cornered anywhere along the outline gets out, and doesn't go far" {
@@ -24,7 +24,7 @@ test "a spark that's cornered anywhere along the outline gets out, and doesn't g
       if not bear.holds(place) { continue }
       for claw in [place, edge, edge.mix(place, 3.0)] {
         escape = way_out(place, claw)
-        expect distance(escape, claw) >= 26.0 and distance(escape, place) < 56.0
+        expect distance(escape, claw) >= 32.0 and distance(escape, place) < 2.0 * 32.0 + 4.0
       }
     }
   }

@@ -139,5 +139,5 @@ fn restlessness(spark: Spark, center: Point, seconds: F64) -> Point {
 fn wary(wish: Point, spark: Spark, claw: Point?) -> Point {
   away = spark.place - (claw else return wish)
   gap = away.length()
-  wish * ramp(gap, 36, 80) + away.normalize_or_zero() * (2000.0 * ramp(gap, 50, 22))
+  wish * ramp(gap, 40, 84) + away.normalize_or_zero() * (2000.0 * ramp(gap, 56, 28))
 }

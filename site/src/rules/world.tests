@@ -28,7 +28,7 @@ test "an itch that's left alone stays in one pool on the back" {
 test "the itch slips aside from a claw at any speed" {
   var world = World()
   world.drag(:claw, [(200.0, 450.0), (322.0, 450.0)], each(150.0, 9000.0))
-  expect world.sparks_near(322, 450, 26) == 0 and world.itch.sparks.size == 360
+  expect world.sparks_near(322, 450, 32) == 0 and world.itch.sparks.size == 360
 }
 
 test "once the claw has gone, the itch creeps back to the scratch and spreads along it" {
@@ -166,7 +166,7 @@ test "whatever is done, the itch stays in the bear and clear of the claw, at a s
         to = point(F64(x) * 4.0, F64(y) * 4.0)
         world.advance(frame, Stroke { tool, from, to })
         from = to
-        if tool == :claw { expect world.sparks_near(to.x, to.y, 26) == 0 }
+        if tool == :claw { expect world.sparks_near(to.x, to.y, 32) == 0 }
       }
       :pull(seam) => world.rain.toggle(seam)
       :rest => world.advance(frame, none)
