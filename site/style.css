@@ -16,6 +16,9 @@
 body { background: #090716 }
 
 main {
+  /* These are a unit of the stage, and how far down the window its middle is. */
+  --unit: min(100vw / 640, (100dvh - 188px) / 1000);
+  --middle: calc(50dvh - 38px);
   position: fixed;
   inset: 0;
   color: #e6defa;
@@ -53,6 +56,26 @@ h1 svg {
 }
 
 h1 .arrow { stroke: #ffe2a8 }
+
+/* The bear's speech bubble points at its muzzle. */
+.remark {
+  position: absolute;
+  right: calc(50% + 142 * var(--unit));
+  bottom: calc(100% - var(--middle) + 262 * var(--unit));
+  max-width: max(108px, 176 * var(--unit));
+  margin: 0;
+  padding: 0.45em 0.7em;
+  border: 1.5px solid #ffdf9f;
+  border-radius: 1.1em 1.1em 0.15em;
+  background: #0b091ad0;
+  box-shadow: 0 0 12px -2px var(--honey), inset 0 0 10px -4px var(--honey);
+  color: #ffeecb;
+  font-size: max(12px, 19 * var(--unit));
+  font-style: italic;
+  line-height: 1.25;
+  text-align: center;
+  pointer-events: none;
+}
 
 aside {
   position: absolute;
@@ -107,7 +130,7 @@ aside button { pointer-events: auto }
 
 @media (min-aspect-ratio: 5/4) {
   /* The stage is 64% as wide as the window is high, and this is what's left on each side. */
-  main { --wing: calc(50vw - 32dvh) }
+  main { --wing: calc(50vw - 32dvh); --unit: 0.1dvh; --middle: 50dvh }
 
   main > header { inset: 20% auto auto 0; width: var(--wing); height: auto }
   h1 { flex-direction: column; align-items: start; gap: 1.4vh; rotate: -4deg }

@@ -117,6 +117,8 @@ test "an itch that's lured into the rain turns the puddle pink, and the shoulder
   wait(14s)
   expect hue(tab, 580, 935) == :pink and hue(tab, 322, 450) == :dark
   expect shoulder_height(tab) > 365
+  expect tab.texts(role(:status)) == ["Ahhh. That's the spot."]
+  expect tab.name_of(css("canvas")).ends_with("All of the itch has run off into the puddle.")
 }
 
 test "More itch pours a new pool where it's pressed" {
@@ -126,4 +128,17 @@ test "More itch pours a new pool where it's pressed" {
   expect not shows_itch(tab, 220, 740)
   drag(tab, (230.0, 720.0), (230.0, 720.0))
   expect shows_itch(tab, 220, 740)
+}
+
+test "the bear gives directions, and then a hint for each next step" {
+  set_time_limit(3m)
+  tab = open_street()
+  expect tab.texts(role(:status)) == ["I have this itch. Would you mind?"]
+  drag(tab, (420.0, 420.0), (420.0, 480.0))
+  expect tab.texts(role(:status)) == ["A little to the left…"]
+  wait(1s)
+  expect tab.texts(role(:status)) == ["Still there. Some rain might help."]
+  tab.click("Rain")
+  wait(1s)
+  expect tab.texts(role(:status)) == ["Lead it to the water. Slowly, now."]
 }

@@ -4,12 +4,21 @@ import ./rules/hand { Hand, Stroke, Tool }
 import ./rules/world { World }
 import ./rules/rain { seam_at }
 import ./rules/pose { Pose }
+import ./rules/mood
+import ./paint/face { Face }
 
 pub var world = World()
 pub var pose = Pose {}
+pub var face = Face {}
+pub var reaction = mood.greeting
 pub var hand = Hand()
 pub live tool = @hand.tool
 pub live is_raining = @world.rain.is_let_in()
+pub live description = mood.describe(@world.itch)
+
+// Each remark stays for at least this many seconds, so that it can be read.
+const shortest_remark = 0.9
+var reacted_at = 0.0
 
 // The id of the pointer that's pressed. Any other is ignored until that one lets go.
 var holder: Int? = none
@@ -18,6 +27,14 @@ pub fn advance(seconds: F64) {
   stroke = @hand.take_stroke().map(shown => on_the_bear(shown))
   @world.advance(seconds, stroke)
   @pose.follow(@world, seconds, Window.matches_media("(prefers-reduced-motion: reduce)"))
+  react(mood.react(@world, stroke))
+  @face.follow(@reaction.mood, @hand.place else @world.itch.center(), seconds)
+}
+
+fn react(latest: mood.Reaction) {
+  if latest == @reaction or @world.seconds < @reacted_at + shortest_remark { return }
+  @reaction = latest
+  @reacted_at = @world.seconds
 }
 
 fn on_the_bear(shown: Stroke) -> Stroke {

@@ -25,7 +25,7 @@ fn animate(canvas: HTMLCanvasElement) {
       scene = Scene(canvas, camera_for(canvas), pixel_ratio())
     }
 
-    scene.paint(play.world, play.pose, play.hand)
+    scene.paint(play.world, play.pose, play.face, play.hand)
   }
 }
 
@@ -36,7 +36,7 @@ fn place_of(event: PointerEvent) -> Point {
 pub view Stage() {
   <canvas
     role="img"
-    aria-label="A neon bear above a wet street"
+    aria-label="A neon bear above a wet street. {play.description}"
     on.mount={await animate(element)}
     on.pointerdown={if event.button == 0 { play.press(event.id, place_of(event)) }}
     on.pointermove={play.move(event.id, place_of(event))}

@@ -15,8 +15,8 @@ pub fn paint(pen: Pen, pose: Pose, balm: Balm, paint_contents: fn()) {
   if shores.is_empty() { return }
 
   trace_blobs(pen, shores)
-  fill(pen, green, 0.07)
-  tube(pen, green, 2.6)
+  fill(pen, green, 0.16)
+  tube(pen, green, 4)
   gloss(pen, shores)
   paint_bubbles(pen, pose, balm, is_melting: false)
   paint_bubbles(pen, pose, balm, is_melting: true)

@@ -17,6 +17,7 @@ import ./awning
 import ./water
 import ./puddle
 import ../rules/pose { Pose }
+import ./face { Face }
 
 // The lights have a margin round the stage, so that their halo isn't cut off.
 const lights_corner = point(-80, -60)
@@ -49,9 +50,9 @@ pub fn Scene.new(canvas: HTMLCanvasElement, camera: Camera, pixel_ratio: F64) ->
   }
 }
 
-pub fn Scene.paint(self, world: World, pose: Pose, hand: Hand) {
+pub fn Scene.paint(self, world: World, pose: Pose, look: Face, hand: Hand) {
   @lights.clear()
-  paint_lights(@lights.pen, world, pose)
+  paint_lights(@lights.pen, world, pose, look)
 
   pen = @screen.pen
   @backdrop.draw_on(pen)
@@ -64,7 +65,7 @@ pub fn Scene.paint(self, world: World, pose: Pose, hand: Hand) {
   tools.paint(pen, hand)
 }
 
-fn paint_lights(pen: Pen, world: World, pose: Pose) {
+fn paint_lights(pen: Pen, world: World, pose: Pose, look: Face) {
   World { itch, warmth, balm, rain, seconds, .. } = world
   awning.paint_trim(pen, rain)
 
@@ -73,6 +74,7 @@ fn paint_lights(pen: Pen, world: World, pose: Pose) {
   for rivulet in rain.rivulets { water.paint_rivulet(pen, pose, rivulet, seconds) }
   salve.paint(pen, pose, balm, () => pool.paint(pen, pose, itch.sparks, seconds))
   body.paint_outline(pen, pose, warmth.fever())
+  face.paint(pen, pose, look, seconds)
 
   puddle.paint_glints(pen, itch.runoff.puddle, seconds)
   puddle.paint_splashes(pen, world.landed, world.drip_phase)

@@ -23,6 +23,8 @@ pub fn Balm.new() -> Balm { Balm {} }
 
 pub fn Balm.holds(self, place: Point) -> Bool { @thickness.at(place) > sticky_thickness }
 
+pub fn Balm.is_melting(self) -> Bool { @thaw.values.any(seconds => seconds > 0.0) }
+
 // A dab spreads for as long as it's pressed, and thins to nothing at the outline.
 pub fn Balm.dab(edit self, place: Point, seconds: F64) {
   for (index, nearness) in @thickness.around(place, 96) {
