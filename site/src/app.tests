@@ -142,3 +142,22 @@ test "the bear gives directions, and then a hint for each next step" {
   wait(1s)
   expect tab.texts(role(:status)) == ["Lead it to the water. Slowly, now."]
 }
+
+test "frantic scrubbing sends the itch all over the bear" {
+  set_time_limit(3m)
+  tab = open_street()
+
+  // A screen can have more frames than the pointer has moves, so in some frames the claw is still.
+  tab.set_frame_rate(20)
+  point_to(tab, 240, 420)
+  tab.pointer_down()
+  for i in 0..36 {
+    if i % 2 == 0 { point_to(tab, 400, 500) } else { point_to(tab, 240, 420) }
+    wait(100ms)
+  }
+
+  tab.pointer_up()
+  wait(2s)
+  expect tab.texts(role(:status)) == ["Now it's everywhere!"]
+  expect tab.name_of(css("canvas")).ends_with("The itch is all over it.")
+}

@@ -24,8 +24,8 @@ pub type Warmth {
   grain_across: Field = Field(),
   grain_down: Field = Field(),
   pub readonly marks: List<Mark> = [],
-  // From 0 to 1, this is how hurried the last few moments of scratching were.
-  haste: F64 = 0.0,
+  // The claw's speed, averaged over the last few moments, since a pointer's moves come in bursts.
+  pace: F64 = 0.0,
   // Haste that goes on builds this up, until the whole bear is hot.
   irritation: F64 = 0.0,
   // Where the next mark begins, while the claw is on the fur.
@@ -40,10 +40,10 @@ pub fn Warmth.fever(self) -> F64 { ramp(@irritation, 0.25, 1.25) }
 pub fn Warmth.at(self, place: Point) -> F64 { @heat.at(place) + @fever() }
 
 pub fn Warmth.scratch(edit self, stroke: Stroke, seconds: F64) {
-  if seconds <= 0.0 { return }
-  @haste += (ramp(stroke.length() / seconds, 400, 1200) - @haste) * min(1.0, seconds * 8.0)
+  memory = 0.2
+  @pace = (@pace + stroke.length() / memory) / (1.0 + seconds / memory)
   if bear.holds(stroke.to) {
-    @irritation = min(hottest, @irritation + 0.5 * @haste * seconds)
+    @irritation = min(hottest, @irritation + 0.5 * @haste() * seconds)
   }
 
   pieces = stroke.pieces()
@@ -60,12 +60,14 @@ pub fn Warmth.scratch(edit self, stroke: Stroke, seconds: F64) {
 
 pub fn Warmth.lift_claw(edit self) {
   @mark_start = none
-  @haste = 0.0
+  @pace = 0.0
 }
+
+fn Warmth.haste(self) -> F64 { ramp(@pace, 330, 950) }
 
 // A hasty claw throws its heat much wider than a slow one.
 fn Warmth.warm(edit self, piece: Stroke, seconds: F64) {
-  radius = 32.0 + 50.0 * @haste
+  radius = 32.0 + 50.0 * @haste()
   dose = 0.42 * piece.length() / radius + 0.4 * seconds
   for (index, nearness) in @heat.around(piece.to, radius) {
     @heat.values[index] = min(hottest, @heat.values[index] + dose * nearness)
@@ -81,7 +83,7 @@ fn Warmth.warm(edit self, piece: Stroke, seconds: F64) {
 }
 
 fn Warmth.comb(edit self, piece: Stroke) {
-  lie = (piece.to - piece.from).normalize_or_zero() * (1.0 - @haste)
+  lie = (piece.to - piece.from).normalize_or_zero() * (1.0 - @haste())
   firmness = min(1.0, piece.length() / 14.0)
   for (index, nearness) in @grain_across.around(piece.to, 56) {
     @grain_across.values[index] += (lie.x - @grain_across.values[index]) * firmness * nearness

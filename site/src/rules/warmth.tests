@@ -13,7 +13,7 @@ test "a scratch is warm along its length, and cools away" {
 }
 
 test "a hasty scratch is wider, and lays no trail" {
-  warmth = scratched(point(220, 560), point(420, 560), 0.15)
+  warmth = scratched(point(220, 560), point(420, 560), 0.01)
   expect warmth.heat.at(point(320, 610)) > 0.05
   expect warmth.grain_across.at(point(320, 560)) == 0.0
 }
