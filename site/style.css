@@ -27,11 +27,12 @@ main {
 }
 
 canvas { display: block; width: 100%; height: 100%; cursor: none; touch-action: none }
+canvas:focus-visible { outline-offset: -2px }
 
 /* camera.stet leaves room for the title and the controls, so its sizes have to match these. */
 main > header {
   position: absolute;
-  inset: 0 0 auto;
+  inset: 0 84px auto 6px;
   height: 56px;
   display: grid;
   place-content: center;
@@ -47,7 +48,7 @@ h1 {
 
 h1 svg {
   width: auto;
-  height: min(32px, 6.4vw);
+  height: min(32px, 5.2vw);
   fill: none;
   stroke: #ffd3ea;
   stroke-width: 3.6;
@@ -61,10 +62,10 @@ h1 .arrow { stroke: #ffe2a8 }
 .remark {
   position: absolute;
   right: calc(50% + 142 * var(--unit));
-  bottom: calc(100% - var(--middle) + 262 * var(--unit));
-  max-width: max(108px, 176 * var(--unit));
+  top: calc(var(--middle) - 342 * var(--unit));
+  max-width: min(11em, 50% - 142 * var(--unit) - 6px);
   margin: 0;
-  padding: 0.45em 0.7em;
+  padding: 0.45em 0.55em;
   border: 1.5px solid #ffdf9f;
   border-radius: 1.1em 1.1em 0.15em;
   background: #0b091ad0;
@@ -91,7 +92,7 @@ aside {
 
 aside button { pointer-events: auto }
 
-.tools { display: flex; gap: 10px; width: min(100%, 420px) }
+.tools { display: flex; gap: min(10px, 2vw); width: min(100%, 420px) }
 
 /* Each button is a little neon sign, which is lit while it's in use. */
 .tools button {
@@ -105,8 +106,9 @@ aside button { pointer-events: auto }
   border-radius: var(--radius);
   background: #0b091acc;
   color: color-mix(in srgb, var(--glow) 75%, #cfc8e6);
+  font-size: min(14px, 3.3vw);
   font-weight: 600;
-  letter-spacing: 0.04em;
+  white-space: nowrap;
   cursor: pointer;
   transition: border-color 0.2s, box-shadow 0.2s, color 0.2s;
 }
@@ -128,16 +130,29 @@ aside button { pointer-events: auto }
 
 .advice { margin: 0; color: #bfb5de; font-size: 14px; line-height: 1.35; text-align: center }
 
+.extras { position: absolute; top: 8px; right: 8px; display: flex }
+.extras button { color: var(--violet) }
+.extras svg { width: 22px; height: 22px }
+
+dialog {
+  border: 1.5px solid var(--violet);
+  background: #0f0b24;
+  box-shadow: 0 0 40px -10px var(--violet);
+}
+
+dialog p { color: inherit }
+dialog b { color: var(--glow); text-shadow: 0 0 12px var(--glow) }
+
 @media (min-aspect-ratio: 5/4) {
   /* The stage is 64% as wide as the window is high, and this is what's left on each side. */
   main { --wing: calc(50vw - 32dvh); --unit: 0.1dvh; --middle: 50dvh }
 
-  main > header { inset: 20% auto auto 0; width: var(--wing); height: auto }
+  main > header { inset: 27% auto auto 0; width: var(--wing); height: auto }
   h1 { flex-direction: column; align-items: start; gap: 1.4vh; rotate: -4deg }
   h1 svg { height: min(7.5vh, var(--wing) / 6) }
 
   aside {
-    inset: 22% 0 auto auto;
+    inset: 25% 0 auto auto;
     width: calc(var(--wing) - 4vh);
     height: auto;
     flex-direction: column;

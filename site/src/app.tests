@@ -161,3 +161,35 @@ test "frantic scrubbing sends the itch all over the bear" {
   expect tab.texts(role(:status)) == ["Now it's everywhere!"]
   expect tab.name_of(css("canvas")).ends_with("The itch is all over it.")
 }
+
+test "the title, the speech and the buttons stay in the window and clear of each other" {
+  set_time_limit(3m)
+  (width, height) = each((320, 568), (390, 800), (844, 390), (1000, 800))
+  tab = open_street()
+  tab.resize(width, height)
+  boxes = tab.bounding_boxes(css("h1, .remark, .advice, button"))
+  for i, box in boxes {
+    expect box.x >= 0.0 and box.x + box.width <= F64(width)
+    expect box.y >= 0.0 and box.y + box.height <= F64(height)
+    expect not boxes[..i].any(other => other.overlaps(box))
+  }
+}
+
+test "sound is off until it's asked for, and the page plays on with it" {
+  set_time_limit(3m)
+  tab = open_street()
+  expect tab.attribute("Sound", "aria-pressed") == "false"
+  tab.click("Sound")
+  tab.click("Rain")
+  drag(tab, (250.0, 450.0), (196.0, 460.0))
+  wait(9s)
+  expect tab.texts(role(:status)) == ["Ohh, there it goes."]
+  expect tab.attribute("Sound", "aria-pressed") == "true"
+  tab.click("Sound")
+  expect tab.attribute("Sound", "aria-pressed") == "false"
+}
+
+test "random use never breaks the page" {
+  set_time_limit(3m)
+  open_street().run_random_steps(30)
+}

@@ -2,6 +2,8 @@
 import icons { Icon }
 import ./play
 import ./rules/hand { Tool }
+import ./help
+import ./sound
 
 table label(tool: Tool) -> Str {
   :claw => "Claw"
@@ -10,7 +12,7 @@ table label(tool: Tool) -> Str {
 }
 
 table advice(tool: Tool) -> Str {
-  :claw => "Stroke slowly, and the itch follows your warm trail. Scrub, and it runs wild."
+  :claw => "Drag slowly, and the itch follows your warm trail. Scrub, and it runs wild."
   :balm => "Dab it on to hold the itch fast. A scratch melts it loose again."
   :jar  => "Press on the bear to pour in more. It won't thank you."
 }
@@ -43,4 +45,17 @@ pub view Controls() {
     </div>
     <p class="advice">{advice(play.tool)}</p>
   </aside>
+  <div class="extras">
+    <button
+      class="ghost icon"
+      aria-label="Sound"
+      aria-pressed={sound.is_on}
+      on.click={sound.toggle()}
+    >
+      <Icon name={if sound.is_on { icons.volume_2 } else { icons.volume_x }}/>
+    </button>
+    <button class="ghost icon" aria-label="Help" on.click={help.open()}>
+      <Icon name={icons.circle_question_mark}/>
+    </button>
+  </div>
 }

@@ -4,6 +4,8 @@ import ./camera { Camera }
 import ./paint/scene { Scene }
 import ./play
 import ./rules/geometry { Point, point }
+import ./keyboard
+import ./sound
 
 fn camera_for(canvas: HTMLCanvasElement) -> Camera {
   Camera(F64(max(1, canvas.client_width)), F64(max(1, canvas.client_height)))
@@ -19,8 +21,12 @@ fn animate(canvas: HTMLCanvasElement) {
     now = await Window.next_frame()
 
     // A hidden tab gets no frames, so a long gap counts as a short one.
-    play.advance((now - last_frame).clamp(1.0, 100.0) / 1000.0)
+    seconds = (now - last_frame).clamp(1.0, 100.0) / 1000.0
     last_frame = now
+    keyboard.steer(seconds)
+    play.advance(seconds)
+    sound.follow(play.world)
+
     if scene.camera != camera_for(canvas) or scene.pixel_ratio != pixel_ratio() {
       scene = Scene(canvas, camera_for(canvas), pixel_ratio())
     }
@@ -35,6 +41,8 @@ fn place_of(event: PointerEvent) -> Point {
 
 pub view Stage() {
   <canvas
+    id="stage"
+    tabindex="0"
     role="img"
     aria-label="A neon bear above a wet street. {play.description}"
     on.mount={await animate(element)}
@@ -43,5 +51,7 @@ pub view Stage() {
     on.pointerup={play.release(event.id)}
     on.pointercancel={play.leave(event.id)}
     on.pointerleave={play.leave(event.id)}
+    on.keydown={if event.key == " " and not event.repeat { keyboard.press() }}
+    on.blur={keyboard.let_go()}
   ></canvas>
 }

@@ -19,7 +19,7 @@ pub fn paint(pen: Pen, from: Point, to: Point) {
   pen.global_composite_operation = :lighter
   glow(pen, point(320, 480), point(620, 560), violet, 0.07)
   glow(pen, point(250, 850), point(300, 30), honey, 0.2)
-  glow(pen, point(-250, 330), point(400, 380), pink, 0.12)
+  glow(pen, point(-250, 390), point(400, 380), pink, 0.12)
   glow(pen, point(-250, 930), point(170, 130), pink, 0.16)
   glow(pen, point(890, 930), point(150, 130), blue, 0.12)
 }

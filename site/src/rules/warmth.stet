@@ -63,6 +63,11 @@ pub fn Warmth.lift_claw(edit self) {
   @pace = 0.0
 }
 
+// From 0 to 1, this is how hard the claw is rubbing the fur.
+pub fn Warmth.friction(self) -> F64 {
+  if @mark_start is none { 0.0 } else { min(1.0, @pace / 900.0).sqrt() }
+}
+
 fn Warmth.haste(self) -> F64 { ramp(@pace, 330, 950) }
 
 // A hasty claw throws its heat much wider than a slow one.

@@ -1,0 +1,60 @@
+// The shortcuts, and the dialog that explains the page.
+import widgets/dialog
+import widgets/shortcuts { Command }
+import ./play
+import ./rules/hand { Tool }
+
+type Action = pick_up(Tool) | work_awning | explain
+
+const commands: List<Command<Action>> = [
+  Command { id: :pick_up(:claw), label: "Claw", keys: "c" },
+  Command { id: :pick_up(:balm), label: "Balm", keys: "b" },
+  Command { id: :pick_up(:jar), label: "More itch", keys: "m" },
+  Command { id: :work_awning, label: "Rain", keys: "r" },
+  Command { id: :explain, label: "Help", keys: "?" },
+]
+
+var listener = shortcuts.Listener()
+var is_open = false
+
+pub fn open() { @is_open = true }
+
+pub fn run_shortcut(event: KeyEvent) {
+  if event.repeat { return }
+  match @listener.press(event, commands) else return {
+    :pick_up(tool) => play.pick_up(tool)
+    :work_awning => play.work_awning()
+    :explain => open()
+  }
+}
+
+pub view Help() {
+  if @is_open {
+    <dialog.Dialog aria-label="How to help a bear" on.close={@is_open = false}>
+      <h2>"How to help a bear"</h2>
+      <p>
+        <b class="tool-claw">"The claw"</b>
+        " never catches the itch, but the itch loves a warm scratch. Start beside it, and lay a slow trail."
+      </p>
+      <p>
+        <b class="tool-rain">"Rain"</b>
+        " comes in wherever you pull one of the awning's three rings. Lure the itch into a rivulet, and it runs off the bear's toe."
+      </p>
+      <p>
+        <b class="tool-balm">"Balm"</b>" holds the itch fast, until heat melts the whole patch."
+      </p>
+      <p>
+        <b class="tool-jar">"Itch"</b>
+        " is never lost, so whatever leaves the bear glows in the puddle. There's no hurry, and you can always pour more."
+      </p>
+      <details>
+        <summary>"With a keyboard"</summary>
+        <p>"Move with the arrow keys, and hold Space to press. Shift hurries."</p>
+        <shortcuts.Sheet commands={commands}/>
+      </details>
+      <footer>
+        <button class="primary" autofocus on.click={@is_open = false}>"Back to the bear"</button>
+      </footer>
+    </dialog.Dialog>
+  }
+}
