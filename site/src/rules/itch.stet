@@ -31,11 +31,15 @@ pub type Itch {
 
 pub fn Itch.new() -> Itch { Itch {} }
 
-pub fn touches(claw: Point?, place: Point) -> Bool {
+fn touches(claw: Point?, place: Point) -> Bool {
+  claim if claw is some(tip) {
+    result == ((place - tip).length_squared() < claw_radius * claw_radius)
+  }
+
   tip = claw else return false
   across = place.x - tip.x
   down = place.y - tip.y
-  down.abs() < claw_radius and across * across + down * down < claw_radius * claw_radius
+  across * across + down * down < claw_radius * claw_radius
 }
 
 fn is_free(claw: Point?, place: Point) -> Bool { bear.holds(place) and not touches(claw, place) }

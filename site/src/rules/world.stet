@@ -93,6 +93,16 @@ fn World.pour(edit self, stroke: Stroke, seconds: F64) {
 }
 
 fn World.step(edit self, seconds: F64) {
+  // Nothing leaves a bear whose toe is dry.
+  claim @rain.reaches_toe() or @itch.sparks.size == old @itch.sparks.size
+
+  // Neither warmth nor rain can shift a spark from balm that hasn't melted.
+  claim every held in old @itch.sparks {
+    if @balm.holds(held.place) {
+      any spark in @itch.sparks { identical(spark.place, held.place) }
+    }
+  }
+
   @seconds += seconds
   if @itch.claw is none { @warmth.lift_claw() }
   @warmth.cool(seconds)
