@@ -51,6 +51,7 @@ pub view Stage() {
     on.pointerup={play.release(event.id)}
     on.pointercancel={play.leave(event.id)}
     on.pointerleave={play.leave(event.id)}
+    on.contextmenu={event.prevent_default()}
     on.keydown={if event.key == " " and not event.repeat { keyboard.press() }}
     on.blur={keyboard.let_go()}
   ></canvas>

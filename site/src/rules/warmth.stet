@@ -97,12 +97,29 @@ fn Warmth.comb(edit self, piece: Stroke) {
 }
 
 fn Warmth.mark(edit self, piece: Stroke) {
-  from = @mark_start else piece.from
+  // The claw may have been lifted and put down elsewhere between two frames.
+  from = match @mark_start {
+    some(start) if distance(start, piece.from) < 12.0 => start
+    else => piece.from
+  }
+
   @mark_start = from
-  if distance(from, piece.to) < 7.0 { return }
+  if distance(from, piece.to) >= 7.0 {
+    @add_mark(Mark { from, to: piece.to })
+    @mark_start = piece.to
+  } else if piece.from == piece.to and not @is_freshly_marked(piece.to) {
+    // A claw that only rests still warms the fur, so it leaves its print.
+    @add_mark(Mark { from: piece.to - point(0, 3), to: piece.to + point(0, 3) })
+  }
+}
+
+fn Warmth.is_freshly_marked(self, place: Point) -> Bool {
+  @marks.last() is some(last) and last.glow > 0.85 and distance(last.to, place) < 12.0
+}
+
+fn Warmth.add_mark(edit self, mark: Mark) {
   if @marks.size >= most_marks { _ = @marks.remove(0) }
-  @marks.push(Mark { from, to: piece.to })
-  @mark_start = piece.to
+  @marks.push(mark)
 }
 
 pub fn Warmth.cool(edit self, seconds: F64) {

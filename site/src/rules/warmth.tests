@@ -25,7 +25,14 @@ test "scratching the wall leaves nothing" {
 
 test "two scratches aren't joined by a mark" {
   var warmth = scratched(point(220, 560), point(260, 560), 1)
-  warmth.lift_claw()
+  if each(true, false) { warmth.lift_claw() }
   warmth.scratch(Stroke { tool: :claw, from: point(400, 400), to: point(400, 440) }, 1)
   expect warmth.marks.all(mark => distance(mark.from, mark.to) < 11.0)
+}
+
+test "a claw that only rests leaves one print" {
+  place = point(220, 560)
+  var warmth = scratched(place, place, 0.02)
+  warmth.scratch(Stroke { tool: :claw, from: place, to: place }, 0.02)
+  expect warmth.marks.size == 1
 }
