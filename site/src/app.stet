@@ -1,9 +1,9 @@
-import ./stage { Stage }
-import ./title { Title }
 import ./controls { Controls }
-import ./play
 import ./help { Help }
 import ./keyboard
+import ./play
+import ./stage { Stage }
+import ./title { Title }
 
 view Page() {
   <main

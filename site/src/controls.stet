@@ -1,8 +1,8 @@
 // The buttons beside the stage.
 import icons { Icon }
+import ./help
 import ./play
 import ./rules/hand { Tool }
-import ./help
 import ./sound
 
 table label(tool: Tool) -> Str {

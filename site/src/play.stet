@@ -1,11 +1,11 @@
 // The page's state, and all that a person can do to it.
+import ./paint/face { Face }
 import ./rules/geometry { Point }
 import ./rules/hand { Hand, Stroke, Tool }
-import ./rules/world { World }
-import ./rules/rain { seam_at }
-import ./rules/pose { Pose }
 import ./rules/mood
-import ./paint/face { Face }
+import ./rules/pose { Pose }
+import ./rules/rain { seam_at }
+import ./rules/world { World }
 
 pub var world = World()
 pub var pose = Pose {}

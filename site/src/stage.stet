@@ -1,10 +1,10 @@
 // The canvas, and the loop that keeps it moving.
 import browser
 import ./camera { Camera }
+import ./keyboard
 import ./paint/scene { Scene }
 import ./play
 import ./rules/geometry { Point, point }
-import ./keyboard
 import ./sound
 
 fn camera_for(canvas: HTMLCanvasElement) -> Camera {

@@ -3,8 +3,8 @@ import browser
 import math { tau }
 import ../rules/bear
 import ../rules/geometry { Point, curve, heading, oval, point }
-import ./neon { Pen, fill, orange, fill, honey, rgb, trace, tube, tubes }
 import ../rules/pose { Pose }
+import ./neon { Pen, fill, honey, orange, rgb, trace, tube, tubes }
 
 const inner_ears: List<List<Point>> = [
   curve([(243, 187), (238, 172), (248, 164), (260, 173)]),

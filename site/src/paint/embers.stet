@@ -1,9 +1,9 @@
 // Scratches, which smoulder from yellow down to a dull red.
 import browser
 import ../rules/geometry { Point, point, ramp }
+import ../rules/pose { Pose }
 import ../rules/warmth { Mark }
 import ./neon { Pen, honey, orange, rgb, scatter, stroke, trace }
-import ../rules/pose { Pose }
 
 // Marks that glow about as much as each other are drawn together, in this many batches.
 const shades = 20

@@ -2,9 +2,9 @@
 import browser
 import ../rules/field { Field }
 import ../rules/itch { Spark }
+import ../rules/pose { Pose }
 import ./contour { shorelines }
 import ./neon { Pen, fill, gloss, pink, rgb, trace_blobs, trace_glint, tube, twinkle, white }
-import ../rules/pose { Pose }
 
 pub fn paint(pen: Pen, pose: Pose, sparks: [Spark], seconds: F64) {
   var thickness = Field(cell: 5)

@@ -2,9 +2,9 @@
 import browser
 import ../rules/balm { Balm, sticky_thickness }
 import ../rules/geometry { point }
+import ../rules/pose { Pose }
 import ./contour { shorelines }
 import ./neon { Pen, fill, gloss, green, honey, scatter, stroke, trace_blobs, trace_dot, tube }
-import ../rules/pose { Pose }
 
 // `paint_contents` draws whatever is set in the jelly.
 pub fn paint(pen: Pen, pose: Pose, balm: Balm, paint_contents: fn()) {

@@ -3,21 +3,21 @@
 import browser
 import ../camera { Camera }
 import ../rules/geometry { point, stage_height, stage_width }
+import ../rules/hand { Hand }
+import ../rules/pose { Pose }
+import ../rules/world { World }
+import ./awning
 import ./body
+import ./embers
+import ./face { Face }
 import ./layer { Layer }
 import ./neon { Pen }
-import ./street
-import ../rules/world { World }
 import ./pool
-import ../rules/hand { Hand }
-import ./tools
-import ./embers
-import ./salve
-import ./awning
-import ./water
 import ./puddle
-import ../rules/pose { Pose }
-import ./face { Face }
+import ./salve
+import ./street
+import ./tools
+import ./water
 
 // The lights have a margin round the stage, so that their halo isn't cut off.
 const lights_corner = point(-80, -60)
@@ -50,6 +50,7 @@ pub fn Scene.new(canvas: HTMLCanvasElement, camera: Camera, pixel_ratio: F64) ->
   }
 }
 
+// The order is from back to front.
 pub fn Scene.paint(self, world: World, pose: Pose, look: Face, hand: Hand) {
   @lights.clear()
   paint_lights(@lights.pen, world, pose, look)
@@ -60,6 +61,8 @@ pub fn Scene.paint(self, world: World, pose: Pose, look: Face, hand: Hand) {
   awning.paint(pen, world.rain, hand.seam())
   puddle.paint_water(pen, world.itch.runoff.puddle)
   @paint_halo(pen)
+
+  // The first blur is sharp enough to be mirrored in water.
   puddle.paint_reflection(pen, @blurs[0], world.seconds)
   @lights.draw_on(pen)
   tools.paint(pen, hand)

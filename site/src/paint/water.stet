@@ -1,10 +1,10 @@
 // Rain in the air, and rain running down the bear.
 import browser
 import ../rules/geometry { Point, heading, point }
+import ../rules/pose { Pose }
 import ../rules/rain { Rivulet }
 import ./awning
 import ./neon { Pen, blue, fill, scatter, stroke, trace, trace_blobs, trace_dot, white }
-import ../rules/pose { Pose }
 
 // It rains all over the street, except under the awning. `from` and `to` are the window's corners.
 pub fn paint_downpour(pen: Pen, from: Point, to: Point, seconds: F64) {

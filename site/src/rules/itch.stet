@@ -1,9 +1,9 @@
 // The itch, and the rules that it always keeps. Other files suggest where its sparks should go, but
 // only this one can move, add or remove them.
+import ./balm { Balm }
 import ./bear
 import ./geometry { Point, point, sunflower_seed, zero }
 import ./runoff { Drop, Runoff }
-import ./balm { Balm }
 
 // This leaves room for the talons, and for the liquid that's drawn around a spark.
 pub const claw_radius = 32.0

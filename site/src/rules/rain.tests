@@ -1,5 +1,5 @@
-import ./geometry { point }
 import ./bear
+import ./geometry { point }
 
 fn Rain.run_for(edit self, seconds: Int) {
   for _ in 0..seconds * 50 { @trickle(0.02) }

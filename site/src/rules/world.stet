@@ -1,21 +1,22 @@
 // Everything on the stage that changes, and how one moment leads to the next.
 import math { tau }
 import random
+import ./balm { Balm }
 import ./bear
 import ./geometry { Point, distance, heading, limited, point, ramp, sunflower_seed, zero }
+import ./hand { Stroke }
 import ./itch { Itch, Spark }
 import ./liquid { Urge }
-import ./hand { Stroke }
-import ./warmth { Warmth }
-import ./balm { Balm }
 import ./rain { Rain }
 import ./runoff { Drop }
+import ./warmth { Warmth }
 
 pub const first_pool = 360
 
 // In any longer step than this, the liquid would shake itself apart.
 const longest_step = 0.02
 
+// The seconds from one drip off the toe to the next.
 const drip_time = 0.55
 
 // This is in sparks a second.
