@@ -105,18 +105,22 @@ fn shoulder_height(tab: BrowserTab) -> Int {
   panic("the shoulder isn't drawn")
 }
 
+// Whether the near eye, at this height, shows its white above the pupil.
+fn is_eye_open(tab: BrowserTab, y: F64) -> Bool { color(tab, 322, y - 6.0).b > 150 }
+
 test "an itch that's lured into the rain turns the puddle pink, and the shoulders sink" {
   set_time_limit(3m)
   tab = open_street()
   tab.click("Rain")
   wait(5s)
   expect hue(tab, 580, 935) == :dark and shoulder_height(tab) < 330
+  expect is_eye_open(tab, 224)
   drag(tab, (250.0, 450.0), (196.0, 460.0))
   wait(8s)
   drag(tab, (290.0, 500.0), (200.0, 540.0))
   wait(14s)
   expect hue(tab, 580, 935) == :pink and hue(tab, 322, 450) == :dark
-  expect shoulder_height(tab) > 365
+  expect shoulder_height(tab) > 365 and not is_eye_open(tab, 250)
   expect tab.texts(role(:status)) == ["Ahhh. That's the spot."]
   expect tab.name_of(css("canvas")).ends_with("All of the itch has run off into the puddle.")
 }
