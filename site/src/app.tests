@@ -1,4 +1,4 @@
-import test_tabs { BrowserTab, css, role, wait }
+import test_tabs { BrowserTab, becomes_true, css, role, wait }
 import ./helpers { color, drag, hue, open_street, point_to, shows_itch, touch }
 
 with test_tabs
@@ -105,6 +105,23 @@ fn shoulder_height(tab: BrowserTab) -> Int {
   panic("the shoulder isn't drawn")
 }
 
+// Watches the air below the toe, in each frame for a second.
+fn drips_itch(tab: BrowserTab) -> Bool {
+  for _ in 0..10 {
+    wait(100ms)
+    if shows_itch(tab, 500, 840) { return true }
+  }
+
+  false
+}
+
+// Glints are the only things on the puddle that are both pink and nearly white.
+fn glints_across_puddle(tab: BrowserTab) -> Int {
+  List
+    .filled_by(300, i => color(tab, F64(220 + i % 100 * 2), F64(920 + i / 100 * 8)))
+    .count(pixel => { pixel.r > 220 and pixel.b > pixel.g > 130 })
+}
+
 // Whether the near eye, at this height, shows its white above the pupil.
 fn is_eye_open(tab: BrowserTab, y: F64) -> Bool { color(tab, 322, y - 6.0).b > 150 }
 
@@ -114,15 +131,25 @@ test "an itch that's lured into the rain turns the puddle pink, and the shoulder
   tab.click("Rain")
   wait(5s)
   expect hue(tab, 580, 935) == :dark and shoulder_height(tab) < 330
-  expect is_eye_open(tab, 224)
+  expect is_eye_open(tab, 224) and glints_across_puddle(tab) == 0
   drag(tab, (250.0, 450.0), (196.0, 460.0))
   wait(8s)
+  expect drips_itch(tab)
   drag(tab, (290.0, 500.0), (200.0, 540.0))
   wait(14s)
   expect hue(tab, 580, 935) == :pink and hue(tab, 322, 450) == :dark
   expect shoulder_height(tab) > 365 and not is_eye_open(tab, 250)
   expect tab.texts(role(:status)) == ["Ahhh. That's the spot."]
   expect tab.name_of(css("canvas")).ends_with("All of the itch has run off into the puddle.")
+  expect glints_across_puddle(tab) > 5
+
+  // More itch lands under the pointer though the bear has slumped, and the puddle keeps what it
+  // has.
+  tab.click("More itch")
+  drag(tab, (430.0, 430.0), (430.0, 430.0), tenths: 5)
+  point_to(tab, 60, 700)
+  wait(100ms)
+  expect shows_itch(tab, 426, 442) and hue(tab, 580, 935) == :pink
 }
 
 test "More itch pours a new pool where it's pressed" {
