@@ -15,6 +15,19 @@ pub fn Runoff.new() -> Runoff { Runoff {} }
 
 pub fn Runoff.sparks(self) -> Int { @hanging.sparks + @falling.sparks + @puddle }
 
+// No spark has gone back up, from the puddle to the air or from the air to the toe or the bear.
+pub spec fn Runoff.follows(self, earlier: Runoff) -> Bool {
+  @puddle >= earlier.puddle and @let_go() >= earlier.let_go() and @total() >= earlier.total()
+}
+
+// All that was falling has landed, and all that was hanging has let go.
+pub spec fn Runoff.has_dripped_since(self, earlier: Runoff) -> Bool {
+  @puddle >= earlier.let_go() and @let_go() >= earlier.total()
+}
+
+spec fn Runoff.let_go(self) -> Int { @falling.sparks + @puddle }
+spec fn Runoff.total(self) -> Int { @hanging.sparks + @let_go() }
+
 pub fn Runoff.gather(edit self, drop: Drop) {
   claim @sparks() == old @sparks() + drop.sparks
 

@@ -34,6 +34,7 @@ pub type World {
   pub readonly seconds: F64 = 0.0,
   rng: random.Rng,
 }
+  claim 0.0 <= @drip_phase < 1.0
 
 pub fn World.new() -> World {
   var itch = Itch(), rng = random.new(1)
@@ -47,22 +48,36 @@ pub fn World.new() -> World {
 
 // `stroke` is what the hand did in that time, or none if it was lifted.
 pub fn World.advance(edit self, seconds: F64, stroke: Stroke?) {
+  require 0.0 <= seconds <= 60.0
+
   spec is_pouring = stroke is some(Stroke { tool: :jar, .. })
   claim @itch.poured == old @itch.poured or (is_pouring and @itch.poured > old @itch.poured)
   claim @itch.runoff.puddle >= old @itch.runoff.puddle
+
+  // Nothing is left in the air. Whether the toe is wet or dry, it drips or gets nearer to its next
+  // drip, at a pace of at least one in 0.6 seconds.
+  claim @itch.runoff.has_dripped_since(old @itch.runoff)
+    or @drip_phase >= old @drip_phase + seconds / 0.6 - 1e-9
 
   // The claw that the itch keeps clear of is the one in the person's hand.
   claim if stroke is some(Stroke { tool: :claw, to, .. }) { identical(@itch.claw, some(to)) }
 
   steps = (seconds / longest_step).ceil().to_int_clamped(1, 100_000)
+  step_time = seconds / F64(steps)
   for index in 0..steps {
+    invariant @itch.runoff.follows(old @itch.runoff)
+    invariant @itch.runoff.has_dripped_since(old @itch.runoff)
+      or @drip_phase >= old @drip_phase + F64(index) * (step_time / 0.6 - 1e-13)
+
     @itch.lift_claw()
-    if stroke is some(whole) { @use_tool(whole.part(index, steps), seconds / F64(steps)) }
-    @step(seconds / F64(steps))
+    if stroke is some(whole) { @use_tool(whole.part(index, steps), step_time) }
+    @step(step_time)
   }
 }
 
 fn World.use_tool(edit self, stroke: Stroke, seconds: F64) {
+  claim identical(@itch.runoff, old @itch.runoff) and identical(@drip_phase, old @drip_phase)
+
   match stroke.tool {
     :claw => @scratch(stroke, seconds)
     :balm => @smear(stroke, seconds)
@@ -94,6 +109,11 @@ fn World.pour(edit self, stroke: Stroke, seconds: F64) {
 }
 
 fn World.step(edit self, seconds: F64) {
+  proved require 0.0 <= seconds <= 0.021
+  claim @itch.runoff.follows(old @itch.runoff)
+  claim @itch.runoff.has_dripped_since(old @itch.runoff)
+    or @drip_phase >= old @drip_phase + seconds / 0.6 - 1e-14
+
   // Nothing leaves a bear whose toe is dry.
   claim @rain.reaches_toe() or @itch.sparks.size == old @itch.sparks.size
 
@@ -117,6 +137,8 @@ fn World.step(edit self, seconds: F64) {
 }
 
 fn World.drain(edit self, seconds: F64) {
+  proved require 0.0 <= seconds <= 0.021
+
   if @rain.reaches_toe() { @itch.rinse_toe(@balm) }
   @drip_phase += seconds / drip_time
   if @drip_phase >= 1.0 {

@@ -126,6 +126,21 @@ test "a few patient strokes toward any rivulet put the whole itch in the puddle"
   expect world.itch.runoff.puddle == 360
 }
 
+test "itch that's hanging or falling when the toe dries still lands, at any frame rate" {
+  seconds = each(0.004, 0.1)
+  var world = World { itch: Itch(), rng: random.new(1) }
+  world.rain.toggle(:left)
+  world.advance(5, none)
+  world.rain.shut_out()
+  while world.rain.reaches_toe() { world.hold(:jar, point(490, 788), frame) }
+  expect world.itch.runoff.hanging.sparks > 0 and world.itch.runoff.falling.sparks > 0
+
+  gone = world.itch.poured - world.itch.sparks.size
+  dried_at = world.seconds
+  while world.seconds < dried_at + 1.2 { world.advance(seconds, none) }
+  expect world.itch.runoff.puddle == gone
+}
+
 test "balm in a rivulet dams the itch" {
   var world = World()
   world.hold(:balm, point(498, 795), 0.5)
