@@ -60,9 +60,22 @@ pub const depth = measure_depth()
 // The itch stays this far in, so that it never shows beyond the neon tube.
 const margin = 5.0
 
-pub fn holds(place: Point) -> Bool { depth.at(place) >= margin }
+pub fn holds(place: Point) -> Bool {
+  claim if result { place.x.abs() <= 641.0 and place.y.abs() <= 1001.0 }
 
-pub fn is_at_toe(place: Point) -> Bool { distance(place, toe) < 14.0 }
+  depth.at(place) >= margin
+}
+
+pub fn is_at_toe(place: Point) -> Bool {
+  claim if holds(place) and is_clear_of_toe(place, 15.0) { not result }
+
+  distance(place, toe) < 14.0
+}
+
+// Whether a place is more than `gap` above the toe, below it or to one side.
+pub spec fn is_clear_of_toe(place: Point, gap: F64) -> Bool {
+  (place.x - toe.x).abs() > gap or (place.y - toe.y).abs() > gap
+}
 
 // Whether the straight way from one place to another stays on the fur, but for its last few units.
 pub fn is_in_sight(from: Point, to: Point) -> Bool {

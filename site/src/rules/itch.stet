@@ -5,11 +5,17 @@ import ./bear
 import ./geometry { Point, point, sunflower_seed, zero }
 import ./runoff { Drop, Runoff }
 
+part proofs/itch
+
 // This leaves room for the talons, and for the liquid that's drawn around a spark.
 pub const claw_radius = 32.0
 
 // The most sparks that the bear has room for. The puddle has no limit.
 pub const capacity = 800
+
+// No spark drifts faster than this, across or down, so none can leap to the toe. The liquid's own
+// top speed is lower.
+const speed_limit = 450.0
 
 // `eagerness` is from 0 to 1. Sparks differ in it, so that a pool strings out as it travels.
 pub data Spark { place: Point, velocity: Point = zero, eagerness: F64 = 0.5 }
@@ -28,6 +34,32 @@ pub type Itch {
   // It stays inside the outline.
   claim every spark in @sparks { bear.holds(spark.place) }
   claim @sparks.size <= capacity
+  // It leaves only from the toe. Whenever any goes, every spark that's elsewhere stays as it was.
+  claim every method {
+    @runoff.total() == old @runoff.total()
+      or (@poured == old @poured and identical(off_the_toe(@sparks), off_the_toe(old @sparks)))
+  }
+
+spec fn off_the_toe(sparks: [Spark]) -> [Spark] {
+  sparks.filter(spark => not bear.is_at_toe(spark.place))
+}
+
+// How many sparks are too far from the toe to get there in this many short moves.
+pub spec fn count_beyond(sparks: [Spark], moves: Int) -> Int {
+  require 0 <= moves <= 100_000
+
+  sparks.count(spark => is_beyond(spark.place, moves))
+}
+
+spec fn is_beyond(place: Point, moves: Int) -> Bool {
+  require 0 <= moves <= 100_000
+
+  bear.is_clear_of_toe(place, 15.0 + 10.0 * F64(moves))
+}
+
+spec fn is_a_short_move(from: Point, to: Point) -> Bool {
+  (to.x - from.x).abs() < 9.5 and (to.y - from.y).abs() < 9.5
+}
 
 pub fn Itch.new() -> Itch { Itch {} }
 
@@ -94,6 +126,18 @@ pub fn Itch.drift(edit self, velocities: [Point], seconds: F64, balm: Balm) {
   require velocities.size == @sparks.size
   claim @sparks.size == old @sparks.size
 
+  claim if 0.0 <= seconds <= 0.021 {
+    every i, spark in old @sparks { is_a_short_move(spark.place, @sparks[i].place) }
+  }
+
+  claim every moves: u16 {
+    if 0.0 <= seconds <= 0.021 {
+      count_beyond(@sparks, moves) >= count_beyond(old @sparks, Int(moves) + 1)
+    }
+  } by {
+    none_leaps_to_the_toe(old @sparks, @sparks, moves)
+  }
+
   // Balm holds a spark fast, whatever is pulling at it.
   claim every i, spark in old @sparks {
     if balm.holds(spark.place) { identical(@sparks[i].place, spark.place) }
@@ -105,7 +149,8 @@ pub fn Itch.drift(edit self, velocities: [Point], seconds: F64, balm: Balm) {
 
 fn drifted(spark: Spark, velocity: Point, seconds: F64, claw: Point?, balm: Balm) -> Spark {
   place = spark.place + velocity * seconds
-  if is_free(claw, place) and not balm.holds(spark.place) {
+  is_leap = not (velocity.x.abs() <= speed_limit and velocity.y.abs() <= speed_limit)
+  if is_free(claw, place) and not is_leap and not balm.holds(spark.place) {
     Spark { ..spark, place, velocity }
   } else {
     Spark { ..spark, velocity: zero }
@@ -120,6 +165,13 @@ pub fn Itch.rinse_toe(edit self, balm: Balm) {
     (old @sparks).filter(spark => balm.holds(spark.place) or not bear.is_at_toe(spark.place)),
   )
 
+  claim every moves: u16 {
+    count_beyond(@sparks, moves) == count_beyond(old @sparks, moves)
+  } by {
+    rinsing_spares_the_rest(old @sparks, balm, moves)
+  }
+
+  proof rinsing_spares_the_rest(@sparks, balm, 0)
   before = @sparks.size
   @sparks.retain(spark => balm.holds(spark.place) or not bear.is_at_toe(spark.place))
   @runoff.gather(Drop { sparks: before - @sparks.size, has_rain: true })

@@ -33,8 +33,20 @@ test "a spark that's cornered anywhere along the outline gets out, and doesn't g
 test "a spark drifts, but not into the claw or out of the bear" {
   var itch = itch_at([point(300, 400), point(300, 500), point(300, 600)])
   itch.dodge(point(350, 500))
-  itch.drift([point(20, 0), point(80, 0), point(900, 0)], 0.5, Balm())
+  itch.drift([point(20, 0), point(80, 0), point(440, 0)], 0.5, Balm())
   expect itch.sparks.map(spark => spark.place.x) == [310.0, 300.0, 300.0]
+}
+
+test "a spark can't be made to leap across the bear" {
+  var itch = itch_at([bear.middle_of_back])
+  itch.drift([(point(498, 795) - bear.middle_of_back) / 0.02], 0.02, Balm())
+  expect itch.sparks[0].place == bear.middle_of_back
+}
+
+test "rain washes off the toe's sparks, but not the rest of the foot's" {
+  var itch = itch_at([point(484, 796), point(498, 795), point(500, 790)])
+  itch.rinse_toe(Balm())
+  expect itch.sparks.map(spark => spark.place) == [point(484, 796), point(500, 790)]
 }
 
 test "a spark at the toe hangs, falls and lands in the puddle" {

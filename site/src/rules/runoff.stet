@@ -26,7 +26,7 @@ pub spec fn Runoff.has_dripped_since(self, earlier: Runoff) -> Bool {
 }
 
 spec fn Runoff.let_go(self) -> Int { @falling.sparks + @puddle }
-spec fn Runoff.total(self) -> Int { @hanging.sparks + @let_go() }
+pub spec fn Runoff.total(self) -> Int { @hanging.sparks + @let_go() }
 
 pub fn Runoff.gather(edit self, drop: Drop) {
   claim @sparks() == old @sparks() + drop.sparks

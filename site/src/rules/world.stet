@@ -5,7 +5,7 @@ import ./balm { Balm }
 import ./bear
 import ./geometry { Point, distance, heading, limited, point, ramp, sunflower_seed, zero }
 import ./hand { Stroke }
-import ./itch { Itch, Spark }
+import ./itch { Itch, Spark, count_beyond }
 import ./liquid { Urge }
 import ./rain { Rain }
 import ./runoff { Drop }
@@ -59,12 +59,27 @@ pub fn World.advance(edit self, seconds: F64, stroke: Stroke?) {
   claim @itch.runoff.has_dripped_since(old @itch.runoff)
     or @drip_phase >= old @drip_phase + seconds / 0.6 - 1e-9
 
+  // Nothing leaves a bear whose toe is dry, whatever the hand does.
+  claim before Itch.rinse_toe { last Rain.reaches_toe returned true }
+  claim Itch.rinse_toe called or @itch.runoff.total() == old @itch.runoff.total()
+
+  // Sparks that are too far away to have drifted to the toe are still in the bear. A claw can push
+  // them further.
+  claim if not is_clawing(stroke) {
+    @itch.sparks.size >= count_beyond(old @itch.sparks, steps_in(seconds))
+  }
+
   // The claw that the itch keeps clear of is the one in the person's hand.
   claim if stroke is some(Stroke { tool: :claw, to, .. }) { identical(@itch.claw, some(to)) }
 
-  steps = (seconds / longest_step).ceil().to_int_clamped(1, 100_000)
+  steps = steps_in(seconds)
   step_time = seconds / F64(steps)
   for index in 0..steps {
+    invariant Itch.rinse_toe called or @itch.runoff.total() == old @itch.runoff.total()
+    invariant if not is_clawing(stroke) {
+      count_beyond(@itch.sparks, steps - index) >= count_beyond(old @itch.sparks, steps)
+    }
+
     invariant @itch.runoff.follows(old @itch.runoff)
     invariant @itch.runoff.has_dripped_since(old @itch.runoff)
       or @drip_phase >= old @drip_phase + F64(index) * (step_time / 0.6 - 1e-13)
@@ -75,7 +90,17 @@ pub fn World.advance(edit self, seconds: F64, stroke: Stroke?) {
   }
 }
 
+fn steps_in(seconds: F64) -> Int { (seconds / longest_step).ceil().to_int_clamped(1, 3000) }
+
+spec fn is_clawing(stroke: Stroke?) -> Bool { stroke is some(Stroke { tool: :claw, .. }) }
+
 fn World.use_tool(edit self, stroke: Stroke, seconds: F64) {
+  // Only the claw moves a spark.
+  claim if stroke.tool != :claw {
+    @itch.sparks.size >= old @itch.sparks.size
+      and identical(@itch.sparks[..old @itch.sparks.size], old @itch.sparks[..])
+  }
+
   claim identical(@itch.runoff, old @itch.runoff) and identical(@drip_phase, old @drip_phase)
 
   match stroke.tool {
@@ -116,6 +141,10 @@ fn World.step(edit self, seconds: F64) {
 
   // Nothing leaves a bear whose toe is dry.
   claim @rain.reaches_toe() or @itch.sparks.size == old @itch.sparks.size
+
+  claim every moves: u16 {
+    count_beyond(@itch.sparks, moves) >= count_beyond(old @itch.sparks, Int(moves) + 1)
+  }
 
   // Neither warmth nor rain can shift a spark from balm that hasn't melted.
   claim every held in old @itch.sparks {
