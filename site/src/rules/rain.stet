@@ -57,13 +57,27 @@ fn Rivulet.new(seam: Seam) -> Rivulet {
 // How strongly it runs at a node, from 0 to 1.
 pub fn Rivulet.flow(self, node: Int) -> F64 { ramp(@water[node], 0.3, 0.7) }
 
+spec fn Rivulet.is_dry(self) -> Bool {
+  not @is_parted and @opening == 0.0 and every water in @water { not (water > 0.3) }
+}
+
 fn Rivulet.trickle(edit self, seconds: F64) {
+  claim if seconds >= 0.0 and old @is_dry() { @is_dry() }
+
   change = (if @is_parted { seconds } else { -seconds }) / parting_time
   @opening = (@opening + change).clamp(0.0, 1.0)
 
   share = min(1.0, water_speed * seconds / node_gap)
-  for node in reverse 1..@water.size { @water[node] += (@water[node - 1] - @water[node]) * share }
+  for node in reverse 1..@water.size {
+    @water[node] = mingled(@water[node], @water[node - 1], share)
+  }
+
   @water[0] = @opening
+}
+
+// The `min` keeps rounding from making water.
+fn mingled(here: F64, upstream: F64, share: F64) -> F64 {
+  min(here + (upstream - here) * share, max(here, upstream))
 }
 
 fn Rivulet.current_at(self, place: Point) -> Current {
@@ -85,7 +99,11 @@ fn Rivulet.current_at(self, place: Point) -> Current {
 
 pub type Rain { pub readonly rivulets: List<Rivulet> }
 
-pub fn Rain.new() -> Rain { Rain { rivulets: Seam.all.map(seam => Rivulet(seam)) } }
+pub fn Rain.new() -> Rain {
+  claim result.is_dry()
+
+  Rain { rivulets: Seam.all.map(seam => Rivulet(seam)) }
+}
 
 pub fn Rain.is_let_in(self) -> Bool { @rivulets.any(rivulet => rivulet.is_parted) }
 
@@ -98,11 +116,21 @@ pub fn Rain.shut_out(edit self) {
   for edit rivulet in @rivulets { rivulet.is_parted = false }
 }
 
+// The awning is shut, and there's too little water on the fur to run anywhere.
+pub spec fn Rain.is_dry(self) -> Bool {
+  every rivulet in @rivulets { rivulet.is_dry() }
+}
+
 pub fn Rain.trickle(edit self, seconds: F64) {
+  // No rain gets past a shut awning.
+  claim if seconds >= 0.0 and old @is_dry() { @is_dry() }
+
   for edit rivulet in @rivulets { rivulet.trickle(seconds) }
 }
 
 pub fn Rain.reaches_toe(self) -> Bool {
+  claim if @is_dry() { not result }
+
   @rivulets.any(rivulet => rivulet.flow(rivulet.course.size - 1) > 0.0)
 }
 

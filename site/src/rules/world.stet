@@ -62,6 +62,9 @@ pub fn World.advance(edit self, seconds: F64, stroke: Stroke?) {
   // Nothing leaves a bear whose toe is dry, whatever the hand does.
   claim before Itch.rinse_toe { last Rain.reaches_toe returned true }
   claim Itch.rinse_toe called or @itch.runoff.total() == old @itch.runoff.total()
+  claim if old @rain.is_dry() {
+    @rain.is_dry() and @itch.runoff.total() == old @itch.runoff.total()
+  }
 
   // Sparks that are too far away to have drifted to the toe are still in the bear. A claw can push
   // them further.
@@ -76,8 +79,16 @@ pub fn World.advance(edit self, seconds: F64, stroke: Stroke?) {
   step_time = seconds / F64(steps)
   for index in 0..steps {
     invariant Itch.rinse_toe called or @itch.runoff.total() == old @itch.runoff.total()
+    invariant if old @rain.is_dry() {
+      @rain.is_dry() and @itch.runoff.total() == old @itch.runoff.total()
+    }
+
     invariant if not is_clawing(stroke) {
       count_beyond(@itch.sparks, steps - index) >= count_beyond(old @itch.sparks, steps)
+    }
+
+    invariant if index == steps and stroke is some(Stroke { tool: :claw, to, .. }) {
+      identical(@itch.claw, some(to))
     }
 
     invariant @itch.runoff.follows(old @itch.runoff)
@@ -101,7 +112,15 @@ fn World.use_tool(edit self, stroke: Stroke, seconds: F64) {
       and identical(@itch.sparks[..old @itch.sparks.size], old @itch.sparks[..])
   }
 
+  claim if stroke.tool != :claw {
+    every moves: u16 {
+      count_beyond(@itch.sparks, moves) >= count_beyond(old @itch.sparks, moves)
+    }
+  }
+
+  claim if stroke.tool == :claw { identical(@itch.claw, some(stroke.to)) }
   claim identical(@itch.runoff, old @itch.runoff) and identical(@drip_phase, old @drip_phase)
+  claim identical(@rain, old @rain)
 
   match stroke.tool {
     :claw => @scratch(stroke, seconds)
@@ -135,6 +154,7 @@ fn World.pour(edit self, stroke: Stroke, seconds: F64) {
 
 fn World.step(edit self, seconds: F64) {
   proved require 0.0 <= seconds <= 0.021
+  claim identical(@itch.claw, old @itch.claw)
   claim @itch.runoff.follows(old @itch.runoff)
   claim @itch.runoff.has_dripped_since(old @itch.runoff)
     or @drip_phase >= old @drip_phase + seconds / 0.6 - 1e-14
