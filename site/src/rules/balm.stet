@@ -8,15 +8,29 @@ import ./warmth { Warmth }
 // Balm that's thicker than this holds the itch, and is drawn.
 pub const sticky_thickness = 0.3
 
-const melting_point = 0.34
-
 // The seconds that a corner melts for before its neighbors start to.
 const thaw_delay = 0.07
+
+// The seconds that a corner counts as having melted for when it starts to.
+const just_begun = 0.001
 
 pub type Balm {
   pub readonly thickness: Field = Field(),
   // How many seconds each corner has been melting for.
   pub readonly thaw: Field = Field(),
+}
+  claim @thaw.values.size == @thickness.values.size
+  claim every thickness in @thickness.values { 0.0 <= thickness <= 1.0 }
+  claim every seconds in @thaw.values { seconds >= 0.0 }
+  // Only a claw or heat takes any away, or sets any melting.
+  claim every pub method except [cut, melt] {
+    @has_all_of(old self) and (old @is_melting() or not @is_melting())
+  }
+
+// It's nowhere thinner than it was.
+pub spec fn Balm.has_all_of(self, earlier: Balm) -> Bool {
+  @thickness.values.size == earlier.thickness.values.size
+    and every index, was in earlier.thickness.values { @thickness.values[index] >= was }
 }
 
 pub fn Balm.new() -> Balm { Balm {} }
@@ -25,18 +39,52 @@ pub fn Balm.holds(self, place: Point) -> Bool { @thickness.at(place) > sticky_th
 
 pub fn Balm.is_melting(self) -> Bool { @thaw.values.any(seconds => seconds > 0.0) }
 
+pub spec fn Balm.is_heated_by(self, warmth: Warmth) -> Bool {
+  any index, thickness in @thickness.values {
+    thickness > sticky_thickness and warmth.is_hot_at(index)
+  }
+}
+
+spec fn Balm.is_thawing(self, corner: Int) -> Bool {
+  0 <= corner < @thaw.values.size and @thaw.values[corner] > 0.0
+}
+
+spec fn Balm.is_beside_thaw(self, corner: Int) -> Bool {
+  @is_thawing(corner)
+    or @is_thawing(corner - 1)
+    or @is_thawing(corner + 1)
+    or @is_thawing(corner - @thaw.columns)
+    or @is_thawing(corner + @thaw.columns)
+}
+
+// Sticky balm that's hot is melting. Any other is as it was, unless a thaw had got to it or next to
+// it.
+pub spec fn Balm.has_melted_fairly(self, earlier: Balm, warmth: Warmth, corner: Int) -> Bool {
+  was = earlier.thickness.values.get(corner) else return false
+  now = @thickness.values.get(corner) else return false
+  if was > sticky_thickness and warmth.is_hot_at(corner) { return @is_thawing(corner) }
+  earlier.is_beside_thaw(corner) or (now == was and not @is_thawing(corner))
+}
+
 // A dab spreads for as long as it's pressed, and thins to nothing at the outline.
 pub fn Balm.dab(edit self, place: Point, seconds: F64) {
   for (index, nearness) in @thickness.around(place, 96) {
     dabbed = max(@thickness.values[index], (nearness - 0.4) * 1.4)
     room = (bear.depth.values[index] * 0.1).clamp(0.0, 1.0)
-    @thickness.values[index] = min(room, dabbed + 2.0 * seconds * nearness * nearness)
+    spread = min(room, dabbed + 2.0 * seconds * nearness * nearness)
+    if spread > @thickness.values[index] { @thickness.values[index] = spread }
     @thaw.values[index] = 0.0
   }
 }
 
 // A claw is hot enough to cut through at once, so balm never pins the itch under it.
 pub fn Balm.cut(edit self, claw: Point) {
+  claim @thickness.values.size == old @thickness.values.size
+  claim every corner, was in old @thickness.values {
+    (old @thickness).around(claw, 28).any(near => near.0 == corner)
+      or (@thickness.values[corner] == was and @is_thawing(corner) == old @is_thawing(corner))
+  }
+
   for (index, nearness) in @thickness.around(claw, 28) {
     if @thickness.values[index] > sticky_thickness { @begin_thaw(index) }
     if nearness > 0.35 { @thickness.values[index] = 0.0 }
@@ -44,16 +92,56 @@ pub fn Balm.cut(edit self, claw: Point) {
 }
 
 pub fn Balm.melt(edit self, warmth: Warmth, seconds: F64) {
+  proved require 0.0 <= seconds <= 0.05
+
+  // With no heat on it, balm that isn't melting already stays exactly as it is.
+  claim if not old @is_melting() and not old @is_heated_by(warmth) { identical(self, old self) }
+
+  // The same goes for each corner by itself, even while another patch melts. But heat does melt it.
+  claim every corner in 0..@thaw.values.size { @has_melted_fairly(old self, warmth, corner) }
+
   for index in 0..@thickness.values.size {
+    invariant @thaw.values.size == old @thaw.values.size and @thaw.columns == old @thaw.columns
+    invariant every done in 0..index { @has_melted_fairly(old self, warmth, done) }
+    invariant every later in index..@thaw.values.size {
+      identical(@thickness.values[later], (old @thickness).values[later])
+        and ((old self).is_thawing(later) or @thaw.values[later] <= just_begun)
+        and ((old self).is_beside_thaw(later) or not @is_thawing(later))
+    }
+
+    invariant if not old @is_melting() and not old @is_heated_by(warmth) {
+      identical(self, old self)
+    }
+
     is_sticky = @thickness.values[index] > sticky_thickness
-    if is_sticky and warmth.at(@thickness.place_of(index)) > melting_point { @begin_thaw(index) }
+    if is_sticky and warmth.is_hot_at(index) { @begin_thaw(index) }
     if @thaw.values[index] > 0.0 { @melt_corner(index, seconds) }
   }
 }
 
-fn Balm.begin_thaw(edit self, index: Int) { @thaw.values[index] = max(@thaw.values[index], 0.001) }
+fn Balm.begin_thaw(edit self, index: Int) {
+  if @thaw.values[index] < just_begun { @thaw.values[index] = just_begun }
+}
 
 fn Balm.melt_corner(edit self, index: Int, seconds: F64) {
+  proved require 0 <= index < @thaw.values.size and 0.0 <= seconds <= 0.05
+  claim @thaw.values.size == old @thaw.values.size and @thaw.columns == old @thaw.columns
+  claim if old @is_thawing(index) and old @thickness.values[index] > sticky_thickness {
+    @is_thawing(index)
+  }
+
+  claim every other in 0..@thaw.values.size {
+    other == index or identical(@thickness.values[other], (old @thickness).values[other])
+  }
+
+  // The thaw only spreads to the next corners, and not from one that has just begun.
+  claim every other in 0..@thaw.values.size {
+    is_next = (other - index).abs() == 1 or (other - index).abs() == @thaw.columns.abs()
+    other == index
+      or identical(@thaw.values[other], (old @thaw).values[other])
+      or (is_next and old @thaw.values[index] > just_begun and @thaw.values[other] == just_begun)
+  }
+
   @thaw.values[index] += seconds
   if @thaw.values[index] < thaw_delay { return }
 

@@ -24,3 +24,15 @@ test "heat at one end melts a whole smear, and leaves a separate dab alone" {
   for x in 200..440 by 10 { expect not balm.holds(point(F64(x), 600)) }
   expect balm.holds(point(400, 480))
 }
+
+test "a claw cuts a hole in the balm that it's on, and sets only that patch melting" {
+  var balm = Balm()
+  balm.dab(point(240, 560), 0.02)
+  balm.dab(point(400, 560), 0.02)
+  balm.cut(point(320, 560))
+  expect not balm.is_melting()
+  balm.cut(point(240, 560))
+  expect not balm.holds(point(240, 560)) and balm.holds(point(272, 560))
+  for _ in 0..100 { balm.melt(Warmth(), 0.02) }
+  expect not balm.holds(point(272, 560)) and balm.holds(point(368, 560)) and not balm.is_melting()
+}

@@ -53,9 +53,16 @@ pub fn Field.around(self, center: Point, radius: F64) -> List<(Int, F64)> {
   corners
 }
 
-// What's too faint to matter becomes 0, since arithmetic on the very smallest floats is slow.
 pub fn Field.fade(edit self, kept: F64) {
-  for edit value in @values {
-    value = if value.abs() < 1e-4 { 0.0 } else { value * kept }
-  }
+  claim @values.size == old @values.size
+  claim every index, was in old @values { identical(@values[index], faded(was, kept)) }
+
+  for edit value in @values { value = faded(value, kept) }
+}
+
+// What's too faint to matter becomes 0, since arithmetic on the very smallest floats is slow.
+fn faded(value: F64, kept: F64) -> F64 {
+  claim kept < 0.0 or kept > 1.0 or not (result.abs() > value.abs())
+
+  if value.abs() < 1e-4 { 0.0 } else { value * kept }
 }

@@ -9,6 +9,7 @@ import ./liquid { Urge }
 // In this many seconds, a scratch cools to about a third of its heat.
 const cooling_time = 8.0
 const hottest = 1.4
+const melting_point = 0.34
 const lure_radius = 120.0
 const most_marks = 900
 
@@ -32,12 +33,28 @@ pub type Warmth {
   mark_start: Point? = none,
 }
 
-pub fn Warmth.new() -> Warmth { Warmth {} }
+pub fn Warmth.new() -> Warmth {
+  claim result.is_cool()
+
+  Warmth {}
+}
 
 // The heat that the whole bear shares. One quick swipe isn't enough to raise it.
 pub fn Warmth.fever(self) -> F64 { ramp(@irritation, 0.25, 1.25) }
 
 pub fn Warmth.at(self, place: Point) -> F64 { @heat.at(place) + @fever() }
+
+// Whether a corner of the grid is hot enough to melt balm.
+pub fn Warmth.is_hot_at(self, index: Int) -> Bool {
+  claim if @is_cool() { not result }
+
+  @heat.values.get(index) is some(heat) and heat + @fever() > melting_point
+}
+
+// There's no fever, and no scratch is still hot.
+pub spec fn Warmth.is_cool(self) -> Bool {
+  not (@irritation.abs() > 0.25) and every heat in @heat.values { not (heat.abs() > melting_point) }
+}
 
 pub fn Warmth.scratch(edit self, stroke: Stroke, seconds: F64) {
   memory = 0.2
@@ -123,7 +140,10 @@ fn Warmth.add_mark(edit self, mark: Mark) {
 }
 
 pub fn Warmth.cool(edit self, seconds: F64) {
-  kept = (-seconds / cooling_time).exp()
+  claim if old @is_cool() { @is_cool() }
+
+  // The prover can't follow `exp`, so its limits are spelled out.
+  kept = min(1.0, max(0.0, (-seconds / cooling_time).exp()))
   @irritation *= kept
   @heat.fade(kept)
   @lure.fade(kept)

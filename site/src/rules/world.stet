@@ -72,6 +72,10 @@ pub fn World.advance(edit self, seconds: F64, stroke: Stroke?) {
     @itch.sparks.size >= count_beyond(old @itch.sparks, steps_in(seconds))
   }
 
+  // Balm lasts until there's heat, and only the claw brings any. Without it, a cool bear stays
+  // cool, and its balm neither thins nor starts to melt.
+  claim if old @is_cool() and not is_clawing(stroke) { @is_cool() and @balm.has_all_of(old @balm) }
+
   // The claw that the itch keeps clear of is the one in the person's hand.
   claim if stroke is some(Stroke { tool: :claw, to, .. }) { identical(@itch.claw, some(to)) }
 
@@ -91,6 +95,10 @@ pub fn World.advance(edit self, seconds: F64, stroke: Stroke?) {
       identical(@itch.claw, some(to))
     }
 
+    invariant if old @is_cool() and not is_clawing(stroke) {
+      @is_cool() and @balm.has_all_of(old @balm)
+    }
+
     invariant @itch.runoff.follows(old @itch.runoff)
     invariant @itch.runoff.has_dripped_since(old @itch.runoff)
       or @drip_phase >= old @drip_phase + F64(index) * (step_time / 0.6 - 1e-13)
@@ -102,6 +110,8 @@ pub fn World.advance(edit self, seconds: F64, stroke: Stroke?) {
 }
 
 fn steps_in(seconds: F64) -> Int { (seconds / longest_step).ceil().to_int_clamped(1, 3000) }
+
+spec fn World.is_cool(self) -> Bool { @warmth.is_cool() and not @balm.is_melting() }
 
 spec fn is_clawing(stroke: Stroke?) -> Bool { stroke is some(Stroke { tool: :claw, .. }) }
 
@@ -121,6 +131,7 @@ fn World.use_tool(edit self, stroke: Stroke, seconds: F64) {
   claim if stroke.tool == :claw { identical(@itch.claw, some(stroke.to)) }
   claim identical(@itch.runoff, old @itch.runoff) and identical(@drip_phase, old @drip_phase)
   claim identical(@rain, old @rain)
+  claim if old @is_cool() and stroke.tool != :claw { @is_cool() and @balm.has_all_of(old @balm) }
 
   match stroke.tool {
     :claw => @scratch(stroke, seconds)
@@ -155,6 +166,7 @@ fn World.pour(edit self, stroke: Stroke, seconds: F64) {
 fn World.step(edit self, seconds: F64) {
   proved require 0.0 <= seconds <= 0.021
   claim identical(@itch.claw, old @itch.claw)
+  claim if old @is_cool() { @is_cool() and identical(@balm, old @balm) }
   claim @itch.runoff.follows(old @itch.runoff)
   claim @itch.runoff.has_dripped_since(old @itch.runoff)
     or @drip_phase >= old @drip_phase + seconds / 0.6 - 1e-14
@@ -164,6 +176,11 @@ fn World.step(edit self, seconds: F64) {
 
   claim every moves: u16 {
     count_beyond(@itch.sparks, moves) >= count_beyond(old @itch.sparks, Int(moves) + 1)
+  }
+
+  // On a warm bear too, balm goes only by melting, and only where the heat or a thaw has got to.
+  claim every corner in 0..@balm.thaw.values.size {
+    @balm.has_melted_fairly(old @balm, @warmth, corner)
   }
 
   // Neither warmth nor rain can shift a spark from balm that hasn't melted.

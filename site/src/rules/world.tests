@@ -90,6 +90,21 @@ test "balm holds the itch against a trail, until a scratch melts it all loose" {
   expect world.sparks_near(322, 660, 110) > 320
 }
 
+test "balm outlasts rain, poured itch and scratches that don't reach it" {
+  var world = World { itch: Itch(), rng: random.new(1) }
+  world.hold(:balm, point(200, 505), 0.2)
+  dabbed = world.balm
+  world.rain.toggle(:left)
+  world.hold(:jar, point(200, 505), 0.2)
+  held = world.places()
+  for _ in 0..3 {
+    world.drag(:claw, [(322.0, 420.0), (322.0, 600.0)], 100)
+    world.advance(10, none)
+  }
+
+  expect world.balm == dabbed and world.places() == held and held.size > 10
+}
+
 test "a fever melts balm that the claw never came near" {
   var world = World()
   world.hold(:balm, point(220, 780), 0.2)
