@@ -40,6 +40,10 @@ pub type Itch {
       or (@poured == old @poured and identical(off_the_toe(@sparks), off_the_toe(old @sparks)))
   }
 
+pub spec fn Itch.has_spark_at(self, place: Point) -> Bool {
+  any spark in @sparks { identical(spark.place, place) }
+}
+
 spec fn off_the_toe(sparks: [Spark]) -> [Spark] {
   sparks.filter(spark => not bear.is_at_toe(spark.place))
 }
@@ -63,7 +67,7 @@ spec fn is_a_short_move(from: Point, to: Point) -> Bool {
 
 pub fn Itch.new() -> Itch { Itch {} }
 
-fn touches(claw: Point?, place: Point) -> Bool {
+pub fn touches(claw: Point?, place: Point) -> Bool {
   claim if claw is some(tip) {
     result == ((place - tip).length_squared() < claw_radius * claw_radius)
   }
@@ -89,6 +93,7 @@ pub fn Itch.pour(edit self, spark: Spark) {
 // Puts the claw down, and every spark that was under it slips aside.
 pub fn Itch.dodge(edit self, claw: Point) {
   claim identical(@claw, some(claw)) and @sparks.size == old @sparks.size
+  claim every i, spark in old @sparks { touches(claw, spark.place) or identical(@sparks[i], spark) }
 
   @sparks = @sparks.map(spark => dodged(spark, claw))
   @claw = claw

@@ -76,6 +76,15 @@ pub fn World.advance(edit self, seconds: F64, stroke: Stroke?) {
   // cool, and its balm neither thins nor starts to melt.
   claim if old @is_cool() and not is_clawing(stroke) { @is_cool() and @balm.has_all_of(old @balm) }
 
+  // Whatever the hand does, a spark stays put unless its balm gives way or the claw passes over it.
+  claim every held in old @itch.sparks {
+    if balm_kept_hold(held.place) and claw_missed(held.place) { @itch.has_spark_at(held.place) }
+  }
+
+  claim before Itch.dodge { is_clawing(stroke) }
+  claim before Balm.cut { is_clawing(stroke) }
+  claim before Warmth.scratch { is_clawing(stroke) }
+
   // The claw that the itch keeps clear of is the one in the person's hand.
   claim if stroke is some(Stroke { tool: :claw, to, .. }) { identical(@itch.claw, some(to)) }
 
@@ -99,6 +108,10 @@ pub fn World.advance(edit self, seconds: F64, stroke: Stroke?) {
       @is_cool() and @balm.has_all_of(old @balm)
     }
 
+    invariant every held in old @itch.sparks {
+      if balm_kept_hold(held.place) and claw_missed(held.place) { @itch.has_spark_at(held.place) }
+    }
+
     invariant @itch.runoff.follows(old @itch.runoff)
     invariant @itch.runoff.has_dripped_since(old @itch.runoff)
       or @drip_phase >= old @drip_phase + F64(index) * (step_time / 0.6 - 1e-13)
@@ -112,6 +125,14 @@ pub fn World.advance(edit self, seconds: F64, stroke: Stroke?) {
 fn steps_in(seconds: F64) -> Int { (seconds / longest_step).ceil().to_int_clamped(1, 3000) }
 
 spec fn World.is_cool(self) -> Bool { @warmth.is_cool() and not @balm.is_melting() }
+
+spec fn balm_kept_hold(place: Point) -> Bool {
+  every Balm.melt(left, _, _) returned _ { left.holds(place) }
+}
+
+spec fn claw_missed(place: Point) -> Bool {
+  every Itch.dodge(_, claw) returned _ { not itch.touches(claw, place) }
+}
 
 spec fn is_clawing(stroke: Stroke?) -> Bool { stroke is some(Stroke { tool: :claw, .. }) }
 
@@ -131,6 +152,10 @@ fn World.use_tool(edit self, stroke: Stroke, seconds: F64) {
   claim if stroke.tool == :claw { identical(@itch.claw, some(stroke.to)) }
   claim identical(@itch.runoff, old @itch.runoff) and identical(@drip_phase, old @drip_phase)
   claim identical(@rain, old @rain)
+  claim every held in old @itch.sparks {
+    if claw_missed(held.place) { @itch.has_spark_at(held.place) }
+  }
+
   claim if old @is_cool() and stroke.tool != :claw { @is_cool() and @balm.has_all_of(old @balm) }
 
   match stroke.tool {
@@ -141,8 +166,16 @@ fn World.use_tool(edit self, stroke: Stroke, seconds: F64) {
 }
 
 fn World.scratch(edit self, stroke: Stroke, seconds: F64) {
+  claim every held in old @itch.sparks {
+    if claw_missed(held.place) { @itch.has_spark_at(held.place) }
+  }
+
   @warmth.scratch(stroke, seconds)
   for piece in stroke.pieces() {
+    invariant every held in old @itch.sparks {
+      if claw_missed(held.place) { @itch.has_spark_at(held.place) }
+    }
+
     @balm.cut(piece.to)
     @itch.dodge(piece.to)
   }
@@ -188,6 +221,10 @@ fn World.step(edit self, seconds: F64) {
     if @balm.holds(held.place) {
       any spark in @itch.sparks { identical(spark.place, held.place) }
     }
+  }
+
+  claim every held in old @itch.sparks {
+    if balm_kept_hold(held.place) { @itch.has_spark_at(held.place) }
   }
 
   @seconds += seconds

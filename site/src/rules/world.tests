@@ -1,4 +1,4 @@
-import ./geometry { distance, point }
+import ./geometry { distance, distance_to_segment, point }
 import ./hand { Tool }
 
 const frame = 0.02
@@ -205,5 +205,57 @@ test "whatever is done, the itch stays in the bear and clear of the claw, at a s
     expect world.itch.sparks.all(
       spark => bear.depth.at(spark.place) > 0.0 and spark.velocity.length() < 500.0
     )
+  }
+}
+
+// Rain is running off the raised foot, which has itch on it, and some of that is in balm.
+fn busy_foot() -> World {
+  var world = World { itch: Itch(), rng: random.new(1) }
+  world.rain.toggle(:left)
+  world.advance(4, none)
+  world.hold(:balm, point(436, 738), 0.1)
+  world.drag(:jar, [(400.0, 660.0), (436.0, 738.0), (490.0, 788.0)], 300)
+  world
+}
+
+// The claims take the world's word for where the claw went. This measures from the stroke itself.
+fn expect_fair_frame(was: World, now: World, stroke: Stroke?) {
+  var too_far_to_leave = 0
+  for Spark { place, .. } in was.itch.sparks {
+    if stroke is some(Stroke { tool: :claw, from, to })
+        and distance_to_segment(place, from, to) < 32.1 {
+      continue
+    }
+
+    if distance(place, point(500, 808)) > 60.0 { too_far_to_leave += 1 }
+    if was.balm.thickness.at(place) > 0.45 and now.balm.holds(place) {
+      expect now.places().has(place)
+    }
+  }
+
+  expect now.itch.sparks.size >= too_far_to_leave
+  if stroke is not some(Stroke { tool: :claw, .. }) { expect now.itch.claw is none }
+}
+
+test "in slow frames with any tool, balm keeps its sparks, and none goes but by the toe" (
+  moves: List<Move>,
+) {
+  set_time_limit(3m)
+  var world = busy_foot(), from = point(380, 640)
+  for move in moves {
+    var stroke: Stroke? = none
+    match move {
+      :use(tool, x, y) => {
+        to = point(320.0 + F64(x), 600.0 + F64(y))
+        stroke = Stroke { tool, from, to }
+        from = to
+      }
+      :pull(seam) => world.rain.toggle(seam)
+      :rest => {}
+    }
+
+    was = world
+    world.advance(0.1, stroke)
+    expect_fair_frame(was, world, stroke)
   }
 }
