@@ -2,8 +2,12 @@ import ./controls { Controls }
 import ./help { Help }
 import ./keyboard
 import ./play
+import ./rules/world { World }
 import ./stage { Stage }
 import ./title { Title }
+
+// Starting over would lose the itch, so no handler or task makes a second world.
+claim never uses World.new except [play.first_world]
 
 view Page() {
   <main

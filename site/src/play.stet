@@ -7,7 +7,7 @@ import ./rules/pose { Pose }
 import ./rules/rain { seam_at }
 import ./rules/world { World }
 
-pub var world = World()
+pub var world = first_world()
 pub var pose = Pose {}
 pub var face = Face {}
 pub var reaction = mood.greeting
@@ -22,6 +22,8 @@ var reacted_at = 0.0
 
 // The id of the pointer that's pressed. Any other is ignored until that one lets go.
 var holder: Int? = none
+
+fn first_world() -> World { World() }
 
 pub fn advance(seconds: F64) {
   stroke = @hand.take_stroke().map(shown => on_the_bear(shown))

@@ -28,6 +28,10 @@ pub type Hand {
   // What it has done since the last frame.
   stroke: Stroke? = none,
 }
+  // A tool that's drawn as pressed is at work, and at the place where it's drawn.
+  claim if @is_down {
+    @stroke is some(stroke) and stroke.tool == @tool and identical(@place, some(stroke.to))
+  }
 
 pub fn Hand.new() -> Hand { Hand {} }
 
@@ -61,6 +65,10 @@ pub fn Hand.leave(edit self) {
 }
 
 pub fn Hand.take_stroke(edit self) -> Stroke? {
+  claim if @is_down {
+    result is some(taken) and taken.tool == @tool and identical(@place, some(taken.to))
+  }
+
   stroke = try @stroke.take()
   if @is_down { @stroke = Stroke { ..stroke, from: stroke.to } }
   stroke

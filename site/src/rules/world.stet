@@ -35,6 +35,10 @@ pub type World {
   rng: random.Rng,
 }
   claim 0.0 <= @drip_phase < 1.0
+  // Nothing that the page can call loses any itch, or takes any back from the puddle.
+  claim every pub method {
+    @itch.poured >= old @itch.poured and @itch.runoff.follows(old @itch.runoff)
+  }
 
 pub fn World.new() -> World {
   var itch = Itch(), rng = random.new(1)
