@@ -1,5 +1,6 @@
 import test_tabs { BrowserTab, becomes_true, css, role, wait }
-import ./helpers { color, drag, hue, open_street, point_to, shows_itch, touch }
+import ./helpers { color, drag, grid, hue, is_liquid, open_street, point_to, shows_itch, touch }
+import ./rules/geometry { Point }
 
 with test_tabs
 
@@ -39,6 +40,28 @@ test "a pressed claw opens a hole in the itch, and a hovering one doesn't" {
   tab.pointer_up()
   wait(4s)
   expect shows_itch(tab, 322, 450)
+}
+
+test "a claw that's swiped into the pool is drawn at the pointer, wholly inside its hole" {
+  set_time_limit(3m)
+  tab = open_street()
+  point_to(tab, 200, 450)
+  tab.pointer_down()
+  point_to(tab, 330, 450)
+  wait(100ms)
+
+  // Only the pressed claw is pure white.
+  var talons = List<Point>(), liquid = List<Point>()
+  for offset in grid(60, 4) {
+    (x, y) = (330.0 + offset.x, 450.0 + offset.y)
+    pixel = color(tab, x, y)
+    if pixel.g > 235 and pixel.b > 235 { talons.push(offset) }
+    if is_liquid(pixel) { liquid.push(offset) }
+  }
+
+  expect talons.any(offset => offset.x < -6.0) and talons.any(offset => offset.x > 6.0)
+  expect talons.all(offset => offset.length() < 21.0)
+  expect liquid.size > 300 and liquid.all(offset => offset.length() > 23.0)
 }
 
 test "a second finger neither moves nor lifts the claw, but an interruption lifts it" {

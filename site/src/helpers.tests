@@ -1,5 +1,6 @@
 // Steps for page tests, which name places in the stage's units.
 import test_tabs { BrowserTab, TestColor, css, open_blank_tab, wait }
+import ./rules/geometry { Point, point }
 
 // The window is small and slow, so that tests are quick. Its stage is half size, 240 pixels in.
 pub fn open_street() -> BrowserTab {
@@ -35,6 +36,15 @@ pub fn touch(tab: BrowserTab, x: F64, y: F64, finger: Int = 1) {
 // Whether there's liquid itch at a place, and not just its halo.
 pub fn shows_itch(tab: BrowserTab, x: F64, y: F64) -> Bool {
   hue(tab, x, y) == :pink and color(tab, x, y).r > 200
+}
+
+// The liquid's own deep pink, which no halo, scratch or neon tube has.
+pub fn is_liquid(pixel: TestColor) -> Bool { pixel.r > 170 and pixel.r > pixel.g + 60 and pixel.b > pixel.g + 20 }
+
+// Offsets that cover a square, out to `reach` on each side.
+pub fn grid(reach: Int, gap: Int) -> List<Point> {
+  side = 2 * reach / gap + 1
+  List.filled_by(side * side, i => point(F64(i % side * gap - reach), F64(i / side * gap - reach)))
 }
 
 pub fn color(tab: BrowserTab, x: F64, y: F64) -> TestColor {

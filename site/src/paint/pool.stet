@@ -1,20 +1,38 @@
 // The itch in the bear: a glossy pink liquid, with every spark glittering inside it.
 import browser
 import ../rules/field { Field }
-import ../rules/itch { Spark }
+import ../rules/geometry { Point }
+import ../rules/itch { Itch, claw_radius }
 import ../rules/pose { Pose }
 import ./contour { shorelines }
 import ./neon { Pen, fill, gloss, pink, rgb, trace_blobs, trace_glint, tube, twinkle, white }
 
-pub fn paint(pen: Pen, pose: Pose, sparks: [Spark], seconds: F64) {
+const shore_level = 0.66
+
+// The liquid swells around sparks that are heaped at the claw's rim, but comes no nearer than this.
+const nearest_to_claw = 26.0
+
+// The edges of the liquid, where they're drawn.
+fn shores_of(itch: Itch, pose: Pose) -> List<List<Point>> {
   var thickness = Field(cell: 5)
-  for spark in sparks {
+  for spark in itch.sparks {
     for (index, nearness) in thickness.around(spark.place, 14) {
       thickness.values[index] += nearness * nearness * (3.0 - 2.0 * nearness)
     }
   }
 
-  shores = pose.bend_lines(shorelines(thickness, 0.66))
+  if itch.claw is some(claw) {
+    for (index, nearness) in thickness.around(claw, claw_radius) {
+      gap = (1.0 - nearness) * claw_radius
+      thickness.values[index] = min(thickness.values[index], shore_level * gap / nearest_to_claw)
+    }
+  }
+
+  pose.bend_lines(shorelines(thickness, shore_level))
+}
+
+pub fn paint(pen: Pen, pose: Pose, itch: Itch, seconds: F64) {
+  shores = shores_of(itch, pose)
   trace_blobs(pen, shores)
   fill(pen, rgb(214, 14, 116), 0.9)
   gloss(pen, shores)
@@ -22,7 +40,7 @@ pub fn paint(pen: Pen, pose: Pose, sparks: [Spark], seconds: F64) {
   tube(pen, pink, 2.6)
 
   pen.begin_path()
-  for spark in sparks {
+  for spark in itch.sparks {
     trace_glint(pen, pose.bend(spark.place), 1.7 + 4.5 * twinkle(spark.eagerness, seconds))
   }
 

@@ -65,7 +65,7 @@ pub fn Scene.paint(self, world: World, pose: Pose, look: Face, hand: Hand) {
   // The first blur is sharp enough to be mirrored in water.
   puddle.paint_reflection(pen, @blurs[0], world.seconds)
   @lights.draw_on(pen)
-  tools.paint(pen, hand)
+  tools.paint(pen, hand, world.itch.claw, pose)
 }
 
 fn paint_lights(pen: Pen, world: World, pose: Pose, look: Face) {
@@ -75,7 +75,7 @@ fn paint_lights(pen: Pen, world: World, pose: Pose, look: Face) {
   body.paint_coat(pen, pose, warmth.fever())
   embers.paint(pen, pose, warmth.marks, seconds)
   for rivulet in rain.rivulets { water.paint_rivulet(pen, pose, rivulet, seconds) }
-  salve.paint(pen, pose, balm, () => pool.paint(pen, pose, itch.sparks, seconds))
+  salve.paint(pen, pose, balm, () => pool.paint(pen, pose, itch, seconds))
   body.paint_outline(pen, pose, warmth.fever())
   face.paint(pen, pose, look, seconds)
 

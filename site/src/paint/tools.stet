@@ -1,15 +1,22 @@
 // The tool in the person's hand, which stands in for the pointer.
 import browser
+import ../rules/geometry { Point, point }
 import ../rules/hand { Hand }
+import ../rules/pose { Pose }
 import ./neon { Pen, blue, fill, green, night, orange, pink, tube, violet, white }
 
-pub fn paint(pen: Pen, hand: Hand) {
+// Each talon has three corners, and after each comes the point that its next side bulges toward.
+const talons: List<List<Point>> = [point(-11, -2), point(0, 0), point(11, 2)].map(root => [point(-2, -12), point(1, -17), point(4, -12), point(7, 4), point(-5, 15), point(0, 2)].map(offset => root + offset))
+
+// `claw` is the one that the itch keeps clear of. No other is drawn as pressed.
+pub fn paint(pen: Pen, hand: Hand, claw: Point?, pose: Pose) {
+  if claw is some(pressed) { return paint_pressed_claw(pen, pressed, pose) }
   place = hand.place else return
   pen.save()
   pen.translate(place.x, place.y)
   match hand.tool {
     _ if hand.seam() is not none => paint_raindrop(pen)
-    :claw => paint_claw(pen, hand.is_down)
+    :claw => paint_lifted_claw(pen)
     :balm => paint_dollop(pen, hand.is_down)
     :jar => paint_jar(pen, hand.is_down)
   }
@@ -17,20 +24,34 @@ pub fn paint(pen: Pen, hand: Hand) {
   pen.restore()
 }
 
-// While it's down, all of it fits in the circle that the itch keeps out of. Lifted, it looms
-// larger.
-fn paint_claw(pen: Pen, is_down: Bool) {
-  if not is_down { pen.scale(1.3, 1.3) }
-  pen.begin_path()
-  for (x, y) in [(-11.0, -2.0), (0.0, 0.0), (11.0, 2.0)] {
-    pen.move_to(x - 2.0, y - 12.0)
-    pen.quadratic_curve_to(x + 1.0, y - 17.0, x + 4.0, y - 12.0)
-    pen.quadratic_curve_to(x + 7.0, y + 4.0, x - 5.0, y + 15.0)
-    pen.quadratic_curve_to(x, y + 2.0, x - 2.0, y - 12.0)
-  }
+// Lifted, it looms larger.
+fn paint_lifted_claw(pen: Pen) {
+  pen.scale(1.3, 1.3)
+  trace_talons(pen, talons)
+  tube(pen, violet, 2.4)
+  fill(pen, night, 0.4)
+}
 
-  tube(pen, if is_down { orange } else { violet }, 2.4)
-  if is_down { fill(pen, white, 1) } else { fill(pen, night, 0.4) }
+fn paint_pressed_claw(pen: Pen, claw: Point, pose: Pose) {
+  trace_talons(pen, pressed_talons(claw, pose))
+  tube(pen, orange, 2.4)
+  fill(pen, white, 1)
+}
+
+// A slump squashes the circle that the itch keeps out of, so the claw bends with it to stay inside.
+pub fn pressed_talons(claw: Point, pose: Pose) -> List<List<Point>> {
+  talons.map(talon => talon.map(offset => pose.bend(claw + offset)))
+}
+
+fn trace_talons(pen: Pen, outlines: [List<Point>]) {
+  pen.begin_path()
+  for talon in outlines {
+    pen.move_to(talon[0].x, talon[0].y)
+    for i in 1..talon.size by 2 {
+      (bulge, corner) = (talon[i], talon[(i + 1) % talon.size])
+      pen.quadratic_curve_to(bulge.x, bulge.y, corner.x, corner.y)
+    }
+  }
 }
 
 fn paint_dollop(pen: Pen, is_down: Bool) {

@@ -28,7 +28,7 @@ pub type Hand {
   // What it has done since the last frame.
   stroke: Stroke? = none,
 }
-  // A tool that's drawn as pressed is at work, and at the place where it's drawn.
+  // While it's pressed, the tool that it holds is at work, just where it is.
   claim if @is_down {
     @stroke is some(stroke) and stroke.tool == @tool and identical(@place, some(stroke.to))
   }

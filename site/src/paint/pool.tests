@@ -1,0 +1,60 @@
+import ../rules/bear
+import ../rules/geometry { distance_to_segment, heading, point }
+import ../rules/itch { Spark }
+import ./tools { pressed_talons }
+
+const extreme_poses = [
+  Pose {},
+  Pose { slump: 1, breath: 1, lean: 7, wiggle: -7 },
+  Pose { slump: -0.3, breath: -1, lean: -11, wiggle: 11 },
+]
+
+fn distance_to_shore(place: Point, shore: [Point]) -> F64 {
+  gaps = List.filled_by(
+    shore.size,
+    i => distance_to_segment(place, shore[i], shore[(i + 1) % shore.size]),
+  )
+  gaps.min() else panic("a shore has no points")
+}
+
+// A slump squashes the flanks most, at about (180, 560).
+test "liquid that's heaped at the claw's rim never touches a talon, however the bear stands" {
+  set_time_limit(3m)
+  pose = each(extreme_poses)
+  for x in 100..=540 by 40 {
+    for y in 200..=840 by 40 {
+      claw = point(F64(x), F64(y))
+      if not bear.holds(claw) { continue }
+      var itch = Itch()
+      itch.dodge(claw)
+      for i in 0..200 {
+        itch.pour(Spark { place: claw + heading(F64(i)) * (claw_radius + 0.01) })
+      }
+
+      shores = shores_of(itch, pose)
+      expect not shores.is_empty()
+
+      // The neon around each of them takes up 1.3 units.
+      for talon in pressed_talons(claw, pose) {
+        for corner in talon {
+          expect shores.all(shore => distance_to_shore(corner, shore) > 2.6)
+            and not is_wet(corner, shores)
+        }
+      }
+    }
+  }
+}
+
+// A place is in the liquid if a ray going left from it crosses the shores an odd number of times.
+fn is_wet(place: Point, shores: [List<Point>]) -> Bool {
+  var crossings = 0
+  for shore in shores {
+    for i, from in shore {
+      to = shore[(i + 1) % shore.size]
+      if (from.y > place.y) == (to.y > place.y) { continue }
+      if from.mix(to, (place.y - from.y) / (to.y - from.y)).x < place.x { crossings += 1 }
+    }
+  }
+
+  crossings % 2 == 1
+}
