@@ -175,6 +175,49 @@ test "an itch that's lured into the rain turns the puddle pink, and the shoulder
   expect shows_itch(tab, 426, 442) and hue(tab, 580, 935) == :pink
 }
 
+fn shows_speck(tab: BrowserTab, x: F64, y: F64) -> Bool {
+  grid(16, 2).count(offset => is_liquid(color(tab, x + offset.x, y + offset.y))) >= 8
+}
+
+// The jar pours 150 sparks a second, so one frame of 8 ms gives one or two.
+fn pour_speck(tab: BrowserTab, x: F64, y: F64) {
+  tab.click("More itch")
+  point_to(tab, x, y)
+  tab.set_frame_rate(125)
+  wait(100ms)
+  tab.pointer_down()
+  wait(8ms)
+  tab.pointer_up()
+  wait(16ms)
+  tab.set_frame_rate(10)
+  point_to(tab, 60, 700)
+  wait(100ms)
+}
+
+test "the last specks show wherever they're stuck, even on the nose or in an eye" {
+  set_time_limit(5m)
+  tab = open_street()
+  tab.click("Rain")
+  wait(5s)
+  drag(tab, (250.0, 450.0), (196.0, 460.0))
+  wait(9s)
+  drag(tab, (290.0, 500.0), (200.0, 540.0))
+  wait(14s)
+  expect tab.texts(role(:status)) == ["Ahhh. That's the spot."]
+
+  // These are the back, the nose and the near eye of a bear that has slumped.
+  for (x, y) in [(322.0, 480.0), (212.0, 274.0), (316.0, 250.0)] {
+    tab.click("Balm")
+    drag(tab, (x, y), (x, y), tenths: 2)
+    point_to(tab, 60, 700)
+    wait(100ms)
+    expect not shows_speck(tab, x, y)
+    pour_speck(tab, x, y)
+    wait(1s)
+    expect shows_speck(tab, x, y)
+  }
+}
+
 test "More itch pours a new pool where it's pressed" {
   set_time_limit(3m)
   tab = open_street()

@@ -39,7 +39,9 @@ pub fn shows_itch(tab: BrowserTab, x: F64, y: F64) -> Bool {
 }
 
 // The liquid's own deep pink, which no halo, scratch or neon tube has.
-pub fn is_liquid(pixel: TestColor) -> Bool { pixel.r > 170 and pixel.r > pixel.g + 60 and pixel.b > pixel.g + 20 }
+pub fn is_liquid(pixel: TestColor) -> Bool {
+  pixel.r > 170 and pixel.r > pixel.g + 60 and pixel.b > pixel.g + 20
+}
 
 // Offsets that cover a square, out to `reach` on each side.
 pub fn grid(reach: Int, gap: Int) -> List<Point> {

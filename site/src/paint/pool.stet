@@ -32,6 +32,10 @@ fn shores_of(itch: Itch, pose: Pose) -> List<List<Point>> {
 }
 
 pub fn paint(pen: Pen, pose: Pose, itch: Itch, seconds: F64) {
+  // However few are left, each spark gets a glint where it is.
+  claim every spark in itch.sparks { trace_glint(center: pose.bend(spark.place)) called }
+  claim after trace_glint returned _ { fill called }
+
   shores = shores_of(itch, pose)
   trace_blobs(pen, shores)
   fill(pen, rgb(214, 14, 116), 0.9)
@@ -40,7 +44,11 @@ pub fn paint(pen: Pen, pose: Pose, itch: Itch, seconds: F64) {
   tube(pen, pink, 2.6)
 
   pen.begin_path()
-  for spark in itch.sparks {
+  for done, spark in itch.sparks {
+    invariant every drawn in itch.sparks[..done] {
+      trace_glint(center: pose.bend(drawn.place)) called
+    }
+
     trace_glint(pen, pose.bend(spark.place), 1.7 + 4.5 * twinkle(spark.eagerness, seconds))
   }
 

@@ -1,5 +1,5 @@
 import ../rules/bear
-import ../rules/geometry { distance_to_segment, heading, point }
+import ../rules/geometry { distance, distance_to_segment, heading, point }
 import ../rules/itch { Spark }
 import ./tools { pressed_talons }
 
@@ -57,4 +57,35 @@ fn is_wet(place: Point, shores: [List<Point>]) -> Bool {
   }
 
   crossings % 2 == 1
+}
+
+test "a lone spark is a bead that's big enough to find, even beside the claw" {
+  set_time_limit(3m)
+  pose = each(extreme_poses)
+  has_claw = each(false, true)
+  for x in 80..570 by 31 {
+    for y in 150..860 by 37 {
+      place = point(F64(x) + 0.5, F64(y) + 0.5)
+      if not bear.holds(place) { continue }
+      var itch = Itch()
+      itch.pour(Spark { place })
+      if has_claw {
+        itch.dodge(place + heading(F64(x + y)) * (claw_radius + 0.01))
+      }
+
+      [bead] = shores_of(itch, pose) else panic("there should be one bead")
+      expect is_wet(pose.bend(place), [bead])
+      expect bead.any(edge => bead.any(other => distance(edge, other) > 9.0))
+    }
+  }
+}
+
+test "every spark is in the liquid that's drawn" (places: List<(u8, u8)>) {
+  var itch = Itch()
+  for (x, y) in places {
+    itch.pour(Spark { place: point(200.0 + F64(x), 350.0 + F64(y)) })
+  }
+
+  shores = shores_of(itch, Pose {})
+  expect itch.sparks.size == places.size and itch.sparks.all(spark => is_wet(spark.place, shores))
 }

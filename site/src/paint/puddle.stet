@@ -67,6 +67,9 @@ fn mirror(pen: Pen, lights: Layer, seconds: F64, opacity: F64) {
 }
 
 pub fn paint_glints(pen: Pen, sparks: Int, seconds: F64) {
+  claim if sparks >= 0 { trace_glint.calls.size == min(sparks, 1200) }
+  claim after trace_glint returned _ { fill called }
+
   pen.begin_path()
   for i in 0..min(sparks, most_glints) {
     angle = tau * scatter(i, 1) + seconds * 0.08 * (scatter(i, 2) - 0.3)

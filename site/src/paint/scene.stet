@@ -52,6 +52,11 @@ pub fn Scene.new(canvas: HTMLCanvasElement, camera: Camera, pixel_ratio: F64) ->
 
 // The order is from back to front.
 pub fn Scene.paint(self, world: World, pose: Pose, look: Face, hand: Hand) {
+  // No frame leaves out any of the itch, whether it's in the bear, in the air or in the puddle.
+  claim pool.paint(itch: world.itch, pose: pose) called
+  claim puddle.paint_drips(runoff: world.itch.runoff) called
+  claim puddle.paint_glints(sparks: world.itch.runoff.puddle) called
+
   @lights.clear()
   paint_lights(@lights.pen, world, pose, look)
 
@@ -75,9 +80,11 @@ fn paint_lights(pen: Pen, world: World, pose: Pose, look: Face) {
   body.paint_coat(pen, pose, warmth.fever())
   embers.paint(pen, pose, warmth.marks, seconds)
   for rivulet in rain.rivulets { water.paint_rivulet(pen, pose, rivulet, seconds) }
+
+  // The nose and the eyes are solid, so they'd hide the last of the itch if they went over it.
+  face.paint(pen, pose, look, seconds)
   salve.paint(pen, pose, balm, () => pool.paint(pen, pose, itch, seconds))
   body.paint_outline(pen, pose, warmth.fever())
-  face.paint(pen, pose, look, seconds)
 
   puddle.paint_glints(pen, itch.runoff.puddle, seconds)
   puddle.paint_splashes(pen, world.landed, world.drip_phase)

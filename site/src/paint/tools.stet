@@ -6,7 +6,11 @@ import ../rules/pose { Pose }
 import ./neon { Pen, blue, fill, green, night, orange, pink, tube, violet, white }
 
 // Each talon has three corners, and after each comes the point that its next side bulges toward.
-const talons: List<List<Point>> = [point(-11, -2), point(0, 0), point(11, 2)].map(root => [point(-2, -12), point(1, -17), point(4, -12), point(7, 4), point(-5, 15), point(0, 2)].map(offset => root + offset))
+const talons: List<List<Point>> = [point(-11, -2), point(0, 0), point(11, 2)].map(
+  root => [
+    point(-2, -12), point(1, -17), point(4, -12), point(7, 4), point(-5, 15), point(0, 2),
+  ].map(offset => root + offset)
+)
 
 // `claw` is the one that the itch keeps clear of. No other is drawn as pressed.
 pub fn paint(pen: Pen, hand: Hand, claw: Point?, pose: Pose) {
