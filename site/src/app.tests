@@ -1,5 +1,6 @@
 import test_tabs { BrowserTab, becomes_true, css, role, wait }
 import ./helpers { color, drag, grid, hue, is_liquid, open_street, point_to, shows_itch, touch }
+import ./paint/puddle { glint_place }
 import ./rules/geometry { Point }
 
 with test_tabs
@@ -216,6 +217,32 @@ test "the last specks show wherever they're stuck, even on the nose or in an eye
     wait(1s)
     expect shows_speck(tab, x, y)
   }
+}
+
+// The first glint drifts by a few units a second, so this looks all round where it should be.
+fn shows_first_glint(tab: BrowserTab) -> Bool {
+  Point { x, y } = glint_place(0, 7)
+  grid(14, 1).any(offset => {
+    pixel = color(tab, x + offset.x, y + offset.y)
+    pixel.r > 120 and pixel.r > pixel.g and pixel.b > pixel.g > 90
+  })
+}
+
+test "even one speck drips pink and glints in the puddle, and stays once the rain has gone" {
+  set_time_limit(3m)
+  tab = open_street()
+  tab.resize(800, 500, pixel_ratio: 2)
+  tab.click("Rain")
+  wait(4s)
+  expect not shows_first_glint(tab) and not drips_itch(tab)
+  pour_speck(tab, 490, 786)
+  tab.click("Rain")
+  expect drips_itch(tab)
+  wait(4s)
+  expect shows_first_glint(tab) and hue(tab, 436, 738) != :blue
+  tab.resize(390, 800)
+  wait(300ms)
+  expect tab.name_of(css("canvas")).ends_with("Some glows in the puddle.")
 }
 
 test "More itch pours a new pool where it's pressed" {

@@ -64,3 +64,17 @@ pub fn hue(tab: BrowserTab, x: F64, y: F64) -> Hue {
   if g > r + 30 and g > b { return :green }
   if b > r + 30 { :blue } else { :pale }
 }
+
+// A place is in a liquid if a ray going left from it crosses its shores an odd number of times.
+pub fn is_within(place: Point, shores: [List<Point>]) -> Bool {
+  var crossings = 0
+  for shore in shores {
+    for i, from in shore {
+      to = shore[(i + 1) % shore.size]
+      if (from.y > place.y) == (to.y > place.y) { continue }
+      if from.mix(to, (place.y - from.y) / (to.y - from.y)).x < place.x { crossings += 1 }
+    }
+  }
+
+  crossings % 2 == 1
+}

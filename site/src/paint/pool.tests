@@ -1,3 +1,4 @@
+import ../helpers { is_within }
 import ../rules/bear
 import ../rules/geometry { distance, distance_to_segment, heading, point }
 import ../rules/itch { Spark }
@@ -38,25 +39,11 @@ test "liquid that's heaped at the claw's rim never touches a talon, however the 
       for talon in pressed_talons(claw, pose) {
         for corner in talon {
           expect shores.all(shore => distance_to_shore(corner, shore) > 2.6)
-            and not is_wet(corner, shores)
+            and not is_within(corner, shores)
         }
       }
     }
   }
-}
-
-// A place is in the liquid if a ray going left from it crosses the shores an odd number of times.
-fn is_wet(place: Point, shores: [List<Point>]) -> Bool {
-  var crossings = 0
-  for shore in shores {
-    for i, from in shore {
-      to = shore[(i + 1) % shore.size]
-      if (from.y > place.y) == (to.y > place.y) { continue }
-      if from.mix(to, (place.y - from.y) / (to.y - from.y)).x < place.x { crossings += 1 }
-    }
-  }
-
-  crossings % 2 == 1
 }
 
 test "a lone spark is a bead that's big enough to find, even beside the claw" {
@@ -74,7 +61,7 @@ test "a lone spark is a bead that's big enough to find, even beside the claw" {
       }
 
       [bead] = shores_of(itch, pose) else panic("there should be one bead")
-      expect is_wet(pose.bend(place), [bead])
+      expect is_within(pose.bend(place), [bead])
       expect bead.any(edge => bead.any(other => distance(edge, other) > 9.0))
     }
   }
@@ -87,5 +74,6 @@ test "every spark is in the liquid that's drawn" (places: List<(u8, u8)>) {
   }
 
   shores = shores_of(itch, Pose {})
-  expect itch.sparks.size == places.size and itch.sparks.all(spark => is_wet(spark.place, shores))
+  expect itch.sparks.size == places.size
+    and itch.sparks.all(spark => is_within(spark.place, shores))
 }

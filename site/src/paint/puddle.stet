@@ -72,12 +72,15 @@ pub fn paint_glints(pen: Pen, sparks: Int, seconds: F64) {
 
   pen.begin_path()
   for i in 0..min(sparks, most_glints) {
-    angle = tau * scatter(i, 1) + seconds * 0.08 * (scatter(i, 2) - 0.3)
-    place = center.mix(shore_at(angle), 0.94 * scatter(i, 3).sqrt())
-    trace_glint(pen, place, 2.0 + 4.0 * twinkle(scatter(i, 4), seconds * 0.5))
+    trace_glint(pen, glint_place(i, seconds), 2.0 + 4.0 * twinkle(scatter(i, 4), seconds * 0.5))
   }
 
   fill(pen, pink.mix(white, 0.7), 0.9)
+}
+
+pub fn glint_place(index: Int, seconds: F64) -> Point {
+  angle = tau * scatter(index, 1) + seconds * 0.08 * (scatter(index, 2) - 0.3)
+  center.mix(shore_at(angle), 0.94 * scatter(index, 3).sqrt())
 }
 
 // `landed` has the latest drop first, and `phase` is how far it is to the next.
