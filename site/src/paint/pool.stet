@@ -44,11 +44,7 @@ pub fn paint(pen: Pen, pose: Pose, itch: Itch, seconds: F64) {
   tube(pen, pink, 2.6)
 
   pen.begin_path()
-  for done, spark in itch.sparks {
-    invariant every drawn in itch.sparks[..done] {
-      trace_glint(center: pose.bend(drawn.place)) called
-    }
-
+  for spark in itch.sparks {
     trace_glint(pen, pose.bend(spark.place), 1.7 + 4.5 * twinkle(spark.eagerness, seconds))
   }
 

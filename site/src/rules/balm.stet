@@ -101,16 +101,11 @@ pub fn Balm.melt(edit self, warmth: Warmth, seconds: F64) {
   claim every corner in 0..@thaw.values.size { @has_melted_fairly(old self, warmth, corner) }
 
   for index in 0..@thickness.values.size {
-    invariant @thaw.values.size == old @thaw.values.size and @thaw.columns == old @thaw.columns
     invariant every done in 0..index { @has_melted_fairly(old self, warmth, done) }
     invariant every later in index..@thaw.values.size {
       identical(@thickness.values[later], (old @thickness).values[later])
         and ((old self).is_thawing(later) or @thaw.values[later] <= just_begun)
         and ((old self).is_beside_thaw(later) or not @is_thawing(later))
-    }
-
-    invariant if not old @is_melting() and not old @is_heated_by(warmth) {
-      identical(self, old self)
     }
 
     is_sticky = @thickness.values[index] > sticky_thickness

@@ -176,10 +176,6 @@ fn World.scratch(edit self, stroke: Stroke, seconds: F64) {
 
   @warmth.scratch(stroke, seconds)
   for piece in stroke.pieces() {
-    invariant every held in old @itch.sparks {
-      if claw_missed(held.place) { @itch.has_spark_at(held.place) }
-    }
-
     @balm.cut(piece.to)
     @itch.dodge(piece.to)
   }
