@@ -85,12 +85,14 @@ pub fn World.advance(edit self, seconds: F64, stroke: Stroke?) {
     if balm_kept_hold(held.place) and claw_missed(held.place) { @itch.has_spark_at(held.place) }
   }
 
+  // Nothing is pushed, cut or scratched unless the claw is pressed.
   claim before Itch.dodge { is_clawing(stroke) }
   claim before Balm.cut { is_clawing(stroke) }
   claim before Warmth.scratch { is_clawing(stroke) }
 
   // The claw that the itch keeps clear of is the one in the person's hand.
   claim if stroke is some(Stroke { tool: :claw, to, .. }) { identical(@itch.claw, some(to)) }
+  claim is_clawing(stroke) or @itch.claw is none
 
   steps = steps_in(seconds)
   step_time = seconds / F64(steps)
@@ -130,10 +132,12 @@ fn steps_in(seconds: F64) -> Int { (seconds / longest_step).ceil().to_int_clampe
 
 spec fn World.is_cool(self) -> Bool { @warmth.is_cool() and not @balm.is_melting() }
 
+// Balm still held the place after each step's melting.
 spec fn balm_kept_hold(place: Point) -> Bool {
   every Balm.melt(left, _, _) returned _ { left.holds(place) }
 }
 
+// Wherever the claw was put down along its stroke, the place was outside its circle.
 spec fn claw_missed(place: Point) -> Bool {
   every Itch.dodge(_, claw) returned _ { not itch.touches(claw, place) }
 }
@@ -153,14 +157,26 @@ fn World.use_tool(edit self, stroke: Stroke, seconds: F64) {
     }
   }
 
-  claim if stroke.tool == :claw { identical(@itch.claw, some(stroke.to)) }
-  claim identical(@itch.runoff, old @itch.runoff) and identical(@drip_phase, old @drip_phase)
-  claim identical(@rain, old @rain)
+  claim if stroke.tool == :claw {
+    identical(@itch.claw, some(stroke.to))
+  } else {
+    identical(@itch.claw, old @itch.claw)
+  }
+
   claim every held in old @itch.sparks {
     if claw_missed(held.place) { @itch.has_spark_at(held.place) }
   }
 
-  claim if old @is_cool() and stroke.tool != :claw { @is_cool() and @balm.has_all_of(old @balm) }
+  // Nor does any other tool warm the bear, take balm away or set it melting.
+  claim if stroke.tool != :claw {
+    identical(@warmth, old @warmth)
+      and @balm.has_all_of(old @balm)
+      and (old @balm.is_melting() or not @balm.is_melting())
+  }
+
+  // No tool takes itch off the bear, or touches the drips or the rain.
+  claim identical(@itch.runoff, old @itch.runoff) and identical(@drip_phase, old @drip_phase)
+  claim identical(@rain, old @rain)
 
   match stroke.tool {
     :claw => @scratch(stroke, seconds)
@@ -198,6 +214,8 @@ fn World.pour(edit self, stroke: Stroke, seconds: F64) {
 
 fn World.step(edit self, seconds: F64) {
   proved require 0.0 <= seconds <= 0.021
+
+  // These are one step's share of what `advance` claims.
   claim identical(@itch.claw, old @itch.claw)
   claim if old @is_cool() { @is_cool() and identical(@balm, old @balm) }
   claim @itch.runoff.follows(old @itch.runoff)
@@ -207,6 +225,7 @@ fn World.step(edit self, seconds: F64) {
   // Nothing leaves a bear whose toe is dry.
   claim @rain.reaches_toe() or @itch.sparks.size == old @itch.sparks.size
 
+  // A spark that's more than one move from the toe stays in the bear, and gets at most one nearer.
   claim every moves: u16 {
     count_beyond(@itch.sparks, moves) >= count_beyond(old @itch.sparks, Int(moves) + 1)
   }
