@@ -180,19 +180,28 @@ fn shows_speck(tab: BrowserTab, x: F64, y: F64) -> Bool {
   grid(16, 2).count(offset => is_liquid(color(tab, x + offset.x, y + offset.y))) >= 8
 }
 
-// The jar pours 150 sparks a second, so one frame of 8 ms gives one or two.
-fn pour_speck(tab: BrowserTab, x: F64, y: F64) {
+// The jar pours 150 sparks a second, so it takes very short frames to get only a few. A press of 16
+// ms has one whole frame in it, which pours at least one.
+fn pour_speck(tab: BrowserTab, x: F64, y: F64, pressed_for: Duration = 16ms) {
   tab.click("More itch")
   point_to(tab, x, y)
   tab.set_frame_rate(125)
   wait(100ms)
   tab.pointer_down()
-  wait(8ms)
+  wait(pressed_for)
   tab.pointer_up()
   wait(16ms)
   tab.set_frame_rate(10)
   point_to(tab, 60, 700)
   wait(100ms)
+}
+
+fn dab_bare_fur(tab: BrowserTab, x: F64, y: F64) {
+  tab.click("Balm")
+  drag(tab, (x, y), (x, y), tenths: 2)
+  point_to(tab, 60, 700)
+  wait(100ms)
+  expect not shows_speck(tab, x, y)
 }
 
 test "the last specks show wherever they're stuck, even on the nose or in an eye" {
@@ -206,13 +215,19 @@ test "the last specks show wherever they're stuck, even on the nose or in an eye
   wait(14s)
   expect tab.texts(role(:status)) == ["Ahhh. That's the spot."]
 
-  // These are the back, the nose and the near eye of a bear that has slumped.
-  for (x, y) in [(322.0, 480.0), (212.0, 274.0), (316.0, 250.0)] {
-    tab.click("Balm")
-    drag(tab, (x, y), (x, y), tenths: 2)
-    point_to(tab, 60, 700)
-    wait(100ms)
-    expect not shows_speck(tab, x, y)
+  // The very last spark is on the back. A tap may pour none, so this goes on until the bear has
+  // one.
+  dab_bare_fur(tab, 322, 480)
+  for _ in 0..40 {
+    if not tab.name_of(css("canvas")).contains("All of the itch has run off") { break }
+    pour_speck(tab, 322, 480, pressed_for: 0ms)
+  }
+
+  expect shows_speck(tab, 322, 480)
+
+  // These are the nose and the near eye of a bear that has slumped.
+  for (x, y) in [(212.0, 274.0), (316.0, 250.0)] {
+    dab_bare_fur(tab, x, y)
     pour_speck(tab, x, y)
     wait(1s)
     expect shows_speck(tab, x, y)

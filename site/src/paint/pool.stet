@@ -32,7 +32,8 @@ fn shores_of(itch: Itch, pose: Pose) -> List<List<Point>> {
 }
 
 pub fn paint(pen: Pen, pose: Pose, itch: Itch, seconds: F64) {
-  // However few are left, each spark gets a glint where it is.
+  // However few are left, the liquid is traced, and each spark gets a glint where it is.
+  claim trace_blobs(lines: shores_of(itch, pose)) called
   claim every spark in itch.sparks { trace_glint(center: pose.bend(spark.place)) called }
   claim after trace_glint returned _ { fill called }
 

@@ -74,14 +74,15 @@ pub fn Scene.paint(self, world: World, pose: Pose, look: Face, hand: Hand) {
 }
 
 fn paint_lights(pen: Pen, world: World, pose: Pose, look: Face) {
+  // The nose and the eyes are solid, so they'd hide the last of the itch if they went over it.
+  claim before face.paint { pool.paint never called }
+
   World { itch, warmth, balm, rain, seconds, .. } = world
   awning.paint_trim(pen, rain)
 
   body.paint_coat(pen, pose, warmth.fever())
   embers.paint(pen, pose, warmth.marks, seconds)
   for rivulet in rain.rivulets { water.paint_rivulet(pen, pose, rivulet, seconds) }
-
-  // The nose and the eyes are solid, so they'd hide the last of the itch if they went over it.
   face.paint(pen, pose, look, seconds)
   salve.paint(pen, pose, balm, () => pool.paint(pen, pose, itch, seconds))
   body.paint_outline(pen, pose, warmth.fever())
