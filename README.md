@@ -18,21 +18,34 @@ It's written in Stet, whose pages are experimental, and it has only been tried i
 
 ## The rules
 
-These are proved, for every step that doesn't panic. The claims are in itch.stet, runoff.stet and world.stet, in site/src/rules.
+The proofs cover every frame that doesn't panic, with any tool. They're on the types in site/src/rules and on `World.advance`, which the page calls for each frame. That checks at run time that a frame takes from 0 to 60 seconds, and works through it in steps of up to 20 ms. No proof covers a pixel.
 
-- **The claw never catches the itch.** After any stroke, at any speed, no spark is within 32 units of the pressed claw, on a stage that's 1,000 high. A claw that only hovers isn't on the bear.
-- **Itch is neither made nor lost.** The sparks in the bear, on the toe, in the air and in the puddle add up to those that were poured. After the first pool, only the jar adds any.
-- **Whatever leaves the bear goes to the puddle.** Each drip lands the falling drop and lets the hanging one go, and the puddle never loses a spark.
-- **The itch stays in the bear,** by the bear's map of its inside. It leaves only from the toe, and only while rain reaches that.
-- **Balm holds fast.** Neither warmth nor rain moves a spark that's on unmelted balm. The claw does, since the first rule comes first.
+**The claw never catches the itch.**
 
-These are only tested.
+- Proved: after any stroke, at any speed, no spark is within 32 units of the pressed claw, on a stage that's 1,000 high. A pressed hand's stroke ends where the hand is. In a frame with no stroke of the claw, it isn't on the bear.
+- Only tested: the claw works and is drawn where the pointer is, and its talons are clear of the liquid that's drawn, even on a slumped bear.
 
-- The bear's map matches the outline that's drawn, and the claw works where the pointer is.
-- The itch returns to a scratch, follows a slow trail, and scatters when it's scrubbed.
-- Balm goes where it's dabbed, and melts when it's heated.
-- Rain alone doesn't reach the first pool, but patient strokes toward any rivulet get every spark into the puddle, even after a scrubbing.
-- What the page shows and says. Page tests read the canvas's pixels, and use a mouse, fingers and keys.
+**Itch is neither made nor lost.**
+
+- Proved: the sparks in the bear, on the toe, in the air and in the puddle add up to those that were poured. After the first pool, only the jar adds any. Each picture traces a glint at every spark in the bear, however few are left.
+- Only tested: every spark is inside the liquid that's drawn, and the last one can be seen. So can a speck on the nose or in an eye. The page keeps its itch when the window changes. The compiler only checks that no function but `first_world` makes a new bear.
+
+**Whatever leaves the bear glows in the puddle.**
+
+- Proved: wet or dry, the toe drips at least once for each 0.6 seconds of frames. Each drip lands the falling drop and lets the hanging one go, and the puddle never loses a spark. Each picture traces a glint for each of the puddle's first 1,200.
+- Only tested: a drop with itch in it is pink, the glints are in the puddle and the first can be seen, and each spark deepens the color.
+
+**The itch stays in the bear, until rain takes it off the toe.**
+
+- Proved: every spark is inside the bear's map of itself. The only ones that ever leave are within 15 units of the toe, across and down. None drifts 10 units either way in a step, so it can't leap there. None leaves in a step when rain doesn't reach the toe, and a dry bear under a shut awning stays dry.
+- Only tested: the map matches the outline that's drawn, and a spark that the claw corners doesn't go far. The fur dries once the awning is shut. Rain alone doesn't reach the first pool, but patient strokes toward any rivulet get every spark into the puddle, even after a scrubbing.
+
+**Balm holds the itch fast, until heat melts it.** The claw cuts through it, since the first rule comes first.
+
+- Proved: a spark on balm stays just where it is, unless that balm gives way or the claw passes over it. Where the claw doesn't cut it, balm neither thins nor starts to melt until it's hot or a thaw has spread to it, and sticky balm that's hot does start to melt. Only the claw makes a cool bear hot.
+- Only tested: balm goes where it's dabbed, and holds where it's thick. The claw pushes, cuts and heats only near its stroke, though scrubbing heats the whole bear. A thaw runs through its whole patch and no other.
+
+How the itch moves is only tested: it returns to a scratch, follows a slow trail, and scatters when it's scrubbed. So is the rest of what the page shows and says. Page tests read the canvas's pixels, and use a mouse, fingers and keys.
 
 The sounds are run by a test, but nobody has listened to them. The reflections and most of the expressions have only been looked at.
 
@@ -40,11 +53,13 @@ The sounds are run by a test, but nobody has listened to them. The reflections a
 
 - The bear starts with 360 sparks, and has room for 800. The puddle has no limit. It shows a glint for each of its first 1,200 sparks, and after that only its color deepens.
 - Rivulets keep to three partings in the fur, which avoid the middle of the back.
+- The itch and the balm are drawn over the face, so that it can't hide a spark.
+- Fresh balm stops a thaw wherever the dab reaches.
 - If the device asks for less motion, the bear stops fidgeting. The liquids still move.
 
 ## The code
 
-- site/src/rules has the simulation, with no vars or views. The liquid, the warmth and the rain only suggest how sparks should move. itch.stet decides, so tuning them can't break a rule.
+- site/src/rules has the simulation, with no vars or views. The liquid, the warmth and the rain only suggest how sparks should move. itch.stet decides, so tuning them can't break a rule. Its lemmas are in proofs/itch.stet, beside it.
 - site/src/paint draws it, starting from scene.stet.
 - The rest of site/src is the page. play.stet has its state, and stage.stet has the frame loop.
 
