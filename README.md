@@ -37,12 +37,12 @@ The proofs cover every frame that doesn't panic, with any tool. They're on the t
 
 **The itch stays in the bear, until rain takes it off the toe.**
 
-- Proved: every spark is inside the bear's map of itself. The only ones that ever leave are within 15 units of the toe, across and down. None drifts 10 units either way in a step, so it can't leap there. None leaves in a step when rain doesn't reach the toe, and a dry bear under a shut awning stays dry.
+- Proved: every spark is inside the bear's map of itself. The only ones that ever leave are within 15 units of the toe, across and down. A drift moves a spark less than 10 units either way, so none leaps there. None leaves in a step when rain doesn't reach the toe, and a dry bear under a shut awning stays dry.
 - Only tested: the map matches the outline that's drawn, and a spark that the claw corners doesn't go far. The fur dries once the awning is shut. Rain alone doesn't reach the first pool, but patient strokes toward any rivulet get every spark into the puddle, even after a scrubbing.
 
 **Balm holds the itch fast, until heat melts it.** The claw cuts through it, since the first rule comes first.
 
-- Proved: a spark on balm stays just where it is, unless that balm gives way or the claw passes over it. Where the claw doesn't cut it, balm neither thins nor starts to melt until it's hot or a thaw has spread to it, and sticky balm that's hot does start to melt. Only the claw makes a cool bear hot.
+- Proved: a spark on balm stays just where it is, unless that balm gives way or the claw passes over it. Without the claw, a cool bear stays cool, and keeps all of its balm unless some was melting already. On a warm bear it's proved for each step, and not for the whole frame, that balm neither thins nor starts to melt until it's hot or a thaw has spread to it, and that sticky balm that's hot does start to melt.
 - Only tested: balm goes where it's dabbed, and holds where it's thick. The claw pushes, cuts and heats only near its stroke, though scrubbing heats the whole bear. A thaw runs through its whole patch and no other.
 
 How the itch moves is only tested: it returns to a scratch, follows a slow trail, and scatters when it's scrubbed. So is the rest of what the page shows and says. Page tests read the canvas's pixels, and use a mouse, fingers and keys.

@@ -68,9 +68,7 @@ spec fn is_a_short_move(from: Point, to: Point) -> Bool {
 pub fn Itch.new() -> Itch { Itch {} }
 
 pub fn touches(claw: Point?, place: Point) -> Bool {
-  claim if claw is some(tip) {
-    result == ((place - tip).length_squared() < claw_radius * claw_radius)
-  }
+  claim if claw is some(tip) { result == ((place - tip).length_squared() < 32.0 * 32.0) }
 
   tip = claw else return false
   across = place.x - tip.x

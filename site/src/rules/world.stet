@@ -78,6 +78,7 @@ pub fn World.advance(edit self, seconds: F64, stroke: Stroke?) {
 
   // Balm lasts until there's heat, and only the claw brings any. Without it, a cool bear stays
   // cool, and its balm neither thins nor starts to melt.
+  claim if old @warmth.is_cool() and not is_clawing(stroke) { @warmth.is_cool() }
   claim if old @is_cool() and not is_clawing(stroke) { @is_cool() and @balm.has_all_of(old @balm) }
 
   // Whatever the hand does, a spark stays put unless its balm gives way or the claw passes over it.
@@ -110,6 +111,7 @@ pub fn World.advance(edit self, seconds: F64, stroke: Stroke?) {
       identical(@itch.claw, some(to))
     }
 
+    invariant if old @warmth.is_cool() and not is_clawing(stroke) { @warmth.is_cool() }
     invariant if old @is_cool() and not is_clawing(stroke) {
       @is_cool() and @balm.has_all_of(old @balm)
     }
@@ -217,6 +219,7 @@ fn World.step(edit self, seconds: F64) {
 
   // These are one step's share of what `advance` claims.
   claim identical(@itch.claw, old @itch.claw)
+  claim if old @warmth.is_cool() { @warmth.is_cool() }
   claim if old @is_cool() { @is_cool() and identical(@balm, old @balm) }
   claim @itch.runoff.follows(old @itch.runoff)
   claim @itch.runoff.has_dripped_since(old @itch.runoff)
