@@ -36,3 +36,12 @@ test "a claw cuts a hole in the balm that it's on, and sets only that patch melt
   for _ in 0..100 { balm.melt(Warmth(), 0.02) }
   expect not balm.holds(point(272, 560)) and balm.holds(point(368, 560)) and not balm.is_melting()
 }
+
+test "a dab on the wall doesn't save a patch that's melting" {
+  var balm = Balm()
+  balm.dab(point(120, 630), 0.02)
+  balm.cut(point(130, 630))
+  balm.dab(point(70, 630), 0.02)
+  for _ in 0..100 { balm.melt(Warmth(), 0.02) }
+  expect balm.thickness.values.count(thickness => thickness > sticky_thickness) == 0
+}
