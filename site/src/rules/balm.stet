@@ -68,6 +68,12 @@ pub spec fn Balm.has_melted_fairly(self, earlier: Balm, warmth: Warmth, corner: 
 
 // A dab spreads for as long as it's pressed, and thins to nothing at the outline.
 pub fn Balm.dab(edit self, place: Point, seconds: F64) {
+  // Unless it lands on melting balm, it neither stops a thaw nor feeds one.
+  claim (old @thaw).around(place, 38).any(near => (old self).is_thawing(near.0))
+    or every corner, was in old @thickness.values {
+      if old @is_thawing(corner) { @is_thawing(corner) and @thickness.values[corner] == was }
+    }
+
   for (index, nearness) in @thickness.around(place, 96) {
     dabbed = max(@thickness.values[index], (nearness - 0.4) * 1.4)
     room = (bear.depth.values[index] * 0.1).clamp(0.0, 1.0)
