@@ -54,7 +54,7 @@ The sounds are run by a test, but nobody has listened to them. The reflections a
 - The bear starts with 360 sparks, and has room for 800. The puddle has no limit. It shows a glint for each of its first 1,200 sparks, and after that only its color deepens.
 - Rivulets keep to three partings in the fur, which avoid the middle of the back.
 - The itch and the balm are drawn over the face, so that it can't hide a spark.
-- Fresh balm stops a thaw wherever the dab reaches.
+- A dab that lands on melting balm stops the thaw for 96 units around it. One that misses leaves it to melt.
 - If the device asks for less motion, the bear stops fidgeting. The liquids still move.
 
 ## The code

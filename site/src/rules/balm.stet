@@ -8,6 +8,9 @@ import ./warmth { Warmth }
 // Balm that's thicker than this holds the itch, and is drawn.
 pub const sticky_thickness = 0.3
 
+// A dab is sticky this far out as soon as it lands.
+const dab_radius = 38.0
+
 // The seconds that a corner melts for before its neighbors start to.
 const thaw_delay = 0.07
 
@@ -66,7 +69,8 @@ pub spec fn Balm.has_melted_fairly(self, earlier: Balm, warmth: Warmth, corner: 
   earlier.is_beside_thaw(corner) or (now == was and not @is_thawing(corner))
 }
 
-// A dab spreads for as long as it's pressed, and thins to nothing at the outline.
+// A dab spreads for as long as it's pressed, and thins to nothing at the outline. On melting balm,
+// it stops the thaw around it, or it would melt as it was put on.
 pub fn Balm.dab(edit self, place: Point, seconds: F64) {
   // Unless it lands on melting balm, it neither stops a thaw nor feeds one.
   claim (old @thaw).around(place, 38).any(near => (old self).is_thawing(near.0))
@@ -74,7 +78,9 @@ pub fn Balm.dab(edit self, place: Point, seconds: F64) {
       if old @is_thawing(corner) { @is_thawing(corner) and @thickness.values[corner] == was }
     }
 
+  is_on_thaw = @thaw.around(place, dab_radius).any(near => @thaw.values[near.0] > 0.0)
   for (index, nearness) in @thickness.around(place, 96) {
+    if @thaw.values[index] > 0.0 and not is_on_thaw { continue }
     dabbed = max(@thickness.values[index], (nearness - 0.4) * 1.4)
     room = (bear.depth.values[index] * 0.1).clamp(0.0, 1.0)
     spread = min(room, dabbed + 2.0 * seconds * nearness * nearness)

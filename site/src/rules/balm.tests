@@ -45,3 +45,13 @@ test "a dab on the wall doesn't save a patch that's melting" {
   for _ in 0..100 { balm.melt(Warmth(), 0.02) }
   expect balm.thickness.values.count(thickness => thickness > sticky_thickness) == 0
 }
+
+test "fresh balm on a melting patch stays" {
+  var balm = Balm()
+  balm.dab(point(320, 560), 0.02)
+  balm.cut(point(320, 560))
+  for _ in 0..each(1, 20, 35) { balm.melt(Warmth(), 0.02) }
+  balm.dab(point(320, 560), 0.02)
+  for _ in 0..100 { balm.melt(Warmth(), 0.02) }
+  expect balm.holds(point(320, 560)) and not balm.is_melting()
+}
