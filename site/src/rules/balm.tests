@@ -55,3 +55,15 @@ test "fresh balm on a melting patch stays" {
   for _ in 0..100 { balm.melt(Warmth(), 0.02) }
   expect balm.holds(point(320, 560)) and not balm.is_melting()
 }
+
+test "balm that has melted doesn't come back as flecks around the next dab" {
+  place = point(320, 560)
+  var balm = Balm()
+  balm.dab(place, 3)
+  balm.cut(place)
+  for _ in 0..200 { balm.melt(Warmth(), 0.02) }
+  balm.dab(place, 0.5)
+  for (index, nearness) in balm.thickness.around(place, 100) {
+    if nearness < 0.4 { expect not balm.holds(balm.thickness.place_of(index)) }
+  }
+}
