@@ -67,3 +67,25 @@ test "balm that has melted doesn't come back as flecks around the next dab" {
     if nearness < 0.4 { expect not balm.holds(balm.thickness.place_of(index)) }
   }
 }
+
+test "any patch melts without a trace, and leaves a distant one as it was" (
+  x: u8,
+  y: u8,
+  fiftieths: u8,
+) {
+  set_time_limit(3m)
+  place = point(200.0 + F64(x), 420.0 + F64(y))
+  (warmth, head) = (Warmth(), point(320, 220))
+  var balm = Balm()
+  balm.dab(head, 0.5)
+  untouched = balm
+  balm.dab(place, F64(fiftieths) / 50.0)
+  balm.cut(place)
+  while balm.is_melting() { balm.melt(warmth, 0.05) }
+
+  for index, thickness in balm.thickness.values {
+    corner = balm.thickness.place_of(index)
+    if corner.y > 320.0 { expect thickness == 0.0 }
+    expect balm.holds(corner + 3.0) == untouched.holds(corner + 3.0)
+  }
+}
