@@ -60,13 +60,28 @@ spec fn Balm.is_beside_thaw(self, corner: Int) -> Bool {
     or @is_thawing(corner + @thaw.columns)
 }
 
+// A dab spreads by building up a film around it. Away from sticky balm, that holds nothing and
+// isn't drawn.
+fn Balm.is_loose_film(self, corner: Int) -> Bool {
+  0.0 < @thickness.values[corner] <= sticky_thickness
+    and @thickness.around(@thickness.place_of(corner), 1.5 * @thickness.cell)
+      .all(near => @thickness.values[near.0] <= sticky_thickness)
+}
+
 // Sticky balm that's hot is melting. Any other is as it was, unless a thaw had got to it or next to
 // it.
-pub spec fn Balm.has_melted_fairly(self, earlier: Balm, warmth: Warmth, corner: Int) -> Bool {
+spec fn Balm.has_thawed_fairly(self, earlier: Balm, warmth: Warmth, corner: Int) -> Bool {
   was = earlier.thickness.values.get(corner) else return false
   now = @thickness.values.get(corner) else return false
   if was > sticky_thickness and warmth.is_hot_at(corner) { return @is_thawing(corner) }
   earlier.is_beside_thaw(corner) or (now == was and not @is_thawing(corner))
+}
+
+// Apart from that, only loose film goes.
+pub spec fn Balm.has_melted_fairly(self, earlier: Balm, warmth: Warmth, corner: Int) -> Bool {
+  was = earlier.thickness.values.get(corner) else return false
+  @has_thawed_fairly(earlier, warmth, corner)
+    or (was <= sticky_thickness and earlier.is_loose_film(corner) and not @is_thawing(corner))
 }
 
 // A dab spreads for as long as it's pressed, and thins to nothing at the outline. On melting balm,
@@ -112,8 +127,24 @@ pub fn Balm.melt(edit self, warmth: Warmth, seconds: F64) {
   // The same goes for each corner by itself, even while another patch melts. But heat does melt it.
   claim every corner in 0..@thaw.values.size { @has_melted_fairly(old self, warmth, corner) }
 
+  if @is_melting() { @wipe_loose_film() }
+  @run_thaw(warmth, seconds)
+}
+
+// If a melted patch's film stayed, the next dab would top it up, and the patch would come back.
+fn Balm.wipe_loose_film(edit self) {
+  @thickness.values = List.filled_by(@thickness.values.size, corner => {
+    if @is_loose_film(corner) { 0.0 } else { @thickness.values[corner] }
+  })
+}
+
+fn Balm.run_thaw(edit self, warmth: Warmth, seconds: F64) {
+  proved require 0.0 <= seconds <= 0.05
+  claim if not old @is_melting() and not old @is_heated_by(warmth) { identical(self, old self) }
+  claim every corner in 0..@thaw.values.size { @has_thawed_fairly(old self, warmth, corner) }
+
   for index in 0..@thickness.values.size {
-    invariant every done in 0..index { @has_melted_fairly(old self, warmth, done) }
+    invariant every done in 0..index { @has_thawed_fairly(old self, warmth, done) }
     invariant every later in index..@thaw.values.size {
       identical(@thickness.values[later], (old @thickness).values[later])
         and ((old self).is_thawing(later) or @thaw.values[later] <= just_begun)

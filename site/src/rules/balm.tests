@@ -1,4 +1,4 @@
-import ./geometry { point }
+import ./geometry { distance, point }
 import ./hand { Stroke }
 
 test "a dab spreads while it's pressed" {
@@ -83,9 +83,17 @@ test "any patch melts without a trace, and leaves a distant one as it was" (
   balm.cut(place)
   while balm.is_melting() { balm.melt(warmth, 0.05) }
 
+  // A dab that spans an armpit makes a second patch on the arm, which stays.
+  on_arm = balm.thickness.around(place, 96)
+    .map(near => balm.thickness.place_of(near.0))
+    .filter(corner => balm.holds(corner) and (corner.x - 320.0).abs() > 152.0 and corner.y < 560.0)
+
   for index, thickness in balm.thickness.values {
     corner = balm.thickness.place_of(index)
-    if corner.y > 320.0 { expect thickness == 0.0 }
-    expect balm.holds(corner + 3.0) == untouched.holds(corner + 3.0)
+    if corner.y < 320.0 {
+      expect balm.holds(corner + 3.0) == untouched.holds(corner + 3.0)
+    } else if thickness > 0.0 {
+      expect on_arm.any(sticky => distance(sticky, corner) < 12.0)
+    }
   }
 }
