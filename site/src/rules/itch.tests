@@ -58,3 +58,9 @@ test "a spark at the toe hangs, falls and lands in the puddle" {
   itch.drip()
   expect itch.runoff.falling.is_empty() and itch.runoff.puddle == 1
 }
+
+test "a claw can't flick a spark from the arm, across the air, onto the flank" {
+  var itch = itch_at([point(503, 500)])
+  itch.dodge(point(504, 500))
+  expect itch.sparks[0].place.x > 480.0
+}
