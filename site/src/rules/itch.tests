@@ -64,3 +64,21 @@ test "a claw can't flick a spark from the arm, across the air, onto the flank" {
   itch.dodge(point(504, 500))
   expect itch.sparks[0].place.x > 480.0
 }
+
+fn is_over_fur(from: Point, to: Point) -> Bool {
+  List.filled_by(33, i => from.mix(to, F64(i) / 32.0)).all(place => bear.depth.at(place) > 0.0)
+}
+
+test "wherever a claw lands on a spark, it slips a short way, and over fur" {
+  set_time_limit(3m)
+  for x in 70..570 by 5 {
+    for y in 145..860 by 5 {
+      place = point(F64(x), F64(y))
+      if not bear.holds(place) or bear.depth.at(place) > 40.0 { continue }
+      for index in 0..20 {
+        escape = way_out(place, place + sunflower_seed(index, 13.7))
+        expect is_over_fur(place, escape) and distance(escape, place) < 2.0 * 32.0 + 4.0
+      }
+    }
+  }
+}
