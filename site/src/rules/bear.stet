@@ -77,11 +77,12 @@ pub spec fn is_clear_of_toe(place: Point, gap: F64) -> Bool {
   (place.x - toe.x).abs() > gap or (place.y - toe.y).abs() > gap
 }
 
-// Whether the straight way from one place to another stays on the fur, but for its last few units.
-pub fn is_in_sight(from: Point, to: Point) -> Bool {
+// Whether the straight way from one place to another stays on the fur, but for its last `slack`
+// units.
+pub fn is_in_sight(from: Point, to: Point, slack: F64 = 12.0) -> Bool {
   length = distance(from, to)
   var traveled = 0.0
-  while traveled < length - 12.0 {
+  while traveled < length - slack {
     clearance = depth.at(from.mix(to, traveled / length))
     if clearance < 2.0 { return false }
     traveled += clearance

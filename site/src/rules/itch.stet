@@ -113,15 +113,20 @@ fn way_out(place: Point, claw: Point) -> Point {
   claim is_free(claw, result)
 
   rim = claw + (place - claw).normalize_or_zero() * (claw_radius + 0.5)
-  if is_free(claw, rim) { return rim }
+  if can_slip(place, rim, claw) { return rim }
   for index in 0..1000 {
     nearby = place + sunflower_seed(index, 4.0)
-    if is_free(claw, nearby) { return nearby }
+    if can_slip(place, nearby, claw) { return nearby }
   }
 
   // No nook of this bear is deep enough to get here, but the rule doesn't have to rest on that. One
   // claw can't cover both ends of the back.
   if claw.y > 500.0 { point(320, 400) } else { point(320, 600) }
+}
+
+// The nearest free place may be across the air, as the flank is from an arm.
+fn can_slip(from: Point, to: Point, claw: Point) -> Bool {
+  is_free(claw, to) and bear.is_in_sight(from, to, slack: 0)
 }
 
 // Moves each spark at its new velocity, unless that would take it somewhere that it can't be.
