@@ -1,6 +1,6 @@
 import ../helpers { is_within }
 import ../rules/bear
-import ../rules/geometry { distance, distance_to_segment, heading, point }
+import ../rules/geometry { distance, distance_to_segment, heading, point, sunflower_seed }
 import ../rules/itch { Spark }
 import ./tools { pressed_talons }
 
@@ -76,4 +76,19 @@ test "every spark is in the liquid that's drawn" (places: List<(u8, u8)>) {
   shores = shores_of(itch, Pose {})
   expect itch.sparks.size == places.size
     and itch.sparks.all(spark => is_within(spark.place, shores))
+}
+
+// The neon tube covers 3 units beyond the outline, and the liquid's own edge takes 1.3 of them.
+fn is_inside_the_neon(itch: Itch) -> Bool {
+  shores = shores_of(itch, Pose {})
+  not shores.is_empty() and shores.all(shore => shore.all(edge => bear.depth.at(edge) > -1.7))
+}
+
+test "itch that's heaped against an arm doesn't show outside it" {
+  var itch = Itch()
+  for i in 0..60 {
+    itch.pour(Spark { place: point(84, 480) + sunflower_seed(i, 3.0) })
+  }
+
+  expect is_inside_the_neon(itch)
 }
