@@ -92,3 +92,19 @@ test "itch that's heaped against an arm doesn't show outside it" {
 
   expect is_inside_the_neon(itch)
 }
+
+test "a heap of any size, anywhere along the outline, is drawn whole and inside it" (
+  along: u8,
+  size: u8,
+) {
+  set_time_limit(3m)
+  edge = bear.outline[Int(along) * bear.outline.size / 256]
+  var itch = Itch(), seed = 0
+  while itch.sparks.size <= size {
+    itch.pour(Spark { place: edge + sunflower_seed(seed, 1.5) })
+    seed += 1
+  }
+
+  shores = shores_of(itch, Pose {})
+  expect is_inside_the_neon(itch) and itch.sparks.all(spark => is_within(spark.place, shores))
+}
