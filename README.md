@@ -38,7 +38,7 @@ The proofs cover every frame that doesn't panic, with any tool. They're on the t
 **The itch stays in the bear, until rain takes it off the toe.**
 
 - Proved: every spark is inside the bear's map of itself. The only ones that ever leave are within 15 units of the toe, across and down. A drift moves a spark less than 10 units either way, so none leaps there. None leaves in a step when rain doesn't reach the toe, and a dry bear under a shut awning stays dry.
-- Only tested: the map matches the outline that's drawn, and a spark that the claw corners slips a short way, and never across the air. The fur dries once the awning is shut. Rain alone doesn't reach the first pool, but patient strokes toward any rivulet get every spark into the puddle, even after a scrubbing.
+- Only tested: the map matches the outline that's drawn, the liquid is drawn inside it, and a spark that the claw corners slips a short way, and never across the air. The fur dries once the awning is shut. Rain alone doesn't reach the first pool, but patient strokes toward any rivulet get every spark into the puddle, even after a scrubbing.
 
 **Balm holds the itch fast, until heat melts it.** The claw cuts through it, since the first rule comes first.
 

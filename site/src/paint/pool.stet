@@ -1,5 +1,6 @@
 // The itch in the bear: a glossy pink liquid, with every spark glittering inside it.
 import browser
+import ../rules/bear
 import ../rules/field { Field }
 import ../rules/geometry { Point }
 import ../rules/itch { Itch, claw_radius }
@@ -19,6 +20,13 @@ fn shores_of(itch: Itch, pose: Pose) -> List<List<Point>> {
     for (index, nearness) in thickness.around(spark.place, 14) {
       thickness.values[index] += nearness * nearness * (3.0 - 2.0 * nearness)
     }
+  }
+
+  // It thins to its shore at the outline, however high it's heaped there.
+  for index in 0..thickness.values.size {
+    if thickness.values[index] == 0.0 { continue }
+    room = shore_level + 0.2 * bear.depth.at(thickness.place_of(index))
+    thickness.values[index] = min(thickness.values[index], room)
   }
 
   if itch.claw is some(claw) {

@@ -1,5 +1,4 @@
 import ../helpers { is_within }
-import ../rules/bear
 import ../rules/geometry { distance, distance_to_segment, heading, point, sunflower_seed }
 import ../rules/itch { Spark }
 import ./tools { pressed_talons }

@@ -57,7 +57,7 @@ pub const toe = point(500, 808)
 // How far each place is inside the outline. It's negative outside.
 pub const depth = measure_depth()
 
-// The itch stays this far in, so that it never shows beyond the neon tube.
+// A spark stays this far in, so that the neon tube never hides it.
 const margin = 5.0
 
 pub fn holds(place: Point) -> Bool {
