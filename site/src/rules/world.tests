@@ -259,3 +259,13 @@ test "in slow frames with any tool, balm keeps its sparks, and none goes but by 
     expect_fair_frame(was, world, stroke)
   }
 }
+
+test "one frame's tap of the jar pours some itch, on a screen with 240 frames a second" {
+  var world = World()
+  for _ in 0..40 {
+    poured = world.itch.poured
+    world.hold(:jar, point(322, 640), 1.0 / 240.0)
+    expect world.itch.poured > poured
+    world.advance(0.3, none)
+  }
+}
