@@ -269,3 +269,25 @@ test "one frame's tap of the jar pours some itch, on a screen with 240 frames a 
     world.advance(0.3, none)
   }
 }
+
+test "any tap of the jar on bare fur or on the pool pours some, however brief" (
+  taps: List<(u8, u8, u8)>,
+) {
+  set_time_limit(3m)
+  var world = World()
+  for (x, y, length) in taps {
+    place = point(140.0 + 1.5 * F64(x), 340.0 + 2.0 * F64(y))
+    poured = world.itch.poured
+    world.hold(:jar, place, 0.001 + F64(length) / 16_000.0)
+    if bear.holds(place) { expect world.itch.poured > poured }
+    world.advance(0.001, none)
+  }
+}
+
+test "the jar pours as fast at any frame rate" {
+  frames = each(10, 60, 360)
+  var world = World { itch: Itch(), rng: random.new(1) }
+  stroke = Stroke { tool: :jar, from: point(320, 700), to: point(320, 200) }
+  for index in 0..frames { world.advance(1.0 / F64(frames), stroke.part(index, frames)) }
+  expect 120 < world.itch.poured < 170
+}
