@@ -215,14 +215,9 @@ test "the last specks show wherever they're stuck, even on the nose or in an eye
   wait(14s)
   expect tab.texts(role(:status)) == ["Ahhh. That's the spot."]
 
-  // The very last spark is on the back. A tap may pour none, so this goes on until the bear has
-  // one.
+  // The very last spark is on the back.
   dab_bare_fur(tab, 322, 480)
-  for _ in 0..40 {
-    if not tab.name_of(css("canvas")).contains("All of the itch has run off") { break }
-    pour_speck(tab, 322, 480, pressed_for: 0ms)
-  }
-
+  pour_speck(tab, 322, 480, pressed_for: 0ms)
   expect shows_speck(tab, 322, 480)
 
   // These are the nose and the near eye of a bear that has slumped.

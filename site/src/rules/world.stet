@@ -32,6 +32,8 @@ pub type World {
   // The drops whose ripples still show, latest first. Their sparks are already in the puddle.
   pub readonly landed: List<Drop> = [],
   pub readonly seconds: F64 = 0.0,
+  // Whether this press of the jar has poured anything yet.
+  has_jar_poured: Bool = false,
   rng: random.Rng,
 }
   claim 0.0 <= @drip_phase < 1.0
@@ -95,6 +97,7 @@ pub fn World.advance(edit self, seconds: F64, stroke: Stroke?) {
   claim if stroke is some(Stroke { tool: :claw, to, .. }) { identical(@itch.claw, some(to)) }
   claim is_clawing(stroke) or @itch.claw is none
 
+  if stroke is not some(Stroke { tool: :jar, .. }) { @has_jar_poured = false }
   steps = steps_in(seconds)
   step_time = seconds / F64(steps)
   for index in 0..steps {
@@ -204,13 +207,19 @@ fn World.smear(edit self, stroke: Stroke, seconds: F64) {
   for piece in pieces { @balm.dab(piece.to, seconds / F64(pieces.size)) }
 }
 
-// No spark is poured on top of another, since on balm they'd pile up out of sight.
+// No spark is poured on top of another, since on balm they'd pile up out of sight. A press keeps
+// trying for its first spark, starting right under the jar, so that even a tap pours one.
 fn World.pour(edit self, stroke: Stroke, seconds: F64) {
-  for _ in 0..(pouring_rate * seconds + @rng.float()).floor().to_int_clamped(0, 10) {
-    splash = heading(tau * @rng.float()) * (12.0 * @rng.float().sqrt())
+  due = (pouring_rate * seconds + @rng.float()).floor().to_int_clamped(0, 10)
+  poured_before = @itch.poured
+  for attempt in 0..40 {
+    if attempt >= due and @has_jar_poured { break }
+    reach = if attempt == 0 and not @has_jar_poured { 0.0 } else { 12.0 }
+    splash = heading(tau * @rng.float()) * (reach * @rng.float().sqrt())
     place = stroke.from.mix(stroke.to, @rng.float()) + splash
     if @itch.sparks.any(spark => distance(spark.place, place) < 2.5) { continue }
     @itch.pour(Spark { place, velocity: point(0, 90), eagerness: @rng.float() })
+    if @itch.poured > poured_before { @has_jar_poured = true }
   }
 }
 

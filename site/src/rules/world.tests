@@ -261,16 +261,17 @@ test "in slow frames with any tool, balm keeps its sparks, and none goes but by 
 }
 
 test "one frame's tap of the jar pours some itch, on a screen with 240 frames a second" {
+  place = each(point(322, 640), bear.middle_of_back)
   var world = World()
   for _ in 0..40 {
     poured = world.itch.poured
-    world.hold(:jar, point(322, 640), 1.0 / 240.0)
+    world.hold(:jar, place, 1.0 / 240.0)
     expect world.itch.poured > poured
     world.advance(0.3, none)
   }
 }
 
-test "any tap of the jar on bare fur or on the pool pours some, however brief" (
+test "any tap of the jar on a free spot of the bear pours some, however brief" (
   taps: List<(u8, u8, u8)>,
 ) {
   set_time_limit(3m)
@@ -278,8 +279,9 @@ test "any tap of the jar on bare fur or on the pool pours some, however brief" (
   for (x, y, length) in taps {
     place = point(140.0 + 1.5 * F64(x), 340.0 + 2.0 * F64(y))
     poured = world.itch.poured
+    is_taken = world.sparks_near(place.x, place.y, 2.5) > 0
     world.hold(:jar, place, 0.001 + F64(length) / 16_000.0)
-    if bear.holds(place) { expect world.itch.poured > poured }
+    if bear.holds(place) and not is_taken { expect world.itch.poured > poured }
     world.advance(0.001, none)
   }
 }
