@@ -53,3 +53,12 @@ test "each shortcut does what the help says" {
   tab.press("r")
   expect tab.texts(css(".tools [aria-pressed=true]")) == ["Claw"]
 }
+
+test "Space presses on a page that has just loaded" {
+  set_time_limit(3m)
+  tab = open_street()
+  tab.press("b")
+  tab.press("space")
+  wait(300ms)
+  expect hue(tab, 215, 440) == :green
+}
