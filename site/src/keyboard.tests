@@ -62,3 +62,28 @@ test "Space presses on a page that has just loaded" {
   wait(300ms)
   expect hue(tab, 215, 440) == :green
 }
+
+test "Space and an arrow make a stroke in either order, wherever the focus was" {
+  set_time_limit(5m)
+  focused = each("", "Rain", "stage")
+  keys = each(["space", "down"], ["down", "space"])
+  tab = open_street()
+  tab.press("b")
+  if focused == "Rain" { tab.focus("Rain") }
+  if focused == "stage" { tab.focus(css("canvas")) }
+  for key in keys { tab.key_down(key) }
+  wait(1s)
+  tab.key_up("space")
+  wait(1s)
+  expect hue(tab, 240, 600) == :green and hue(tab, 215, 720) == :dark
+  expect tab.attribute("Rain", "aria-pressed") == "false"
+}
+
+test "Space by itself works a button, and starts no stroke" {
+  set_time_limit(3m)
+  tab = open_street()
+  tab.press_in("Balm", "space")
+  tab.key_down("down")
+  wait(2s)
+  expect tab.texts(css(".tools [aria-pressed=true]")) == ["Balm"] and hue(tab, 240, 600) == :dark
+}
