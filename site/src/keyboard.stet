@@ -12,6 +12,9 @@ const scrubbing_speed = 1100.0
 var held_arrows = Set<Text>()
 var is_hurrying = false
 
+// Space is held on a button. It works the button when it's let go, unless an arrow comes first.
+var is_space_waiting = false
+
 table direction(key: Str) -> Point {
   "ArrowLeft"  => point(-1, 0)
   "ArrowRight" => point(1, 0)
@@ -22,26 +25,56 @@ table direction(key: Str) -> Point {
 
 pub fn key_down(event: KeyEvent) {
   @is_hurrying = event.shift
-  if direction(event.key) == zero or event.alt or event.ctrl or event.meta { return }
-  event.prevent_default()
-  @held_arrows.add(event.key)
+  if event.alt or event.ctrl or event.meta { return }
+  if event.key == " " and not event.repeat {
+    @is_space_waiting = true
 
-  // Otherwise Space would press whichever button was used last.
+    // The page itself is the target when nothing has the focus.
+    if event.target_is_self { take_focus() }
+  } else if direction(event.key) != zero {
+    event.prevent_default()
+    @held_arrows.add(event.key)
+    take_focus()
+  }
+}
+
+// Otherwise Space would press whichever button was used last.
+fn take_focus() {
   Window.focus("stage")
+  if @is_space_waiting { press() }
+  @is_space_waiting = false
+}
+
+pub fn key_down_on_stage(event: KeyEvent) {
+  if event.key != " " or event.repeat { return }
+  event.stop_propagation()
+  press()
 }
 
 pub fn key_up(event: KeyEvent) {
   @is_hurrying = event.shift
   @held_arrows.swap_remove(event.key)
-  if event.key == " " { play.release(pointer) }
+  if event.key == " " { release() }
 }
 
-pub fn press() { play.press(pointer, play.hand.place else first_place) }
+fn press() { play.press(pointer, play.hand.place else first_place) }
 
-// A key that's let go after the stage has lost the focus may never be reported.
+fn release() {
+  @is_space_waiting = false
+  play.release(pointer)
+}
+
+// A key that's let go after the stage or the window has lost the focus may never be reported.
 pub fn let_go() {
   @held_arrows = Set<Text>()
-  play.release(pointer)
+  release()
+}
+
+task let_go_on_blur {
+  loop {
+    await Window.wait_for(["blur"])
+    let_go()
+  }
 }
 
 pub fn steer(seconds: F64) {

@@ -52,7 +52,7 @@ pub view Stage() {
     on.pointercancel={play.leave(event.id)}
     on.pointerleave={play.leave(event.id)}
     on.contextmenu={event.prevent_default()}
-    on.keydown={if event.key == " " and not event.repeat { keyboard.press() }}
+    on.keydown={keyboard.key_down_on_stage(event)}
     on.blur={keyboard.let_go()}
   ></canvas>
 }
