@@ -327,3 +327,13 @@ test "random use never breaks the page" {
   set_time_limit(3m)
   open_street().run_random_steps(30)
 }
+
+test "the help opens at its beginning, however small the window" {
+  set_time_limit(3m)
+  (width, height) = each((568, 320), (844, 390), (320, 568), (1000, 800))
+  tab = open_street()
+  tab.resize(width, height)
+  tab.click("Help")
+  wait(500ms)
+  expect tab.bounding_box(css("dialog h2")).y >= tab.bounding_box(role(:dialog)).y
+}
