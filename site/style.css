@@ -140,6 +140,7 @@ dialog {
   box-shadow: 0 0 40px -10px var(--violet);
 }
 
+dialog h2 { outline: none }
 dialog p { color: inherit }
 dialog b { color: var(--glow); text-shadow: 0 0 12px var(--glow) }
 

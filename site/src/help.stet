@@ -31,7 +31,7 @@ pub fn run_shortcut(event: KeyEvent) {
 pub view Help() {
   if @is_open {
     <dialog.Dialog aria-label="How to help a bear" on.close={@is_open = false}>
-      <h2>"How to help a bear"</h2>
+      <h2 tabindex="-1" autofocus>"How to help a bear"</h2>
       <p>
         <b class="tool-claw">"The claw"</b>
         " never catches the itch, but the itch loves a warm scratch. Start beside it, and lay a slow trail."
@@ -53,7 +53,7 @@ pub view Help() {
         <shortcuts.Sheet commands={commands}/>
       </details>
       <footer>
-        <button class="primary" autofocus on.click={@is_open = false}>"Back to the bear"</button>
+        <button class="primary" on.click={@is_open = false}>"Back to the bear"</button>
       </footer>
     </dialog.Dialog>
   }
