@@ -298,8 +298,12 @@ test "frantic scrubbing sends the itch all over the bear" {
 
 test "the title, the speech and the buttons stay in the window and clear of each other" {
   set_time_limit(3m)
-  (width, height) = each((320, 568), (390, 800), (844, 390), (1000, 800))
+  (width, height) = each((320, 568), (390, 800), (568, 320), (667, 375), (844, 390), (1000, 800))
   tab = open_street()
+
+  // This brings the longest remark.
+  tab.click("Rain")
+  wait(1s)
   tab.resize(width, height)
   boxes = tab.bounding_boxes(css("h1, .remark, .advice, button"))
   for i, box in boxes {
