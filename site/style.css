@@ -148,7 +148,8 @@ dialog b { color: var(--glow); text-shadow: 0 0 12px var(--glow) }
   /* The stage is 64% as wide as the window is high, and this is what's left on each side. */
   main { --wing: calc(50vw - 32dvh); --unit: 0.1dvh; --middle: 50dvh }
 
-  main > header { inset: 27% auto auto 0; width: var(--wing); height: auto }
+  /* In a short window, the title leaves room for two lines of speech. */
+  main > header { inset: max(27%, 16% + 54px) auto auto 0; width: var(--wing); height: auto }
   h1 { flex-direction: column; align-items: start; gap: 1.4vh; rotate: -4deg }
   h1 svg { height: min(7.5vh, var(--wing) / 6) }
 
