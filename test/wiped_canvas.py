@@ -5,14 +5,13 @@ A page test can't wipe one, so this drives Chromium itself.
 """
 import functools, http.server, json, os, shutil, signal, subprocess, sys, tempfile, threading
 
-# This runs before the page does, to find the canvases that it never puts in the document.
+# This runs before the page does, to find every canvas that goes into the picture.
 COLLECT_PENS = """
   window.pens = new Set()
-  const getContext = HTMLCanvasElement.prototype.getContext
-  HTMLCanvasElement.prototype.getContext = function (...options) {
-    const pen = getContext.apply(this, options)
-    pens.add(pen)
-    return pen
+  const drawImage = CanvasRenderingContext2D.prototype.drawImage
+  CanvasRenderingContext2D.prototype.drawImage = function (source, ...place) {
+    pens.add(this).add(source.getContext('2d'))
+    drawImage.call(this, source, ...place)
   }
 """
 
@@ -33,6 +32,17 @@ CHECK = """(async () => {
   for (const pen of pens) pen.reset()
   await frames(3)
   if (!looksRight()) return 'the picture is wrong after every canvas was wiped'
+
+  // The page gives every pen round ends, and a wipe takes them away.
+  const pensInUse = async () => { await frames(2); pens.clear(); await frames(2); return [...pens] }
+  let inUse = await pensInUse()
+  for (let i = 0; i < inUse.length; i++) {
+    inUse[i].reset()
+    inUse = await pensInUse()
+    if (!looksRight() || inUse.some(pen => pen.lineCap != 'round')) {
+      return `the picture is wrong after canvas ${i} alone was wiped`
+    }
+  }
   return 'ok'
 })()"""
 
