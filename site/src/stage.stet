@@ -27,7 +27,9 @@ fn animate(canvas: HTMLCanvasElement) {
     play.advance(seconds)
     sound.follow(play.world)
 
-    if scene.camera != camera_for(canvas) or scene.pixel_ratio != pixel_ratio() {
+    if scene.camera != camera_for(canvas)
+        or scene.pixel_ratio != pixel_ratio()
+        or scene.is_wiped() {
       scene = Scene(canvas, camera_for(canvas), pixel_ratio())
     }
 

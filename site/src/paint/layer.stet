@@ -21,6 +21,10 @@ pub fn Layer.offscreen(corner: Point, size: Point, sharpness: F64) -> Layer {
   Layer(document.create_element("canvas"), corner, size, sharpness)
 }
 
+// When the GPU is reset, the browser takes a canvas away, and then gives it back blank, with a pen
+// that has lost all that `new` set.
+pub fn Layer.is_wiped(self) -> Bool { @pen.line_cap != :round }
+
 pub fn Layer.clear(self) { @pen.clear_rect(@corner.x, @corner.y, @size.x, @size.y) }
 
 pub fn Layer.draw_on(self, pen: Pen) {

@@ -50,6 +50,10 @@ pub fn Scene.new(canvas: HTMLCanvasElement, camera: Camera, pixel_ratio: F64) ->
   }
 }
 
+pub fn Scene.is_wiped(self) -> Bool {
+  ([@screen, @backdrop, @lights].list() + @blurs).any(layer => layer.is_wiped())
+}
+
 // The order is from back to front.
 pub fn Scene.paint(self, world: World, pose: Pose, look: Face, hand: Hand) {
   // No frame leaves out any of the itch, whether it's in the bear, in the air or in the puddle.
