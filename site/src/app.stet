@@ -2,12 +2,17 @@ import ./controls { Controls }
 import ./help { Help }
 import ./keyboard
 import ./play
+import ./rules/itch { Itch }
 import ./rules/world { World }
 import ./stage { Stage }
 import ./title { Title }
 
 // Starting over would lose the itch, so no handler or task makes a second world.
 claim never uses World.new except [play.first_world]
+
+// Nor does any add itch or wash it off behind the back of `World.advance`, which has the claims.
+claim never uses Itch.pour except [play.first_world, World.advance]
+claim never uses Itch.rinse_toe except [World.advance]
 
 view Page() {
   <main

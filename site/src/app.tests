@@ -341,3 +341,27 @@ test "the help opens at its beginning, however small the window" {
   wait(500ms)
   expect tab.bounding_box(css("dialog h2")).y >= tab.bounding_box(role(:dialog)).y
 }
+
+test "no button, key or interruption brings a new bear" {
+  set_time_limit(3m)
+  tab = open_street()
+  tab.click("Rain")
+  wait(4s)
+  tab.click("More itch")
+  drag(tab, (490.0, 786.0), (490.0, 786.0), tenths: 2)
+  wait(2s)
+  for button in [
+    "Claw", "Balm", "More itch", "Rain", "Rain", "Sound", "Sound", "Help", "Back to the bear",
+  ] {
+    tab.click(button)
+  }
+
+  for key in ["c", "b", "m", "r", "r", "left", "space", "?", "escape"] { tab.press(key) }
+  touch(tab, 320, 120)
+  tab.cancel_touch()
+  tab.hide()
+  wait(1m)
+  tab.show()
+  wait(200ms)
+  expect tab.name_of(css("canvas")).ends_with("Some glows in the puddle.")
+}
