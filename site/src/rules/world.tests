@@ -293,3 +293,33 @@ test "the jar pours as fast at any frame rate" {
   for index in 0..frames { world.advance(1.0 / F64(frames), stroke.part(index, frames)) }
   expect 120 < world.itch.poured < 170
 }
+
+// One foot is hot, and the whole back is covered in balm.
+fn warm_and_balmed() -> World {
+  var world = World { itch: Itch(), rng: random.new(1) }
+  for y in 380..=620 by 60 { world.drag(:balm, [(160.0, F64(y)), (480.0, F64(y))], 9000) }
+  world.hold(:claw, point(220, 820), 1.2)
+  world
+}
+
+test "on a warm bear, a frame takes or melts balm only where the claw goes" {
+  set_time_limit(3m)
+  was = warm_and_balmed()
+  tool = each(Tool.all)
+  for index in 0..12 {
+    from = point(320, 500) + sunflower_seed(index, 70)
+    to = from + heading(F64(index)) * 20.0
+    var now = copy was
+    now.advance(0.06, Stroke { tool, from, to })
+    for corner, thickness in was.balm.thickness.values {
+      // The unseen film that holds nothing goes with any thaw.
+      has_thinned = thickness > 0.3 and now.balm.thickness.values[corner] < thickness
+      if has_thinned or now.balm.thaw.values[corner] > 0.0 {
+        expect tool == :claw
+          and distance_to_segment(now.balm.thaw.place_of(corner), from, to) < 32.0
+      }
+    }
+
+    expect now.balm.is_melting() == (tool == :claw)
+  }
+}
