@@ -9,7 +9,7 @@ Above a wet street stands a neon bear with an itch, a pool of pink sparks that's
 
 With a keyboard, the arrows move, Space presses and Shift hurries. C, B, M and R work the buttons, and ? opens the help. Sound is off until you turn it on. Nothing is saved, so a reload brings a new bear.
 
-It's written in Stet, whose pages are experimental, and it has only been tried in Chromium. It needs Node 22.15 or later, and its page tests need Chromium.
+It's written in Stet, whose pages are experimental, and it has only been tried in Chromium. It needs Node 22.15 or later, and its page tests need Chromium. `stet test --scripts` also needs Python 3.10 or later.
 
     stet run --watch    # serves it, and prints its address
     stet prove          # proves the claims
@@ -28,7 +28,8 @@ The proofs cover every frame that doesn't panic, with any tool. They're on the t
 **Itch is neither made nor lost.**
 
 - Proved: the sparks in the bear, on the toe, in the air and in the puddle add up to those that were poured. After the first pool, only the jar adds any. Each picture traces a glint at every spark in the bear, however few are left.
-- Only tested: every spark is inside the liquid that's drawn, and the last one can be seen. So can a speck on the nose or in an eye. The page keeps its itch when the window changes. The compiler only checks that no function but `first_world` makes a new bear.
+- Only tested: every spark is inside the liquid that's drawn, and the last one can be seen. So can a speck on the nose or in an eye. The page keeps its itch through each button, key and interruption, and when the window changes. A tap of the jar on a free spot pours at least one spark.
+- The compiler checks that the page adds itch only through `World.advance`, and that no function but `first_world` makes a new bear. It can't stop a handler from calling that again.
 
 **Whatever leaves the bear glows in the puddle.**
 
@@ -42,10 +43,10 @@ The proofs cover every frame that doesn't panic, with any tool. They're on the t
 
 **Balm holds the itch fast, until heat melts it.** The claw cuts through it, since the first rule comes first.
 
-- Proved: a spark on balm stays just where it is, unless that balm gives way or the claw passes over it. Without the claw, a cool bear stays cool, and keeps all of its balm unless some was melting already. On a warm bear it's proved for each step, and not for the whole frame, that balm neither thins nor starts to melt until it's hot or a thaw has spread to it, and that sticky balm that's hot does start to melt.
-- Only tested: balm goes where it's dabbed, and holds where it's thick. The claw pushes, cuts and heats only near its stroke, though scrubbing heats the whole bear. A thaw runs through its whole patch and no other.
+- Proved: a spark on balm stays just where it is, unless that balm gives way or the claw passes over it. Without the claw, a cool bear stays cool, and keeps all of its balm unless some was melting already. On a warm bear it's proved for each step, and not for the whole frame, that sticky balm neither thins nor starts to melt until it's hot or a thaw has spread to it, and that sticky balm that's hot does start to melt. A dab that doesn't land on melting balm stops no thaw.
+- Only tested: balm goes where it's dabbed, and holds where it's thick. The claw pushes, cuts and heats only near its stroke, though scrubbing heats the whole bear. A thaw runs through its whole patch and no other, and leaves no trace.
 
-How the itch moves is only tested: it returns to a scratch, follows a slow trail, and scatters when it's scrubbed. So is the rest of what the page shows and says. Page tests read the canvas's pixels, and use a mouse, fingers and keys.
+How the itch moves is only tested: it returns to a scratch, follows a slow trail, and scatters when it's scrubbed. So is the rest of what the page shows and says. Page tests read the canvas's pixels, and use a mouse, fingers and keys. A script in test/ wipes the canvases, as a reset of the GPU does, and checks that the picture comes back.
 
 The sounds are run by a test, but nobody has listened to them. The reflections and most of the expressions have only been looked at.
 
