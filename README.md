@@ -2,8 +2,8 @@
 
 Above a wet street stands a neon bear with an itch, a pool of pink sparks that's loose inside its outline. Herd it into the rain, until it has all dripped away. There's no clock and no score.
 
-- **Claw.** Drag through the itch and it slips aside, and then creeps back to the warm scratch. A slow stroke lays a trail for it to follow. Scrubbing gives the bear a fever, and the itch runs everywhere.
-- **Balm** holds the itch fast. Heat at any part of a patch melts the whole patch.
+- **Claw.** Drag through the itch and it slips aside, and then creeps back to the warm scratch. A slow stroke lays a trail for it to follow. Scrubbing gives the bear a fever, so the itch runs everywhere and the rain boils off.
+- **Balm** holds the itch fast, and steers the rain. Smear a sloping bank to turn a rivulet, or a dam to stop it. Heat at any part of a patch melts the whole patch.
 - **Rain.** Press the awning to part it at one of its three rings, and again to close it. The button parts the left seam, or closes them all. Itch that's lured into a rivulet runs off one toe.
 - **More itch** pours from a jar, until the bear is full.
 
@@ -15,6 +15,15 @@ It's written in Stet, whose pages are experimental, and it has only been tried i
     stet prove          # proves the claims
     stet test           # runs the tests
     stet release        # writes the site to site/dist
+
+## Steering the rain
+
+Try a short bank from the right of the bear's neck down toward its spine, and open the middle seam. The rain falls through the itch, and no claw is needed.
+
+- **Banks.** A rivulet keeps to its parting in the fur until it meets sticky balm. It follows the balm's edge downhill, or toward the toe if both ways are equal. From the edge's end it runs straight down, along any balm or outline in its way, until it meets any parting. New balm turns it within a second, and the stretch that it has left dries.
+- **Ponds.** Water with no way down fills a pond, and spills over the lowest lip. If that's more than 30 units above the bottom, on a stage that's 1,000 high, the rivulet ends there. Only the raised toe drips. Rain that lands on balm splashes off. A pond that's no longer fed dries within ten seconds.
+- **Itch.** A turned rivulet carries loose itch, and takes most of it past a bank. At a dead end the itch stays, until it's lured or melted out. Water frees nothing that balm holds.
+- **Heat.** When balm melts, its pond runs off and the water finds its way afresh. While the bear is frantic, rain turns to steam where it lands, and all the water dries within a second. The seams stay as they were, so it returns once the bear calms.
 
 ## The rules
 
@@ -45,6 +54,10 @@ The proofs cover every frame that doesn't panic, with any tool. They're on the t
 
 - Proved: a spark on balm stays just where it is, unless that balm gives way or the claw passes over it. Without the claw, a cool bear stays cool, and keeps all of its balm unless some was melting already. On a warm bear it's proved for each step, and not for the whole frame, that sticky balm neither thins nor starts to melt until it's hot or a thaw has spread to it, and that sticky balm that's hot does start to melt. A dab that doesn't land on melting balm stops no thaw.
 - Only tested: balm goes where it's dabbed, and holds where it's thick. The claw pushes, cuts and heats only near its stroke, though scrubbing heats the whole bear. A thaw runs through its whole patch and no other, and leaves no trace.
+
+**Water stays on the fur, never keeps running over sticky balm, and never wears balm away.**
+
+**Once the balm is gone and the bear is cool, every open seam runs down its own parting to the toe.**
 
 How the itch moves is only tested: it returns to a scratch, follows a slow trail, and scatters when it's scrubbed. So is the rest of what the page shows and says. Page tests read the canvas's pixels, and use a mouse, fingers and keys. A script in test/ wipes the canvases, as a reset of the GPU does, and checks that the picture comes back.
 
