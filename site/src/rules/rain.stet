@@ -1,5 +1,6 @@
 // The awning, and the rivulets that run down the bear wherever it's parted.
-import ./geometry { Point, curve, distance, evenly_spaced, ramp, zero }
+import ./course { node_gap, partings }
+import ./geometry { Point, distance, ramp, zero }
 
 // The awning can part in three places.
 pub table Seam | x: F64 {
@@ -8,29 +9,6 @@ pub table Seam | x: F64 {
   right        | 490.0
 }
 
-// Rain keeps to the partings in the fur, which all go down to one toe. None of them crosses the
-// middle of the back, so the itch has to be lured.
-fn course_below(seam: Seam) -> List<Point> {
-  line = match seam {
-    :left => curve([
-      (151, 340), (172, 378), (196, 412), (192, 458), (202, 505), (190, 552), (218, 590),
-      (282, 602), (346, 612), (388, 646), (420, 690), (436, 738), (474, 776), (500, 806),
-    ])
-    :middle => curve([
-      (320, 168), (336, 200), (372, 226), (380, 270), (384, 312), (424, 348), (450, 392),
-      (446, 440), (454, 490), (446, 545), (468, 600), (466, 660), (492, 712), (504, 762),
-      (500, 806),
-    ])
-    :right => curve([
-      (489, 339), (480, 372), (458, 406), (446, 440), (452, 490), (432, 540), (400, 578),
-      (394, 616), (400, 654), (420, 690), (436, 738), (474, 776), (500, 806),
-    ])
-  }
-
-  evenly_spaced(line, node_gap)
-}
-
-const node_gap = 8.0
 const water_speed = 190.0
 const carrying_speed = 135.0
 
@@ -50,8 +28,8 @@ pub type Rivulet {
 }
 
 fn Rivulet.new(seam: Seam) -> Rivulet {
-  course = course_below(seam)
-  Rivulet { seam, water: List.filled(course.size, 0.0), course }
+  parting = partings[Int(seam)]
+  Rivulet { seam, water: List.filled(parting.size, 0.0), course: parting }
 }
 
 // How strongly it runs at a node, from 0 to 1.

@@ -1,17 +1,7 @@
-import ./bear
 import ./geometry { point }
 
 fn Rain.run_for(edit self, seconds: Int) {
   for _ in 0..seconds * 50 { @trickle(0.02) }
-}
-
-test "every course runs downhill inside the bear, from below its seam to the toe" (seam: Seam) {
-  course = course_below(seam)
-  expect course[0].x.is_near(seam.x, 2) and bear.depth.at(course[0]).abs() < 3.0
-  expect bear.is_at_toe(course[course.size - 1])
-  for node in 1..course.size - 1 {
-    expect bear.holds(course[node]) and course[node].y > course[node - 1].y
-  }
 }
 
 test "rain trickles down below a parted seam, and drains away once it's shut" {

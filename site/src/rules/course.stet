@@ -1,0 +1,107 @@
+// The way that a rivulet takes down the bear. It depends on nothing but its seam and the balm.
+import math { tau }
+import ./balm { Balm }
+import ./descent { Descent, Hollow, Step, is_bare, is_clear }
+import ./geometry { Point, curve, distance, evenly_spaced, heading, zero }
+import ./rain { Seam }
+
+pub const node_gap = 8.0
+
+// Rain keeps to the partings in the fur, which all go down to one toe. None of them crosses the
+// middle of the back, so the itch has to be lured.
+pub const partings: List<List<Point>> = Seam.all.map(parting_below)
+
+fn parting_below(seam: Seam) -> List<Point> {
+  line = match seam {
+    :left => curve([
+      (151, 340), (172, 378), (196, 412), (192, 458), (202, 505), (190, 552), (218, 590),
+      (282, 602), (346, 612), (388, 646), (420, 690), (436, 738), (474, 776), (500, 806),
+    ])
+    :middle => curve([
+      (320, 168), (336, 200), (372, 226), (380, 270), (384, 312), (424, 348), (450, 392),
+      (446, 440), (454, 490), (446, 545), (468, 600), (466, 660), (492, 712), (504, 762),
+      (500, 806),
+    ])
+    :right => curve([
+      (489, 339), (480, 372), (458, 406), (446, 440), (452, 490), (432, 540), (400, 578),
+      (394, 616), (400, 654), (420, 690), (436, 738), (474, 776), (500, 806),
+    ])
+  }
+
+  evenly_spaced(line, node_gap)
+}
+
+// Where a pond forms. `brim` and `bottom` are heights on the stage, so the bottom's is the greater.
+// The course comes in at the node `inlet`, and gets deepest at the node `sink`.
+pub data Basin { corners: Set<Int>, brim: F64, bottom: F64, inlet: Int, sink: Int }
+
+pub type Ending = toe | dead_end | splash
+
+// Rain that splashes off has no nodes. A dead end is the last of the basins.
+pub data Course { nodes: List<Point>, basins: List<Basin> = [], ending: Ending }
+
+pub fn chart(seam: Seam, balm: Balm) -> Course {
+  found = Descent(seam, balm)
+  steps = thinned(found.trail())
+  if steps.is_empty() { return Course { nodes: [], ending: :splash } }
+  Course {
+    nodes: eased(steps, balm),
+    basins: found.ponds().map(hollow => basin_of(hollow, found, steps)),
+    ending: if found.reaches_toe { :toe } else { :dead_end },
+  }
+}
+
+// Leaves out enough steps that the rest are about as far apart as a parting's nodes.
+fn thinned(trail: [Step]) -> List<Step> {
+  var kept = List<Step>()
+  for i, step in trail {
+    is_close = kept.last() is some(last) and distance(last.place, step.place) < 0.7 * node_gap
+    if step.is_on_parting or not is_close or i == trail.size - 1 { kept.push(step) }
+  }
+
+  kept
+}
+
+// Rounds off a detour's corners, and moves it out from the balm to make room for the water's width.
+fn eased(steps: [Step], balm: Balm) -> List<Point> {
+  var nodes = steps.map(step => step.place)
+  for _ in 0..5 {
+    for i in 1..nodes.size - 1 {
+      // The turn begins two nodes early, or it would be a hook.
+      if steps[i..min(i + 3, steps.size)].all(step => step.is_on_parting) { continue }
+      (before, after) = (nodes[i - 1], nodes[i + 1])
+      var place = nodes[i].mix(before.mix(after, 0.5), 0.5) + away_from(balm, nodes[i], 8)
+
+      // Where the node before had no room to move, this one mustn't make the water climb.
+      place.y = max(place.y, min(nodes[i].y, before.y - 1.0))
+      if is_bare(place, balm) and is_clear(before, place, balm) and is_clear(place, after, balm) {
+        nodes[i] = place
+      }
+    }
+  }
+
+  nodes
+}
+
+const compass = List.filled_by(8, i => heading(tau * F64(i) / 8.0))
+
+// Points away from any balm that's `gap` from a place, and is longer the more of it there is.
+fn away_from(balm: Balm, place: Point, gap: F64) -> Point {
+  var away = zero
+  for way in compass {
+    if balm.holds(place + way * gap) { away -= way }
+  }
+
+  away
+}
+
+fn basin_of(hollow: Hollow, found: Descent, steps: [Step]) -> Basin {
+  last = steps.partition_point(step => step.number <= hollow.lip) - 1
+  var inlet = last, sink = last
+  while inlet > 0 and steps[inlet - 1].place.y >= hollow.brim - descent.cell {
+    inlet -= 1
+    if steps[inlet].place.y >= steps[sink].place.y { sink = inlet }
+  }
+
+  Basin { corners: found.corners_of(hollow), brim: hollow.brim, bottom: hollow.bottom, inlet, sink }
+}
