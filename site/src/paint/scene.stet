@@ -86,7 +86,7 @@ fn paint_lights(pen: Pen, world: World, pose: Pose, look: Face) {
 
   body.paint_coat(pen, pose, warmth.fever())
   embers.paint(pen, pose, warmth.marks, seconds)
-  for rivulet in rain.rivulets { water.paint_rivulet(pen, pose, rivulet, seconds) }
+  for rivulet in rain.rivulets { water.paint_rivulet(pen, pose, rivulet, balm, seconds) }
   face.paint(pen, pose, look, seconds)
   salve.paint(pen, pose, balm, () => pool.paint(pen, pose, itch, seconds))
   body.paint_outline(pen, pose, warmth.fever())

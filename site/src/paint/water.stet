@@ -1,5 +1,6 @@
 // Rain in the air, and rain running down the bear.
 import browser
+import ../rules/balm { Balm }
 import ../rules/geometry { Point, heading, point }
 import ../rules/pose { Pose }
 import ../rules/rain { Rivulet }
@@ -51,33 +52,48 @@ fn paint_shower(pen: Pen, landing: Point, opening: F64, seconds: F64) {
   stroke(pen, blue.mix(white, 0.25), 0.85 * opening, 1.8)
 }
 
-pub fn paint_rivulet(pen: Pen, pose: Pose, rivulet: Rivulet, seconds: F64) {
-  course = pose.bend_line(rivulet.course)
-  paint_shower(pen, course[0], rivulet.opening, seconds)
-  paint_stream(pen, course, rivulet, seconds)
-  paint_streaks(pen, course, rivulet, seconds)
+pub fn paint_rivulet(pen: Pen, pose: Pose, rivulet: Rivulet, balm: Balm, seconds: F64) {
+  paint_shower(pen, pose.bend(rivulet.landing()), rivulet.opening, seconds)
+  trace_blobs(pen, pose.bend_lines(shores_of(rivulet, balm, seconds)))
+  fill(pen, blue, 0.7)
+  pen.begin_path()
+  for bead in rivulet.beads { trace_dot(pen, pose.bend(bead.place), 5.5 * bead.size) }
+  fill(pen, blue, 0.6)
+  paint_streaks(pen, pose.bend_line(rivulet.course.nodes), rivulet, seconds)
 }
 
-fn paint_stream(pen: Pen, course: [Point], rivulet: Rivulet, seconds: F64) {
+// The edge of the running water. A rivulet that never starts has none.
+fn shores_of(rivulet: Rivulet, balm: Balm, seconds: F64) -> List<List<Point>> {
+  nodes = rivulet.course.nodes
+  if nodes.is_empty() { return [] }
   var left_bank = List<Point>(), right_bank = List<Point>()
-  for node, place in course {
-    along = course[min(node + 1, course.size - 1)] - course[max(node - 1, 0)]
+  for node, place in nodes {
+    along = nodes[min(node + 1, nodes.size - 1)] - nodes[max(node - 1, 0)]
     swell = (F64(node) * 0.6 - seconds * 9.0).sin() + (F64(node) * 0.23 - seconds * 4.0).sin()
     across = along.normalize_or_zero().perpendicular() * (rivulet.flow(node) * (6.0 + 1.3 * swell))
-    left_bank.push(place + across)
-    right_bank.push(place - across)
+    left_bank.push(spread(place, across, balm))
+    right_bank.push(spread(place, across * -1.0, balm))
   }
 
-  trace_blobs(pen, [left_bank + right_bank.reversed()])
-  fill(pen, blue, 0.7)
+  [left_bank + right_bank.reversed()]
 }
 
-// Streaks of light slide downstream.
+// Water spreads out from its course, but not onto balm.
+fn spread(place: Point, across: Point, balm: Balm) -> Point {
+  share = [1.0, 0.6, 0.3].first_where(part => not balm.holds(place + across * part)) else 0.0
+  place + across * share
+}
+
+// Streaks of light slide downstream, at the same pace however long the course is.
 fn paint_streaks(pen: Pen, course: [Point], rivulet: Rivulet, seconds: F64) {
+  (nodes_apart, nodes_a_second) = (5.0, 20.0)
+  passed = (seconds * nodes_a_second / nodes_apart).floor()
   pen.begin_path()
-  for i in 0..18 {
+  for i in -1..course.size {
     traveled =
-      ((F64(i) + scatter(i, 8)) / 18.0 + seconds * 0.24).floor_mod(1.0) * F64(course.size - 2)
+      (F64(i) + scatter(8, F64(i) - passed) - passed) * nodes_apart + seconds * nodes_a_second
+    if traveled < 0.0 { continue }
+    if traveled >= F64(course.size - 2) { break }
     node = traveled.floor().to_int_clamped(0, course.size - 3)
     if rivulet.flow(node) < 0.6 { continue }
     share = traveled - F64(node)

@@ -40,6 +40,22 @@ pub type Ending = toe | dead_end | splash
 // Rain that splashes off has no nodes. A dead end is the last of the basins.
 pub data Course { nodes: List<Point>, basins: List<Basin> = [], ending: Ending }
 
+// The nearest node, if there's one within reach. A course never climbs more than a pond is deep, so
+// only the nodes at about the right height need to be tried.
+pub fn Course.node_near(self, place: Point, reach: F64) -> Int? {
+  band = reach + (if @basins.is_empty() { 0.0 } else { descent.deepest_pond }) + 2.0 * node_gap
+  var gap = reach, nearest: Int? = none
+  for node in @nodes.partition_point(each => each.y < place.y - band)..@nodes.size {
+    Point { x, y } = @nodes[node]
+    if y > place.y + band { break }
+    if (x - place.x).abs() < gap and distance(place, @nodes[node]) < gap {
+      (gap, nearest) = (distance(place, @nodes[node]), node)
+    }
+  }
+
+  nearest
+}
+
 pub fn chart(seam: Seam, balm: Balm) -> Course {
   found = Descent(seam, balm)
   steps = thinned(found.trail())

@@ -34,8 +34,8 @@ test "a rivulet rounds a dab downhill, falls straight, and takes the next partin
 }
 
 test "where both ways are equal it takes the toe's side, and otherwise the lower one" {
-  // The first dab drops the water down the back, at x = 344.
-  (x, side) = each((344.0, 388.0), (338.0, 382.0), (348.0, 304.0))
+  // The first dab drops the water down the back, at x = 340.
+  (x, side) = each((340.0, 386.0), (336.0, 382.0), (344.0, 298.0))
   expect chart(:middle, taps([(384.0, 290.0), (x, 480.0)])).passes(side, 480)
 }
 
@@ -164,4 +164,14 @@ test "whatever is built, a course is unbroken, on bare fur, and ends only with n
 
 test "a rivulet doesn't hook uphill where a bank meets two partings, or the outline" {
   expect_sound(:right, waterworks(each(1478809840, 3866361192)))
+}
+
+test "the nearest node is the one that a look at every node finds" (seed: u32, seam: Seam) {
+  set_time_limit(3m)
+  turned = chart(seam, waterworks(seed))
+  for i, node in turned.nodes {
+    place = node + heading(F64(i)) * F64(i % 30)
+    least = turned.nodes.map(other => distance(other, place)).filter(gap => gap < 20.0).min()
+    expect turned.node_near(place, 20).map(found => distance(turned.nodes[found], place)) == least
+  }
 }

@@ -1,6 +1,6 @@
-// The search for a rivulet's way down. Off a parting, water always goes on to the lowest spot that's
-// next to anywhere it has been. That one rule has it fall straight, follow an edge downhill, fill a
-// hollow and spill over the lowest lip. It visits no spot twice, so the search always ends.
+// The search for a rivulet's way down. Off a parting, water always goes on to the lowest spot
+// that's next to anywhere it has been. That one rule has it fall straight, follow an edge downhill,
+// fill a hollow and spill over the lowest lip. It visits no spot twice, so the search always ends.
 import ./balm { Balm }
 import ./bear
 import ./course { partings }
@@ -12,7 +12,7 @@ import ./rain { Seam }
 pub const cell = 4.0
 const columns = (stage_width / cell).to_int_clamped(1, 1000) + 1
 
-const deepest_pond = 30.0
+pub const deepest_pond = 30.0
 
 // A dip that's any shallower is lost in the rivulet's own width.
 const shallowest_pond = 2.0
@@ -45,7 +45,7 @@ pub fn Descent.new(seam: Seam, balm: Balm) -> Descent {
   while not search.reaches_toe and search.openings.pop(comes_first) is some(opening) {
     if not search.flood(opening) { break }
     Step { number, place, .. } = opening.step
-    for way in [point(0, cell), point(cell, 0), point(-cell, 0), point(0, -cell)] {
+    for way in [way_down(place, balm), point(cell, 0), point(-cell, 0), point(0, -cell)] {
       search.open(place + way, number, balm)
     }
 
@@ -53,6 +53,19 @@ pub fn Descent.new(seam: Seam, balm: Balm) -> Descent {
   }
 
   search
+}
+
+// A rivulet has some width, so as it drops off the end of a bank, its middle swings out that far.
+fn way_down(place: Point, balm: Balm) -> Point {
+  down = point(0, cell)
+  for aside in [point(cell, 0), point(-cell, 0)] {
+    if balm.holds(place - aside * 1.5)
+        and [aside, aside * 2.5, down, down + aside].all(way => is_bare(place + way, balm)) {
+      return down + aside
+    }
+  }
+
+  down
 }
 
 // The lowest comes first, and of two that are level, the one on the toe's side.
@@ -83,7 +96,8 @@ fn Descent.follow_parting(edit self, seam: Seam, first: Int, from: Step?, balm: 
   @reaches_toe = true
 }
 
-// Moves onto the grid where a parting meets balm. In a crack that's too narrow for that, it backs up.
+// Moves onto the grid where a parting meets balm. In a crack that's too narrow for that, it backs
+// up.
 fn Descent.leave_parting(edit self, edge: Point, last: Step, balm: Balm) {
   var place = edge, step = last
   loop {
@@ -199,13 +213,16 @@ pub fn is_clear(from: Point, to: Point, balm: Balm) -> Bool { meets_balm(from, t
 fn meets_balm(from: Point, to: Point, balm: Balm) -> Point? {
   count = (distance(from, to) / 2.0).ceil().to_int_clamped(1, 1000)
   for i in 0..count {
-    if balm.holds(from.mix(to, F64(i + 1) / F64(count))) { return from.mix(to, F64(i) / F64(count)) }
+    if balm.holds(from.mix(to, F64(i + 1) / F64(count))) {
+      return from.mix(to, F64(i) / F64(count))
+    }
   }
 
   none
 }
 
-// How low water gets below a corner, as far as the next one. This tells a gentle slope from a level.
+// How low water gets below a corner, as far as the next one. This tells a gentle slope from a
+// level.
 fn floor_below(corner: Point, balm: Balm) -> F64 {
   if is_bare(corner + point(0, cell), balm) { return corner.y + cell }
   var floor = corner.y

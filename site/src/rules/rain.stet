@@ -1,5 +1,6 @@
 // The awning, and the rivulets that run down the bear wherever it's parted.
-import ./course { node_gap, partings }
+import ./balm { Balm }
+import ./course { Course, chart, node_gap, partings }
 import ./geometry { Point, distance, ramp, zero }
 
 // The awning can part in three places.
@@ -15,6 +16,15 @@ const carrying_speed = 135.0
 // The seconds that a seam takes to part or close.
 const parting_time = 0.5
 
+// The seconds from one look at the balm to the next. Charting in every step would cost frames.
+const survey_time = 0.2
+
+// The seconds that water takes to dry, once its rivulet has left it.
+const drying_time = 0.7
+
+// What's left at a node that a rivulet has turned away from. `size` shrinks from 1 to 0.
+pub data Bead { place: Point, size: F64 }
+
 // Where a rivulet would take a spark, and how firmly it has hold of it, from 0 to 1.
 pub data Current { velocity: Point = zero, grip: F64 = 0.0 }
 
@@ -23,35 +33,89 @@ pub type Rivulet {
   pub readonly seam: Seam,
   pub readonly is_parted: Bool = false,
   pub readonly opening: F64 = 0.0,
-  pub readonly course: List<Point>,
+  pub readonly course: Course,
   water: List<F64>,
+  pub readonly beads: List<Bead> = [],
+  until_survey: F64,
 }
 
+// The rivulets take turns to be surveyed, so that no frame has to pay for them all.
 fn Rivulet.new(seam: Seam) -> Rivulet {
   parting = partings[Int(seam)]
-  Rivulet { seam, water: List.filled(parting.size, 0.0), course: parting }
+  Rivulet {
+    seam,
+    course: Course { nodes: parting, ending: :toe },
+    water: List.filled(parting.size, 0.0),
+    until_survey: survey_time * F64(Int(seam)) / 3.0,
+  }
 }
+
+pub fn Rivulet.landing(self) -> Point { partings[Int(@seam)][0] }
 
 // How strongly it runs at a node, from 0 to 1.
 pub fn Rivulet.flow(self, node: Int) -> F64 { ramp(@water[node], 0.3, 0.7) }
 
 spec fn Rivulet.is_dry(self) -> Bool {
-  not @is_parted and @opening == 0.0 and every water in @water { not (water > 0.3) }
+  not @is_parted
+    and @opening == 0.0
+    and @beads.is_empty()
+    and every water in @water { not (water > 0.3) }
 }
 
-fn Rivulet.trickle(edit self, seconds: F64) {
+fn Rivulet.trickle(edit self, seconds: F64, balm: Balm) {
   claim if seconds >= 0.0 and old @is_dry() { @is_dry() }
 
   change = (if @is_parted { seconds } else { -seconds }) / parting_time
   @opening = (@opening + change).clamp(0.0, 1.0)
 
-  share = min(1.0, water_speed * seconds / node_gap)
-  for node in reverse 1..@water.size {
-    @water[node] = mingled(@water[node], @water[node - 1], share)
+  @until_survey -= seconds
+  if @until_survey <= 0.0 {
+    @until_survey += survey_time
+    @turn_to(chart(@seam, balm))
   }
 
-  @water[0] = @opening
+  @run(seconds)
+  @keep_off(balm)
 }
+
+// Water stays wherever the old course and the new one agree. It has yet to reach the rest of the
+// new one, and is left in beads on the rest of the old.
+fn Rivulet.turn_to(edit self, take new_course: Course) {
+  if new_course == @course { return }
+  for node, place in @course.nodes {
+    if @flow(node) > 0.0 and new_course.node_near(place, node_gap) is none {
+      @beads.push(Bead { place, size: @flow(node) })
+    }
+  }
+
+  @water = new_course.nodes.map(place => @water_near(place))
+  @course = new_course
+}
+
+fn Rivulet.water_near(self, place: Point) -> F64 {
+  @water[@course.node_near(place, node_gap) else return 0.0]
+}
+
+fn Rivulet.run(edit self, seconds: F64) {
+  share = min(1.0, water_speed * seconds / node_gap)
+  for node in reverse 0..@water.size {
+    @water[node] = if node == 0 { @opening } else { mingled(@water[node], @water[node - 1], share) }
+  }
+
+  for edit bead in @beads { bead.size -= seconds / drying_time }
+  @beads.retain(bead => bead.size > 0.0)
+}
+
+// Fresh balm cuts the water off at once, without waiting for the next survey.
+fn Rivulet.keep_off(edit self, balm: Balm) {
+  @water = List.filled_by(@water.size, node => {
+    if balm.holds(@course.nodes[node]) { 0.0 } else { @water[node] }
+  })
+
+  @beads.retain(bead => not balm.holds(bead.place))
+}
+
+fn Rivulet.reaches_toe(self) -> Bool { @course.ending == :toe and @flow(@water.size - 1) > 0.0 }
 
 // The `min` keeps rounding from making water.
 fn mingled(here: F64, upstream: F64, share: F64) -> F64 {
@@ -60,18 +124,12 @@ fn mingled(here: F64, upstream: F64, share: F64) -> F64 {
 
 fn Rivulet.current_at(self, place: Point) -> Current {
   reach = 20.0
-  var gap = reach, nearest = 0
-  for node in @course.partition_point(each => each.y < place.y - reach)..@course.size {
-    if @course[node].y > place.y + reach { break }
-    if distance(place, @course[node]) < gap {
-      (gap, nearest) = (distance(place, @course[node]), node)
-    }
-  }
-
-  downstream = @course[min(nearest + 3, @course.size - 1)]
+  nodes = @course.nodes
+  nearest = @course.node_near(place, reach) else return Current {}
+  downstream = nodes[min(nearest + 3, nodes.size - 1)]
   Current {
     velocity: (downstream - place).normalize_or_zero() * carrying_speed,
-    grip: @flow(nearest) * ramp(gap, reach, 6),
+    grip: @flow(nearest) * ramp(distance(place, nodes[nearest]), reach, 6),
   }
 }
 
@@ -99,17 +157,17 @@ pub spec fn Rain.is_dry(self) -> Bool {
   every rivulet in @rivulets { rivulet.is_dry() }
 }
 
-pub fn Rain.trickle(edit self, seconds: F64) {
+pub fn Rain.trickle(edit self, seconds: F64, balm: Balm) {
   // No rain gets past a shut awning.
   claim if seconds >= 0.0 and old @is_dry() { @is_dry() }
 
-  for edit rivulet in @rivulets { rivulet.trickle(seconds) }
+  for edit rivulet in @rivulets { rivulet.trickle(seconds, balm) }
 }
 
 pub fn Rain.reaches_toe(self) -> Bool {
   claim if @is_dry() { not result }
 
-  @rivulets.any(rivulet => rivulet.flow(rivulet.course.size - 1) > 0.0)
+  @rivulets.any(rivulet => rivulet.reaches_toe())
 }
 
 // Where two rivulets meet, the one with the firmer grip wins.

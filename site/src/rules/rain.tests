@@ -1,7 +1,8 @@
 import ./geometry { point }
 
 fn Rain.run_for(edit self, seconds: Int) {
-  for _ in 0..seconds * 50 { @trickle(0.02) }
+  no_balm = Balm()
+  for _ in 0..seconds * 50 { @trickle(0.02, no_balm) }
 }
 
 test "rain trickles down below a parted seam, and drains away once it's shut" {

@@ -1,0 +1,118 @@
+// Whole games in which balm steers the rain.
+import ./course { partings }
+import ./geometry { Point, distance, point }
+import ./hand { Stroke, Tool }
+import ./rain { Seam }
+import ./world { World }
+
+const frame = 1.0 / 60.0
+
+fn drag(edit world: World, tool: Tool, from: (F64, F64), to: (F64, F64), seconds: F64) {
+  stroke = Stroke { tool, from: point(from.0, from.1), to: point(to.0, to.1) }
+  frames = (seconds / frame).round().to_int_clamped(1, 10_000)
+  for index in 0..frames {
+    world.advance(seconds / F64(frames), stroke.part(index, frames))
+  }
+}
+
+fn tap_balm(edit world: World, x: F64, y: F64) { drag(edit world, :balm, (x, y), (x, y), 0.05) }
+
+fn pour_on_left_flank(edit world: World) {
+  drag(edit world, :jar, (196.0, 430.0), (196.0, 430.0), 0.5)
+}
+
+// Everywhere that a seam's rivulet is running.
+fn running(world: World, seam: Seam) -> List<Point> {
+  rivulet = world.rain.rivulets[Int(seam)]
+  var places = List<Point>()
+  for node, place in rivulet.course.nodes {
+    if rivulet.flow(node) > 0.0 { places.push(place) }
+  }
+
+  places
+}
+
+fn wet_places(world: World) -> List<Point> {
+  world.rain.rivulets.flat_map(
+    rivulet => running(world, rivulet.seam) + rivulet.beads.map(bead => bead.place)
+  )
+}
+
+// Whether there's water within a rivulet's width of a place.
+fn is_wet(world: World, x: F64, y: F64) -> Bool {
+  wet_places(world).any(place => distance(place, point(x, y)) < 12.0)
+}
+
+fn runs_down_its_parting(world: World, seam: Seam) -> Bool {
+  running(world, seam) == partings[Int(seam)] and world.rain.reaches_toe()
+}
+
+test "a bank brings the rain to the itch, and without it none drains" {
+  set_time_limit(3m)
+  has_bank = each(true, false)
+  var world = World()
+  if has_bank { drag(edit world, :balm, (430.0, 320.0), (370.0, 335.0), 0.5) }
+  bank = world.balm
+  world.rain.toggle(:middle)
+  world.advance(60, none)
+  expect world.rain.reaches_toe() and world.balm == bank
+  for (x, y) in [(320.0, 340.0), (320.0, 450.0), (320.0, 608.0), (388.0, 646.0)] {
+    expect is_wet(world, x, y) == has_bank
+  }
+
+  expect if has_bank { world.itch.runoff.puddle >= 180 } else { world.itch.runoff.puddle == 0 }
+}
+
+test "a dab turns a running rivulet into a shut seam's parting, and the old stretch dries" {
+  var world = World()
+  world.rain.toggle(:middle)
+  world.advance(5, none)
+  expect is_wet(world, 454, 490) and is_wet(world, 466, 660)
+  tap_balm(edit world, 465, 490)
+  expect not wet_places(world).any(place => world.balm.holds(place))
+  world.advance(0.95, none)
+  expect is_wet(world, 420, 490) and not wet_places(world).any(place => world.balm.holds(place))
+  world.advance(4, none)
+  expect is_wet(world, 420, 555) and is_wet(world, 394, 616) and world.rain.reaches_toe()
+  expect not is_wet(world, 466, 660)
+
+  settled = wet_places(world)
+  for _ in 0..60 {
+    world.advance(frame, none)
+    expect wet_places(world) == settled
+  }
+}
+
+test "rain that lands on balm starts no rivulet, and the other seams run as ever" {
+  var world = World()
+  tap_balm(edit world, 155, 350)
+  world.rain.toggle(:left)
+  for _ in 0..60 {
+    world.advance(0.1, none)
+    expect wet_places(world).is_empty() and not world.rain.reaches_toe()
+  }
+
+  world.rain.toggle(:right)
+  world.advance(5, none)
+  expect runs_down_its_parting(world, :right)
+}
+
+test "a turned rivulet takes most of its itch past a bank, and frees none that sticks" {
+  set_time_limit(3m)
+  (from, to) = each(
+    ((490.0, 620.0), (440.0, 630.0)),
+    ((420.0, 560.0), (430.0, 560.0)),
+    ((500.0, 700.0), (400.0, 690.0)),
+  )
+
+  var world = World()
+  drag(edit world, :balm, from, to, 0.4)
+  world.rain.toggle(:middle)
+  world.advance(2, none)
+  drag(edit world, :jar, (378.0, 250.0), (378.0, 250.0), each(0.1, 2.0))
+  world.advance(8, none)
+  stuck = world.itch.sparks.filter(spark => world.balm.holds(spark.place))
+  world.advance(10, none)
+  expect world.itch.runoff.puddle * 4 > (world.itch.poured - 360) * 3
+  expect stuck.all(held => world.itch.sparks.any(spark => spark.place == held.place))
+}
