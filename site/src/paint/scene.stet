@@ -12,6 +12,7 @@ import ./embers
 import ./face { Face }
 import ./layer { Layer }
 import ./neon { Pen }
+import ./ponds
 import ./pool
 import ./puddle
 import ./salve
@@ -86,6 +87,7 @@ fn paint_lights(pen: Pen, world: World, pose: Pose, look: Face) {
 
   body.paint_coat(pen, pose, warmth.fever())
   embers.paint(pen, pose, warmth.marks, seconds)
+  ponds.paint(pen, pose, rain.ponds(), balm)
   for rivulet in rain.rivulets { water.paint_rivulet(pen, pose, rivulet, balm, seconds) }
   face.paint(pen, pose, look, seconds)
   salve.paint(pen, pose, balm, () => pool.paint(pen, pose, itch, seconds))

@@ -2,6 +2,7 @@
 import ./balm { Balm }
 import ./course { Course, chart, node_gap, partings }
 import ./geometry { Point, distance, ramp, zero }
+import ./pond { Pond, drying_rate, emptying_rate }
 
 // The awning can part in three places.
 pub table Seam | x: F64 {
@@ -36,6 +37,9 @@ pub type Rivulet {
   pub readonly course: Course,
   water: List<F64>,
   pub readonly beads: List<Bead> = [],
+  // There's a pond for each basin of the course, and those that it has turned from are running off.
+  ponds: List<Pond> = [],
+  old_ponds: List<Pond> = [],
   until_survey: F64,
 }
 
@@ -59,6 +63,8 @@ spec fn Rivulet.is_dry(self) -> Bool {
   not @is_parted
     and @opening == 0.0
     and @beads.is_empty()
+    and @old_ponds.is_empty()
+    and (every standing in @ponds { not (standing.depth > 0.0) })
     and every water in @water { not (water > 0.3) }
 }
 
@@ -71,16 +77,17 @@ fn Rivulet.trickle(edit self, seconds: F64, balm: Balm) {
   @until_survey -= seconds
   if @until_survey <= 0.0 {
     @until_survey += survey_time
-    @turn_to(chart(@seam, balm))
+    @turn_to(chart(@seam, balm), balm)
   }
 
   @run(seconds)
+  @fill_ponds(seconds)
   @keep_off(balm)
 }
 
 // Water stays wherever the old course and the new one agree. It has yet to reach the rest of the
 // new one, and is left in beads on the rest of the old.
-fn Rivulet.turn_to(edit self, take new_course: Course) {
+fn Rivulet.turn_to(edit self, take new_course: Course, balm: Balm) {
   if new_course == @course { return }
   for node, place in @course.nodes {
     if @flow(node) > 0.0 and new_course.node_near(place, node_gap) is none {
@@ -88,6 +95,10 @@ fn Rivulet.turn_to(edit self, take new_course: Course) {
     }
   }
 
+  @old_ponds += @ponds
+    .map(each => each.outside(new_course.basins, balm))
+    .filter(each => each.has_water())
+  @ponds = new_course.basins.map(basin => Pond(basin, @ponds))
   @water = new_course.nodes.map(place => @water_near(place))
   @course = new_course
 }
@@ -104,6 +115,18 @@ fn Rivulet.run(edit self, seconds: F64) {
 
   for edit bead in @beads { bead.size -= seconds / drying_time }
   @beads.retain(bead => bead.size > 0.0)
+}
+
+// Water goes no further than the bottom of a pond, until that's full.
+fn Rivulet.fill_ponds(edit self, seconds: F64) {
+  for i in 0..@ponds.size {
+    sink = @ponds[i].basin.sink
+    if @flow(sink) > 0.0 { @ponds[i].fill(seconds) } else { @ponds[i].lower(drying_rate * seconds) }
+    if not @ponds[i].is_spilling() and sink + 1 < @water.size { @water[sink + 1] = 0.0 }
+  }
+
+  for edit left in @old_ponds { left.lower(emptying_rate * seconds) }
+  @old_ponds.retain(left => left.has_water())
 }
 
 // Fresh balm cuts the water off at once, without waiting for the next survey.
@@ -168,6 +191,13 @@ pub fn Rain.reaches_toe(self) -> Bool {
   claim if @is_dry() { not result }
 
   @rivulets.any(rivulet => rivulet.reaches_toe())
+}
+
+// Every pond that has water in it.
+pub fn Rain.ponds(self) -> List<Pond> {
+  @rivulets.flat_map(
+    rivulet => (rivulet.ponds + rivulet.old_ponds).filter(each => each.has_water())
+  )
 }
 
 // Where two rivulets meet, the one with the firmer grip wins.

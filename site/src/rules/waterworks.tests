@@ -116,3 +116,82 @@ test "a turned rivulet takes most of its itch past a bank, and frees none that s
   expect world.itch.runoff.puddle * 4 > (world.itch.poured - 360) * 3
   expect stuck.all(held => world.itch.sparks.any(spark => spark.place == held.place))
 }
+
+fn has_pond(world: World, x: F64, y: F64) -> Bool {
+  world.rain.ponds().any(pond => pond.covers(point(x, y)))
+}
+
+fn has_no_water(world: World) -> Bool {
+  wet_places(world).is_empty() and world.rain.ponds().is_empty()
+}
+
+// The left rivulet has been turned into the standing foot, and has taken some new itch there.
+fn wrong_foot() -> World {
+  var world = World()
+  tap_balm(edit world, 270, 615)
+  world.rain.toggle(:left)
+  world.advance(5, none)
+  pour_on_left_flank(edit world)
+  world.advance(20, none)
+  world
+}
+
+test "water ends in a pond in the wrong foot, which dries once the awning is shut" {
+  set_time_limit(3m)
+  var world = wrong_foot()
+  expect is_wet(world, 224, 615) and is_wet(world, 224, 760) and not world.rain.reaches_toe()
+  expect has_pond(world, 170, 840) and has_pond(world, 270, 826) and not has_pond(world, 270, 820)
+  world.rain.shut_out()
+  world.advance(10, none)
+  expect has_no_water(world)
+  world.advance(5, none)
+  expect has_no_water(world) and world.itch.sparks.size == world.itch.poured
+}
+
+test "a dam holds a pond and the itch, until a scratch melts it" {
+  set_time_limit(3m)
+  var world = World()
+  drag(edit world, :balm, (130.0, 690.0), (520.0, 690.0), 2)
+  dam = world.balm
+  world.rain.toggle(:left)
+  world.advance(5, none)
+  pour_on_left_flank(edit world)
+  world.advance(60, none)
+  expect has_pond(world, 200, 632) and has_pond(world, 450, 632)
+  expect wet_places(world).all(place => place.y < 660.0) and not world.rain.reaches_toe()
+  expect world.balm == dam and world.itch.runoff.sparks() == 0
+
+  drag(edit world, :claw, (400.0, 690.0), (440.0, 700.0), each(0.5, 2.0))
+  world.advance(18, none)
+  expect world.balm.thickness.values.all(thickness => thickness <= 0.3)
+  expect world.rain.ponds().is_empty() and runs_down_its_parting(world, :left)
+  expect world.itch.runoff.puddle > 0
+}
+
+// The middle rivulet falls into a cup that's about 20 deep, and whose lower lip is on the right.
+fn cupped() -> World {
+  var world = World()
+  tap_balm(edit world, 384, 290)
+  drag(edit world, :balm, (240.0, 450.0), (320.0, 500.0), 0.2)
+  drag(edit world, :balm, (320.0, 500.0), (400.0, 472.0), 0.2)
+  world.rain.toggle(:middle)
+  world
+}
+
+test "a rivulet fills a pond before it goes on" {
+  var world = cupped()
+  while not world.rain.ponds().any(pond => pond.depth > 16.0) { world.advance(frame, none) }
+  expect wet_places(world).all(place => place.y < 400.0 or place.x < 345.0)
+  world.advance(4, none)
+  expect has_pond(world, 320, 445) and is_wet(world, 446, 472) and world.rain.reaches_toe()
+}
+
+test "a pond dries once its rivulet is cut off" {
+  var world = cupped()
+  world.advance(5, none)
+  tap_balm(edit world, 320, 180)
+  world.advance(0.2, none)
+  expect has_pond(world, 320, 445)
+  world.advance(2, none)
+  expect has_no_water(world)
+}

@@ -1,0 +1,48 @@
+// The water that stands on the bear, behind balm or in a foot.
+import browser
+import ../rules/balm { Balm, sticky_thickness }
+import ../rules/bear
+import ../rules/descent { cell, place_of }
+import ../rules/field { Field }
+import ../rules/geometry { Point }
+import ../rules/pond { Pond }
+import ../rules/pose { Pose }
+import ./contour { shorelines }
+import ./neon { Pen, blue, fill, stroke, trace_blobs, white }
+
+// Rivulets can share a pond, so all of them are one path, which is no bluer where it overlaps.
+pub fn paint(pen: Pen, pose: Pose, ponds: [Pond], balm: Balm) {
+  trace_blobs(pen, pose.bend_lines(ponds.flat_map(each => shores_of(each, balm))))
+  fill(pen, blue, 0.62)
+  stroke(pen, blue.mix(white, 0.5), 0.8, 1.6)
+}
+
+// The water goes one corner beyond those that it covers, up to its surface, balm or the outline.
+fn shores_of(water: Pond, balm: Balm) -> List<List<Point>> {
+  places = water.basin.corners.map(place_of)
+  var least = places[0], most = places[0]
+  for place in places { (least, most) = (least.min(place), most.max(place)) }
+
+  // The field is just large enough to have a dry border.
+  origin = least - 2.0 * cell
+  (columns, rows) = (cells_in(most.x - least.x) + 5, cells_in(most.y - least.y) + 5)
+  var wetness = Field { cell, columns, rows, values: List.filled(columns * rows, -cell) }
+  for place in places {
+    index = cells_in(place.y - origin.y) * columns + cells_in(place.x - origin.x)
+    for row in [index - columns, index, index + columns] {
+      for near in row - 1..=row + 1 { wetness.values[near] = 0.0 }
+    }
+  }
+
+  for index in 0..wetness.values.size {
+    if wetness.values[index] < 0.0 { continue }
+    place = origin + wetness.place_of(index)
+    off_balm = (sticky_thickness - balm.thickness.at(place)) * 60.0
+    wetness.values[index] =
+      min(place.y - water.surface(), min(off_balm, bear.depth.at(place) - 3.0))
+  }
+
+  shorelines(wetness, 0).map(shore => shore.map(place => origin + place))
+}
+
+fn cells_in(length: F64) -> Int { (length / cell).round().to_int_clamped(0, 1000) }
