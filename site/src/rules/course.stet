@@ -78,7 +78,8 @@ fn thinned(trail: [Step]) -> List<Step> {
   kept
 }
 
-// Rounds off a detour's corners, and moves it out from the balm to make room for the water's width.
+// Rounds off a detour's corners, and moves it out from the balm and the outline, to make room for
+// the water's width and the itch that it carries.
 fn eased(steps: [Step], balm: Balm) -> List<Point> {
   var nodes = steps.map(step => step.place)
   for _ in 0..5 {
@@ -86,7 +87,8 @@ fn eased(steps: [Step], balm: Balm) -> List<Point> {
       // The turn begins two nodes early, or it would be a hook.
       if steps[i..min(i + 3, steps.size)].all(step => step.is_on_parting) { continue }
       (before, after) = (nodes[i - 1], nodes[i + 1])
-      var place = nodes[i].mix(before.mix(after, 0.5), 0.5) + away_from(balm, nodes[i], 8)
+      away = away_from(nodes[i], near => not is_bare(near, balm))
+      var place = nodes[i].mix(before.mix(after, 0.5), 0.5) + away
 
       // Where the node before had no room to move, this one mustn't make the water climb.
       place.y = max(place.y, min(nodes[i].y, before.y - 1.0))
@@ -101,11 +103,12 @@ fn eased(steps: [Step], balm: Balm) -> List<Point> {
 
 const compass = List.filled_by(8, i => heading(tau * F64(i) / 8.0))
 
-// Points away from any balm that's `gap` from a place, and is longer the more of it there is.
-fn away_from(balm: Balm, place: Point, gap: F64) -> Point {
+// Points away from whatever is in the way beside a place, and is longer the more of that there is.
+pub fn away_from(place: Point, is_in_the_way: fn(Point) -> Bool) -> Point {
+  gap = 8.0
   var away = zero
   for way in compass {
-    if balm.holds(place + way * gap) { away -= way }
+    if is_in_the_way(place + way * gap) { away -= way }
   }
 
   away

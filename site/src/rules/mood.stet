@@ -30,6 +30,7 @@ pub fn react(world: World, stroke: Stroke?) -> Reaction {
   if balm.is_melting() { return says(:dismayed, "Too warm! The balm's melting.") }
   if itch.claw is some(claw) { return says(:hopeful, directions(itch.center() - claw)) }
   if is_dripping { return says(:draining, "Ohh, there it goes.") }
+  if world.rain.has_dead_end() { return says(:dismayed, "That's a dead end. I'm all soggy.") }
   if held * 2 > left { return says(:soothed, "Ooh, minty. That's holding it.") }
   says(:itchy, hint(world))
 }
@@ -45,6 +46,7 @@ fn directions(to_itch: Point) -> Str {
 
 fn hint(world: World) -> Text {
   if world.itch.sparks.size < 40 { return "There's just a speck left." }
+  if world.rain.only_splashes() { return "It just splashes off the balm." }
   if world.rain.is_let_in() { return "Lead it to the water. Slowly, now." }
   if world.warmth.marks.is_empty() { greeting.remark } else { "Still there. Some rain might help." }
 }

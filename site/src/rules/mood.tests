@@ -35,3 +35,21 @@ test "the description says where the itch is" {
   itch.pour(Spark { place: point(390, 230) })
   expect describe(itch) == "The itch is all over it."
 }
+
+test "the bear remarks on a dead end once water gets there, until the awning is shut" {
+  var world = World()
+  world.rain.toggle(:left)
+  expect world.remark_on(:balm, 270, 615) == "Lead it to the water. Slowly, now."
+  world.advance(5, none)
+  expect react(world, none).remark == "That's a dead end. I'm all soggy."
+  world.rain.shut_out()
+  expect react(world, none) == greeting
+}
+
+test "the bear doesn't point to the water when all of it splashes off" {
+  var world = World()
+  world.rain.toggle(:left)
+  expect world.remark_on(:balm, 155, 350, seconds: 0.3) == "It just splashes off the balm."
+  world.rain.toggle(:right)
+  expect react(world, none).remark == "Lead it to the water. Slowly, now."
+}

@@ -56,8 +56,19 @@ fn Rivulet.new(seam: Seam) -> Rivulet {
 
 pub fn Rivulet.landing(self) -> Point { partings[Int(@seam)][0] }
 
-// How strongly it runs at a node, from 0 to 1.
-pub fn Rivulet.flow(self, node: Int) -> F64 { ramp(@water[node], 0.3, 0.7) }
+// How strongly it runs at a node, from 0 to 1. In a dead end, it dies away just below the surface.
+pub fn Rivulet.flow(self, node: Int) -> F64 {
+  strength = ramp(@water[node], 0.3, 0.7)
+  if strength > 0.0 and @dead_end() is some(last) and node >= last.basin.inlet {
+    return strength * ramp(@course.nodes[node].y - last.surface(), 18, 4)
+  }
+
+  strength
+}
+
+fn Rivulet.dead_end(self) -> read Pond? {
+  if @course.ending == :dead_end { @ponds.last() } else { none }
+}
 
 spec fn Rivulet.is_dry(self) -> Bool {
   not @is_parted
@@ -121,7 +132,12 @@ fn Rivulet.run(edit self, seconds: F64) {
 fn Rivulet.fill_ponds(edit self, seconds: F64) {
   for i in 0..@ponds.size {
     sink = @ponds[i].basin.sink
-    if @flow(sink) > 0.0 { @ponds[i].fill(seconds) } else { @ponds[i].lower(drying_rate * seconds) }
+    if @water[sink] > 0.3 {
+      @ponds[i].fill(seconds)
+    } else {
+      @ponds[i].lower(drying_rate * seconds)
+    }
+
     if not @ponds[i].is_spilling() and sink + 1 < @water.size { @water[sink + 1] = 0.0 }
   }
 
@@ -191,6 +207,28 @@ pub fn Rain.reaches_toe(self) -> Bool {
   claim if @is_dry() { not result }
 
   @rivulets.any(rivulet => rivulet.reaches_toe())
+}
+
+// Whether rain is running into a pond that it can't get out of.
+pub fn Rain.has_dead_end(self) -> Bool {
+  @rivulets.any(
+    rivulet => rivulet.is_parted and rivulet.dead_end() is some(last) and last.has_water()
+  )
+}
+
+// Whether the rain that's let in does nothing but splash off balm.
+pub fn Rain.only_splashes(self) -> Bool {
+  @is_let_in()
+    and @rivulets.all(rivulet => not rivulet.is_parted or rivulet.course.ending == :splash)
+}
+
+// How far a place is below the surface, if it's in a dead end's pond.
+pub fn Rain.depth_in_dead_end(self, place: Point) -> F64? {
+  for rivulet in @rivulets {
+    if rivulet.dead_end() is some(last) and last.covers(place) { return place.y - last.surface() }
+  }
+
+  none
 }
 
 // Every pond that has water in it.

@@ -195,3 +195,46 @@ test "a pond dries once its rivulet is cut off" {
   world.advance(2, none)
   expect has_no_water(world)
 }
+
+fn sparks_near(world: World, x: F64, y: F64, radius: F64) -> Int {
+  world.itch.sparks.count(spark => distance(spark.place, point(x, y)) < radius)
+}
+
+test "itch that's carried to the wrong foot stays there, until it's lured out" {
+  set_time_limit(3m)
+  var world = wrong_foot()
+  added = world.itch.poured - 360
+  in_foot = sparks_near(world, 220, 835, 70)
+  expect in_foot * 4 > added * 3 and world.itch.runoff.sparks() == 0
+  var left_alone = copy world
+  left_alone.advance(40, none)
+  expect sparks_near(left_alone, 220, 835, 70) >= in_foot
+
+  drag(edit world, :claw, (250.0, 835.0), (272.0, 800.0), 0.5)
+  drag(edit world, :claw, (272.0, 800.0), (285.0, 700.0), 1.5)
+  world.advance(5, none)
+  expect sparks_near(world, 220, 835, 70) * 2 < in_foot
+}
+
+test "a speck stays in a paw's pond, though the rest of the itch is on the back" {
+  set_time_limit(3m)
+  var world = World()
+  tap_balm(edit world, 198, 410)
+  world.rain.toggle(:left)
+  world.advance(2, none)
+  drag(edit world, :jar, (140.0, 390.0), (140.0, 390.0), frame)
+  world.advance(60, none)
+  in_pond = world.itch.sparks.count(spark => has_pond(world, spark.place.x, spark.place.y))
+  expect in_pond > 0 and in_pond == world.itch.poured - 360
+}
+
+test "a rivulet that runs along the outline takes its itch round the seat to the toe" {
+  set_time_limit(3m)
+  var world = World()
+  tap_balm(edit world, 360, 640)
+  world.rain.toggle(:left)
+  world.advance(2, none)
+  drag(edit world, :jar, (196.0, 430.0), (196.0, 430.0), 0.05)
+  world.advance(15, none)
+  expect is_wet(world, 420, 785) and world.itch.runoff.puddle == world.itch.poured - 360
+}

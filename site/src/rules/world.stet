@@ -1,8 +1,9 @@
 // Everything on the stage that changes, and how one moment leads to the next.
 import math { tau }
 import random
-import ./balm { Balm }
+import ./balm { Balm, sticky_thickness }
 import ./bear
+import ./course { away_from }
 import ./geometry { Point, distance, heading, limited, point, ramp, sunflower_seed, zero }
 import ./hand { Stroke }
 import ./itch { Itch, Spark, count_beyond }
@@ -288,11 +289,26 @@ fn World.drain(edit self, seconds: F64) {
 fn World.urge(self, spark: Spark, center: Point) -> Urge {
   warm = @warmth.urge(spark, @seconds)
   current = @rain.current_at(spark.place)
-  dry_wish = warm.pull + restlessness(spark, center, @seconds)
-  wish = dry_wish.mix((current.velocity - spark.velocity) * 7.0, current.grip)
+  idle_wish = match @rain.depth_in_dead_end(spark.place) {
+    some(depth) => sinking(depth)
+    none => restlessness(spark, center, @seconds)
+  }
+
+  dry_wish = warm.pull + idle_wish
+  wet_wish = (current.velocity - spark.velocity) * 7.0 + backwash(spark.place, @balm)
+  wish = dry_wish.mix(wet_wish, current.grip)
   looseness = warm.looseness + (0.55 - warm.looseness) * current.grip
   Urge { pull: wary(wish, spark, @itch.claw), looseness }
 }
+
+// Water rebounds from a bank, and that keeps most of the itch that it carries from sticking.
+fn backwash(place: Point, bank: Balm) -> Point {
+  is_beside = 0.0 < bank.thickness.at(place) <= sticky_thickness
+  if is_beside { away_from(place, near => bank.holds(near)) * 700.0 } else { zero }
+}
+
+// In a dead end the itch settles just under the surface, so gently that warmth can lure it out.
+fn sinking(depth: F64) -> Point { point(0, 90.0 * ramp(depth, 18, 6)) }
 
 // An itch that's left alone never quite lies still, and its stray beads slowly find each other.
 fn restlessness(spark: Spark, center: Point, seconds: F64) -> Point {
