@@ -1,11 +1,11 @@
 // Rain in the air, and rain running down the bear.
 import browser
 import ../rules/balm { Balm }
-import ../rules/geometry { Point, heading, point }
+import ../rules/geometry { Point, heading, point, ramp }
 import ../rules/pose { Pose }
 import ../rules/rain { Rivulet }
 import ./awning
-import ./neon { Pen, blue, fill, scatter, stroke, trace, trace_blobs, trace_dot, white }
+import ./neon { Pen, blue, fill, glow, scatter, stroke, trace, trace_blobs, trace_dot, white }
 
 // It rains all over the street, except under the awning. `from` and `to` are the window's corners.
 pub fn paint_downpour(pen: Pen, from: Point, to: Point, seconds: F64) {
@@ -52,8 +52,48 @@ fn paint_shower(pen: Pen, landing: Point, opening: F64, seconds: F64) {
   stroke(pen, blue.mix(white, 0.25), 0.85 * opening, 1.8)
 }
 
+// Rain that lands on balm bounces off in fat drops.
+fn paint_spray(pen: Pen, landing: Point, amount: F64, seconds: F64) {
+  pen.begin_path()
+  for i in 0..12 {
+    flown = (scatter(i, 10) + seconds * 1.7).floor_mod(1.0)
+    leap = point((F64(i) - 5.5) * 8.0 * flown, -90.0 * flown * (1.1 - flown))
+    trace_dot(pen, landing + leap, 3.6 - 2.4 * flown)
+  }
+
+  fill(pen, blue.mix(white, 0.3), 0.9 * amount)
+}
+
+// Puffs swell as they rise, and wisps curl up through them.
+fn paint_steam(pen: Pen, landing: Point, amount: F64, seconds: F64) {
+  if amount == 0.0 { return }
+  vapor = white.mix(blue, 0.1)
+  for i in 0..8 {
+    risen = (F64(i) / 8.0 + seconds * 0.6).floor_mod(1.0)
+    place = landing + point((scatter(i, 11) - 0.5) * (24.0 + 50.0 * risen), -8.0 - 70.0 * risen)
+    opacity = amount * ramp(risen, 0, 0.12) * (1.0 - risen)
+    glow(pen, place, point(1, 1) * (18.0 + 26.0 * risen), vapor, 0.55 * opacity)
+    pen.begin_path()
+    trace(
+      pen,
+      List.filled_by(
+        9,
+        bend => place
+          + point(4.0 * (F64(bend + i) * 0.8 - seconds * 4.0).sin(), 8.0 - 4.0 * F64(bend)),
+      ),
+    )
+    stroke(pen, vapor, 0.7 * opacity, 2.2)
+  }
+}
+
 pub fn paint_rivulet(pen: Pen, pose: Pose, rivulet: Rivulet, balm: Balm, seconds: F64) {
-  paint_shower(pen, pose.bend(rivulet.landing()), rivulet.opening, seconds)
+  landing = pose.bend(rivulet.landing())
+  paint_shower(pen, landing, rivulet.opening, seconds)
+  if rivulet.course.ending == :splash {
+    paint_spray(pen, landing, rivulet.opening * (1.0 - rivulet.steam), seconds)
+  }
+
+  paint_steam(pen, landing, rivulet.opening * rivulet.steam, seconds)
   trace_blobs(pen, pose.bend_lines(shores_of(rivulet, balm, seconds)))
   fill(pen, blue, 0.7)
   pen.begin_path()

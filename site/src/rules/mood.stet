@@ -20,7 +20,8 @@ pub fn react(world: World, stroke: Stroke?) -> Reaction {
   is_dripping = itch.runoff.sparks() > itch.runoff.puddle
   held = itch.sparks.count(spark => balm.holds(spark.place))
 
-  if world.warmth.fever() > 0.3 {
+  if world.warmth.is_frantic() {
+    if world.rain.is_let_in() { return says(:frantic, "So hot! The rain's all steam!") }
     return says(:frantic, if left == 0 { "Easy! It's gone!" } else { "Now it's everywhere!" })
   }
 

@@ -29,12 +29,13 @@ pub fn Pond.lower(edit self, drop: F64) {
   @depth = if @depth > 0.0 and @depth > drop { @depth - drop } else { 0.0 }
 }
 
-// The pond in a basin that has just been charted. It keeps the level of any that it overlaps.
+// The pond in a basin that has just been charted. It keeps the level of any that it overlaps, but
+// gets no deeper for it.
 pub fn Pond.new(basin: Basin, earlier: [Pond]) -> Pond {
   var depth = 0.0
   for pond in earlier {
     if pond.depth > 0.0 and pond.basin.corners.has_any(basin.corners) {
-      depth = max(depth, basin.bottom - max(basin.brim, pond.surface()))
+      depth = max(depth, min(pond.depth, basin.bottom - max(basin.brim, pond.surface())))
     }
   }
 

@@ -23,6 +23,9 @@ const survey_time = 0.2
 // The seconds that water takes to dry, once its rivulet has left it.
 const drying_time = 0.7
 
+// The seconds that a fever takes to dry a rivulet.
+const boiling_time = 0.5
+
 // What's left at a node that a rivulet has turned away from. `size` shrinks from 1 to 0.
 pub data Bead { place: Point, size: F64 }
 
@@ -34,6 +37,8 @@ pub type Rivulet {
   pub readonly seam: Seam,
   pub readonly is_parted: Bool = false,
   pub readonly opening: F64 = 0.0,
+  // From 0 to 1, this is how much of its rain is turning to steam.
+  pub readonly steam: F64 = 0.0,
   pub readonly course: Course,
   water: List<F64>,
   pub readonly beads: List<Bead> = [],
@@ -79,7 +84,7 @@ spec fn Rivulet.is_dry(self) -> Bool {
     and every water in @water { not (water > 0.3) }
 }
 
-fn Rivulet.trickle(edit self, seconds: F64, balm: Balm) {
+fn Rivulet.trickle(edit self, seconds: F64, balm: Balm, is_boiling: Bool) {
   claim if seconds >= 0.0 and old @is_dry() { @is_dry() }
 
   change = (if @is_parted { seconds } else { -seconds }) / parting_time
@@ -91,8 +96,15 @@ fn Rivulet.trickle(edit self, seconds: F64, balm: Balm) {
     @turn_to(chart(@seam, balm), balm)
   }
 
-  @run(seconds)
-  @fill_ponds(seconds)
+  @steam = (@steam + (if is_boiling { seconds } else { -seconds }) / boiling_time).clamp(0.0, 1.0)
+  if is_boiling {
+    @boil(seconds)
+  } else {
+    @run(seconds)
+    @fill_ponds(seconds)
+  }
+
+  @dry_old_course(seconds)
   @keep_off(balm)
 }
 
@@ -123,9 +135,6 @@ fn Rivulet.run(edit self, seconds: F64) {
   for node in reverse 0..@water.size {
     @water[node] = if node == 0 { @opening } else { mingled(@water[node], @water[node - 1], share) }
   }
-
-  for edit bead in @beads { bead.size -= seconds / drying_time }
-  @beads.retain(bead => bead.size > 0.0)
 }
 
 // Water goes no further than the bottom of a pond, until that's full.
@@ -140,7 +149,16 @@ fn Rivulet.fill_ponds(edit self, seconds: F64) {
 
     if not @ponds[i].is_spilling() and sink + 1 < @water.size { @water[sink + 1] = 0.0 }
   }
+}
 
+fn Rivulet.boil(edit self, seconds: F64) {
+  for edit water in @water { water = max(0.0, water - seconds / boiling_time) }
+  for edit standing in @ponds { standing.lower(emptying_rate * seconds) }
+}
+
+fn Rivulet.dry_old_course(edit self, seconds: F64) {
+  for edit bead in @beads { bead.size -= seconds / drying_time }
+  @beads.retain(bead => bead.size > 0.0)
   for edit left in @old_ponds { left.lower(emptying_rate * seconds) }
   @old_ponds.retain(left => left.has_water())
 }
@@ -196,11 +214,11 @@ pub spec fn Rain.is_dry(self) -> Bool {
   every rivulet in @rivulets { rivulet.is_dry() }
 }
 
-pub fn Rain.trickle(edit self, seconds: F64, balm: Balm) {
+pub fn Rain.trickle(edit self, seconds: F64, balm: Balm, is_boiling: Bool = false) {
   // No rain gets past a shut awning.
   claim if seconds >= 0.0 and old @is_dry() { @is_dry() }
 
-  for edit rivulet in @rivulets { rivulet.trickle(seconds, balm) }
+  for edit rivulet in @rivulets { rivulet.trickle(seconds, balm, is_boiling) }
 }
 
 pub fn Rain.reaches_toe(self) -> Bool {

@@ -42,6 +42,8 @@ pub fn Warmth.new() -> Warmth {
 // The heat that the whole bear shares. One quick swipe isn't enough to raise it.
 pub fn Warmth.fever(self) -> F64 { ramp(@irritation, 0.25, 1.25) }
 
+pub fn Warmth.is_frantic(self) -> Bool { @fever() > 0.3 }
+
 fn Warmth.at(self, place: Point) -> F64 { @heat.at(place) + @fever() }
 
 // Whether a corner of the grid is hot enough to melt balm.

@@ -1,7 +1,9 @@
 // Whole games in which balm steers the rain.
+import random
 import ./course { partings }
 import ./geometry { Point, distance, point }
 import ./hand { Stroke, Tool }
+import ./mood { react }
 import ./rain { Seam }
 import ./world { World }
 
@@ -237,4 +239,64 @@ test "a rivulet that runs along the outline takes its itch round the seat to the
   drag(edit world, :jar, (196.0, 430.0), (196.0, 430.0), 0.05)
   world.advance(15, none)
   expect is_wet(world, 420, 785) and world.itch.runoff.puddle == world.itch.poured - 360
+}
+
+// A quarter of a second of scrubbing.
+fn scrub(edit world: World) {
+  drag(edit world, :claw, (230.0, 420.0), (410.0, 500.0), 0.125)
+  drag(edit world, :claw, (410.0, 500.0), (230.0, 420.0), 0.125)
+}
+
+test "scrubbing boils the rain off, and it returns once the bear calms" {
+  set_time_limit(3m)
+  var world = World()
+  for seam in Seam.all { world.rain.toggle(seam) }
+  world.advance(3, none)
+  for _ in 0..16 { scrub(edit world) }
+  expect world.rain.rivulets.all(rivulet => rivulet.is_parted and rivulet.steam == 1.0)
+  expect has_no_water(world) and react(world, none).remark == "So hot! The rain's all steam!"
+  world.advance(10, none)
+  expect world.itch.sparks.size >= 180
+  world.advance(10, none)
+  expect Seam.all.all(seam => runs_down_its_parting(world, seam))
+  expect world.rain.rivulets.all(rivulet => rivulet.steam == 0.0)
+}
+
+test "a fever dries a full pond within a second, even as its basin melts and deepens" {
+  set_time_limit(3m)
+  var world = if each(true, false) { wrong_foot() } else { cupped() }
+  world.advance(5, none)
+  while not world.warmth.is_frantic() { scrub(edit world) }
+  for _ in 0..3 { scrub(edit world) }
+  expect has_no_water(world)
+}
+
+test "slow strokes boil nothing, even along the rivulet" {
+  set_time_limit(3m)
+  var world = World()
+  world.rain.toggle(:left)
+  world.advance(5, none)
+  for _ in 0..20 {
+    drag(edit world, :claw, (196.0, 400.0), (196.0, 550.0), 0.6)
+    drag(edit world, :claw, (196.0, 550.0), (196.0, 400.0), 0.6)
+    expect runs_down_its_parting(world, :left) and world.rain.rivulets[0].steam == 0.0
+  }
+}
+
+test "whatever is built in the rain, it stays whole, and once it's melted each parting runs" {
+  set_time_limit(3m)
+  var world = World(), rng = random.new(u64(each(0..12)))
+  for seam in Seam.all { world.rain.toggle(seam) }
+  for _ in 0..4 {
+    (x, y) = (100.0 + 440.0 * rng.float(), 160.0 + 680.0 * rng.float())
+    drag(edit world, :balm, (x, y), (100.0 + 440.0 * rng.float(), y + 60.0 * rng.float()), 0.2)
+    built = world.balm
+    expect not wet_places(world).any(place => built.holds(place))
+    world.advance(1, none)
+    expect world.balm == built and not wet_places(world).any(place => built.holds(place))
+  }
+
+  for _ in 0..8 { scrub(edit world) }
+  world.advance(8, none)
+  expect Seam.all.all(seam => runs_down_its_parting(world, seam)) and world.rain.ponds().is_empty()
 }

@@ -263,7 +263,7 @@ fn World.step(edit self, seconds: F64) {
   if @itch.claw is none { @warmth.lift_claw() }
   @warmth.cool(seconds)
   @balm.melt(@warmth, seconds)
-  @rain.trickle(seconds, @balm)
+  @rain.trickle(seconds, @balm, is_boiling: @warmth.is_frantic())
 
   center = @itch.center()
   urges = @itch.sparks.map(spark => @urge(spark, center))
