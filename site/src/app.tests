@@ -1,5 +1,7 @@
 import test_tabs { BrowserTab, becomes_true, css, role, wait }
-import ./helpers { color, drag, grid, hue, is_liquid, open_street, point_to, shows_itch, touch }
+import ./helpers {
+  color, drag, grid, hue, is_liquid, open_street, point_to, pour_speck, shows_itch, touch,
+}
 import ./paint/puddle { glint_place }
 import ./rules/geometry { Point }
 
@@ -178,22 +180,6 @@ test "an itch that's lured into the rain turns the puddle pink, and the shoulder
 
 fn shows_speck(tab: BrowserTab, x: F64, y: F64) -> Bool {
   grid(16, 2).count(offset => is_liquid(color(tab, x + offset.x, y + offset.y))) >= 8
-}
-
-// The jar pours 150 sparks a second, so it takes very short frames to get only a few. A press of 16
-// ms has one whole frame in it, which pours at least one.
-fn pour_speck(tab: BrowserTab, x: F64, y: F64, pressed_for: Duration = 16ms) {
-  tab.click("More itch")
-  point_to(tab, x, y)
-  tab.set_frame_rate(125)
-  wait(100ms)
-  tab.pointer_down()
-  wait(pressed_for)
-  tab.pointer_up()
-  wait(16ms)
-  tab.set_frame_rate(10)
-  point_to(tab, 60, 700)
-  wait(100ms)
 }
 
 fn dab_bare_fur(tab: BrowserTab, x: F64, y: F64) {

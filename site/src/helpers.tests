@@ -33,6 +33,22 @@ pub fn touch(tab: BrowserTab, x: F64, y: F64, finger: Int = 1) {
   tab.finger_down(css("canvas"), 240.0 + x / 2.0, y / 2.0, finger: finger)
 }
 
+// The jar pours 150 sparks a second, so it takes very short frames to get only a few. A press of 16
+// ms has one whole frame in it, which pours at least one.
+pub fn pour_speck(tab: BrowserTab, x: F64, y: F64, pressed_for: Duration = 16ms) {
+  tab.click("More itch")
+  point_to(tab, x, y)
+  tab.set_frame_rate(125)
+  wait(100ms)
+  tab.pointer_down()
+  wait(pressed_for)
+  tab.pointer_up()
+  wait(16ms)
+  tab.set_frame_rate(10)
+  point_to(tab, 60, 700)
+  wait(100ms)
+}
+
 // Whether there's liquid itch at a place, and not just its halo.
 pub fn shows_itch(tab: BrowserTab, x: F64, y: F64) -> Bool {
   hue(tab, x, y) == :pink and color(tab, x, y).r > 200

@@ -10,11 +10,20 @@ import ../rules/pose { Pose }
 import ./contour { shorelines }
 import ./neon { Pen, blue, fill, stroke, trace_blobs, white }
 
+pub fn all_shores(ponds: [Pond], balm: Balm, pose: Pose) -> List<List<Point>> {
+  pose.bend_lines(ponds.flat_map(each => shores_of(each, balm)))
+}
+
 // Rivulets can share a pond, so all of them are one path, which is no bluer where it overlaps.
-pub fn paint(pen: Pen, pose: Pose, ponds: [Pond], balm: Balm) {
-  trace_blobs(pen, pose.bend_lines(ponds.flat_map(each => shores_of(each, balm))))
+pub fn paint(pen: Pen, shores: [List<Point>]) {
+  trace_blobs(pen, shores)
   fill(pen, blue, 0.62)
-  stroke(pen, blue.mix(white, 0.5), 0.8, 1.6)
+}
+
+// This is drawn over the itch, so that a pond still shows when it's full of that.
+pub fn paint_edges(pen: Pen, shores: [List<Point>]) {
+  trace_blobs(pen, shores)
+  stroke(pen, blue.mix(white, 0.25), 1, 3)
 }
 
 // The water goes one corner beyond those that it covers, up to its surface, balm or the outline.

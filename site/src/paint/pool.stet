@@ -9,6 +9,10 @@ import ./contour { shorelines }
 import ./neon { Pen, fill, gloss, pink, rgb, trace_blobs, trace_glint, tube, twinkle, white }
 
 const shore_level = 0.66
+const deep_pink = rgb(214, 14, 116)
+
+// A shore with no more corners than this holds only a few sparks.
+const speck_corners = 20
 
 // The liquid swells around sparks that are heaped at the claw's rim, but comes no nearer than this.
 const nearest_to_claw = 26.0
@@ -39,7 +43,8 @@ fn shores_of(itch: Itch, pose: Pose) -> List<List<Point>> {
   pose.bend_lines(shorelines(thickness, shore_level))
 }
 
-pub fn paint(pen: Pen, pose: Pose, itch: Itch, seconds: F64) {
+// `paint_water` draws over the liquid, but under its rim and its glints.
+pub fn paint(pen: Pen, pose: Pose, itch: Itch, seconds: F64, paint_water: fn()) {
   // However few are left, the liquid is traced, and each spark gets a glint where it is.
   claim trace_blobs(lines: shores_of(itch, pose)) called
   claim every spark in itch.sparks { trace_glint(center: pose.bend(spark.place)) called }
@@ -47,8 +52,13 @@ pub fn paint(pen: Pen, pose: Pose, itch: Itch, seconds: F64) {
 
   shores = shores_of(itch, pose)
   trace_blobs(pen, shores)
-  fill(pen, rgb(214, 14, 116), 0.9)
+  fill(pen, deep_pink, 0.9)
   gloss(pen, shores)
+  paint_water()
+
+  // A speck is hardly wider than the water, so it goes back on top.
+  trace_blobs(pen, shores.filter(shore => shore.size <= speck_corners))
+  fill(pen, deep_pink, 0.9)
   trace_blobs(pen, shores)
   tube(pen, pink, 2.6)
 

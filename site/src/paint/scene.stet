@@ -87,10 +87,17 @@ fn paint_lights(pen: Pen, world: World, pose: Pose, look: Face) {
 
   body.paint_coat(pen, pose, warmth.fever())
   embers.paint(pen, pose, warmth.marks, seconds)
-  ponds.paint(pen, pose, rain.ponds(), balm)
+  pond_shores = ponds.all_shores(rain.ponds(), balm, pose)
+  ponds.paint(pen, pond_shores)
   for rivulet in rain.rivulets { water.paint_rivulet(pen, pose, rivulet, balm, seconds) }
   face.paint(pen, pose, look, seconds)
-  salve.paint(pen, pose, balm, () => pool.paint(pen, pose, itch, seconds))
+  salve.paint(pen, pose, balm, () => {
+    pool.paint(pen, pose, itch, seconds, () => {
+      ponds.paint_edges(pen, pond_shores)
+      for rivulet in rain.rivulets { water.paint_current(pen, pose, rivulet, seconds) }
+    })
+  })
+
   body.paint_outline(pen, pose, warmth.fever())
 
   puddle.paint_glints(pen, itch.runoff.puddle, seconds)

@@ -99,7 +99,26 @@ pub fn paint_rivulet(pen: Pen, pose: Pose, rivulet: Rivulet, balm: Balm, seconds
   pen.begin_path()
   for bead in rivulet.beads { trace_dot(pen, pose.bend(bead.place), 5.5 * bead.size) }
   fill(pen, blue, 0.6)
-  paint_streaks(pen, pose.bend_line(rivulet.course.nodes), rivulet, seconds)
+}
+
+// The middle of a rivulet, which is drawn over the itch that it carries.
+pub fn paint_current(pen: Pen, pose: Pose, rivulet: Rivulet, seconds: F64) {
+  nodes = pose.bend_line(rivulet.course.nodes)
+  pen.begin_path()
+  var was_running = false
+  for node, place in nodes {
+    is_running = rivulet.flow(node) > 0.6
+    if is_running and was_running {
+      pen.line_to(place.x, place.y)
+    } else if is_running {
+      pen.move_to(place.x, place.y)
+    }
+
+    was_running = is_running
+  }
+
+  stroke(pen, blue, 1, 5)
+  paint_streaks(pen, nodes, rivulet, seconds)
 }
 
 // The edge of the running water. A rivulet that never starts has none.

@@ -1,0 +1,92 @@
+// What the page shows of the water.
+import test_tabs { BrowserTab, role, wait }
+import ./helpers { color, drag, grid, hue, is_liquid, open_street, point_to, pour_speck }
+import ./rules/course { partings }
+import ./rules/geometry { evenly_spaced }
+
+with test_tabs
+
+fn tap(tab: BrowserTab, x: F64, y: F64) { drag(tab, (x, y), (x, y), tenths: 1) }
+
+fn open_every_seam(tab: BrowserTab) {
+  for x in [150.0, 320.0, 490.0] { tap(tab, x, 127) }
+}
+
+test "blue shows along the itch that's running down the leg" {
+  set_time_limit(3m)
+  tab = open_street()
+  tab.click("Rain")
+  wait(3s)
+  drag(tab, (280.0, 470.0), (196.0, 470.0))
+  wait(6s)
+  on_leg = partings[0].filter(node => 690.0 < node.y < 760.0)
+  expect on_leg.all(node => hue(tab, node.x + 10.0, node.y) == :pink)
+  expect on_leg.count(node => hue(tab, node.x, node.y) == :blue) * 4 >= on_leg.size * 3
+}
+
+test "a rivulet doesn't hide a speck that it carries" {
+  set_time_limit(3m)
+  tab = open_street()
+  tab.resize(800, 500, pixel_ratio: 2)
+  tab.click("Rain")
+  wait(3s)
+  pour_speck(tab, 400, 660, pressed_for: 0ms)
+  wait(600ms)
+  on_leg = evenly_spaced(partings[0].filter(node => node.y > 680.0), 1)
+  expect on_leg.count(place => is_liquid(color(tab, place.x, place.y))) >= 4
+}
+
+test "a dab sends the water to a blue pond in the wrong foot, where its itch can be seen" {
+  set_time_limit(3m)
+  tab = open_street()
+  tab.click("Balm")
+  tap(tab, 270, 615)
+  tab.click("Rain")
+  wait(5s)
+  expect hue(tab, 221, 780) == :blue and hue(tab, 265, 838) == :blue and hue(tab, 436, 738) == :dark
+  expect tab.texts(role(:status)) == ["That's a dead end. I'm all soggy."]
+  tab.click("More itch")
+  drag(tab, (196.0, 430.0), (196.0, 430.0), tenths: 5)
+  wait(8s)
+  expect grid(60, 10).count(offset => is_liquid(color(tab, 220.0 + offset.x, 835.0 + offset.y)))
+    > 10
+  tab.click("Rain")
+  wait(10s)
+  expect [170.0, 220.0, 270.0].all(x => hue(tab, x, 838) != :blue)
+}
+
+test "rain splashes off balm, and starts no rivulet" {
+  set_time_limit(3m)
+  tab = open_street()
+  tab.click("Balm")
+  tap(tab, 155, 350)
+  tab.click("Rain")
+  wait(3s)
+  expect grid(24, 3).count(offset => hue(tab, 151.0 + offset.x, 315.0 + offset.y) == :blue) > 15
+  expect hue(tab, 202, 505) == :dark
+}
+
+fn shows_steam(tab: BrowserTab) -> Bool {
+  grid(12, 6).count(offset => color(tab, 492.0 + offset.x, 295.0 + offset.y).g > 90) > 15
+}
+
+test "a fever shows steam and dry fur, and then the water comes back" {
+  set_time_limit(3m)
+  tab = open_street()
+  open_every_seam(tab)
+  wait(4s)
+  expect hue(tab, 436, 738) == :blue and not shows_steam(tab)
+  point_to(tab, 230, 420)
+  tab.pointer_down()
+  for i in 0..30 {
+    if i % 2 == 0 { point_to(tab, 410, 500) } else { point_to(tab, 230, 420) }
+    wait(100ms)
+  }
+
+  tab.pointer_up()
+  expect hue(tab, 436, 738) != :blue and shows_steam(tab)
+  expect tab.texts(role(:status)) == ["So hot! The rain's all steam!"]
+  wait(12s)
+  expect not shows_steam(tab)
+  expect partings[0].count(node => node.y > 690.0 and hue(tab, node.x, node.y) == :blue) > 8
+}
