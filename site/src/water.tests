@@ -90,3 +90,11 @@ test "a fever shows steam and dry fur, and then the water comes back" {
   expect not shows_steam(tab)
   expect partings[0].count(node => node.y > 690.0 and hue(tab, node.x, node.y) == :blue) > 8
 }
+
+test "the puddle reflects the bear, but has no pink until some itch has landed" {
+  set_time_limit(3m)
+  tab = open_street()
+  pixels = List.filled_by(600, i => color(tab, F64(140 + i % 100 * 4), F64(900 + i / 100 * 15)))
+  expect pixels.any(pixel => pixel.r > 80 and pixel.r > pixel.b)
+  expect not pixels.any(pixel => pixel.r > pixel.g + 25 and pixel.b > pixel.g + 10)
+}

@@ -4,7 +4,7 @@ import math { tau }
 import ../rules/bear
 import ../rules/geometry { Point, curve, heading, oval, point }
 import ../rules/pose { Pose }
-import ./neon { Pen, fill, honey, orange, rgb, trace, tube, tubes }
+import ./neon { Pen, fill, honey, orange, rgb, stroke, trace, tube, tubes, white }
 
 const inner_ears: List<List<Point>> = [
   curve([(243, 187), (238, 172), (248, 164), (260, 173)]),
@@ -62,6 +62,13 @@ pub fn paint_coat(pen: Pen, pose: Pose, fever: F64) {
 pub fn paint_outline(pen: Pen, pose: Pose, fever: F64) {
   trace_outline(pen, pose)
   tube(pen, honey.mix(orange, fever), 6)
+}
+
+// This is as much of it as a reflection can show.
+pub fn paint_plainly(pen: Pen, pose: Pose, fever: F64) {
+  trace_outline(pen, pose)
+  for line in pose.bend_lines(pads + creases + [tail]) { trace(pen, line) }
+  stroke(pen, honey.mix(orange, fever).mix(white, 0.3), 1, 6)
 }
 
 fn trace_outline(pen: Pen, pose: Pose) {

@@ -1,14 +1,24 @@
 // The balm: a green jelly that the itch shows through, and that turns to gold where it's melting.
 import browser
 import ../rules/balm { Balm, sticky_thickness }
-import ../rules/geometry { point }
+import ../rules/geometry { Point, point }
 import ../rules/pose { Pose }
 import ./contour { shorelines }
 import ./neon { Pen, fill, gloss, green, honey, scatter, stroke, trace_blobs, trace_dot, tube }
 
+pub fn shores_of(balm: Balm, pose: Pose) -> List<List<Point>> {
+  pose.bend_lines(shorelines(balm.thickness, sticky_thickness))
+}
+
+// This is as much of it as a reflection can show.
+pub fn paint_plainly(pen: Pen, shores: [List<Point>]) {
+  trace_blobs(pen, shores)
+  fill(pen, green, 0.33)
+  stroke(pen, green, 1, 4)
+}
+
 // `paint_contents` draws whatever is set in the jelly.
-pub fn paint(pen: Pen, pose: Pose, balm: Balm, paint_contents: fn()) {
-  shores = pose.bend_lines(shorelines(balm.thickness, sticky_thickness))
+pub fn paint(pen: Pen, pose: Pose, balm: Balm, shores: [List<Point>], paint_contents: fn()) {
   trace_blobs(pen, shores)
   fill(pen, green, 0.2)
   paint_contents()

@@ -2,7 +2,7 @@
 // blurred, for its halo.
 import browser
 import ../camera { Camera }
-import ../rules/geometry { point, stage_height, stage_width }
+import ../rules/geometry { Point, point, stage_height, stage_width }
 import ../rules/hand { Hand }
 import ../rules/pose { Pose }
 import ../rules/world { World }
@@ -30,6 +30,8 @@ pub type Scene {
   screen: Layer,
   backdrop: Layer,
   lights: Layer,
+  // The street reflects this. It has no itch, so only what has landed makes the puddle pink.
+  mirrored: Layer,
   // Each of these is half as sharp as the one before.
   blurs: List<Layer>,
 }
@@ -45,6 +47,7 @@ pub fn Scene.new(canvas: HTMLCanvasElement, camera: Camera, pixel_ratio: F64) ->
     screen: Layer(canvas, from, to - from, sharpness),
     backdrop,
     lights: Layer.offscreen(lights_corner, lights_size, sharpness),
+    mirrored: Layer.offscreen(lights_corner, lights_size, 0.4),
     blurs: [0.4, 0.2, 0.1, 0.05, 0.025].map(
       each => Layer.offscreen(lights_corner, lights_size, each)
     ),
@@ -52,8 +55,11 @@ pub fn Scene.new(canvas: HTMLCanvasElement, camera: Camera, pixel_ratio: F64) ->
 }
 
 pub fn Scene.is_wiped(self) -> Bool {
-  ([@screen, @backdrop, @lights].list() + @blurs).any(layer => layer.is_wiped())
+  ([@screen, @backdrop, @lights, @mirrored].list() + @blurs).any(layer => layer.is_wiped())
 }
+
+// These take some finding, and are drawn more than once in a frame.
+data Shores { ponds: List<List<Point>>, balm: List<List<Point>> }
 
 // The order is from back to front.
 pub fn Scene.paint(self, world: World, pose: Pose, look: Face, hand: Hand) {
@@ -62,8 +68,15 @@ pub fn Scene.paint(self, world: World, pose: Pose, look: Face, hand: Hand) {
   claim puddle.paint_drips(runoff: world.itch.runoff) called
   claim puddle.paint_glints(sparks: world.itch.runoff.puddle) called
 
+  shores = Shores {
+    ponds: ponds.all_shores(world.rain.ponds(), world.balm, pose),
+    balm: salve.shores_of(world.balm, pose),
+  }
+
   @lights.clear()
-  paint_lights(@lights.pen, world, pose, look)
+  paint_lights(@lights.pen, world, pose, look, shores)
+  @mirrored.clear()
+  paint_mirrored(@mirrored.pen, world, pose, shores)
 
   pen = @screen.pen
   @backdrop.draw_on(pen)
@@ -71,14 +84,12 @@ pub fn Scene.paint(self, world: World, pose: Pose, look: Face, hand: Hand) {
   awning.paint(pen, world.rain, hand.seam())
   puddle.paint_water(pen, world.itch.runoff.puddle)
   @paint_halo(pen)
-
-  // The first blur is sharp enough to be mirrored in water.
-  puddle.paint_reflection(pen, @blurs[0], world.seconds)
+  puddle.paint_reflection(pen, @mirrored, world.seconds)
   @lights.draw_on(pen)
   tools.paint(pen, hand, world.itch.claw, pose)
 }
 
-fn paint_lights(pen: Pen, world: World, pose: Pose, look: Face) {
+fn paint_lights(pen: Pen, world: World, pose: Pose, look: Face, shores: Shores) {
   // The nose and the eyes are solid, so they'd hide the last of the itch if they went over it.
   claim before face.paint { pool.paint never called }
 
@@ -87,13 +98,12 @@ fn paint_lights(pen: Pen, world: World, pose: Pose, look: Face) {
 
   body.paint_coat(pen, pose, warmth.fever())
   embers.paint(pen, pose, warmth.marks, seconds)
-  pond_shores = ponds.all_shores(rain.ponds(), balm, pose)
-  ponds.paint(pen, pond_shores)
+  ponds.paint(pen, shores.ponds)
   for rivulet in rain.rivulets { water.paint_rivulet(pen, pose, rivulet, balm, seconds) }
   face.paint(pen, pose, look, seconds)
-  salve.paint(pen, pose, balm, () => {
+  salve.paint(pen, pose, balm, shores.balm, () => {
     pool.paint(pen, pose, itch, seconds, () => {
-      ponds.paint_edges(pen, pond_shores)
+      ponds.paint_edges(pen, shores.ponds)
       for rivulet in rain.rivulets { water.paint_current(pen, pose, rivulet, seconds) }
     })
   })
@@ -103,6 +113,16 @@ fn paint_lights(pen: Pen, world: World, pose: Pose, look: Face) {
   puddle.paint_glints(pen, itch.runoff.puddle, seconds)
   puddle.paint_splashes(pen, world.landed, world.drip_phase)
   puddle.paint_drips(pen, itch.runoff, world.drip_phase)
+}
+
+// Sketching the bear again costs far less than copying the lights before the itch goes on them.
+fn paint_mirrored(pen: Pen, world: World, pose: Pose, shores: Shores) {
+  World { warmth, balm, rain, seconds, .. } = world
+  embers.paint(pen, pose, warmth.marks, seconds)
+  ponds.paint(pen, shores.ponds)
+  for rivulet in rain.rivulets { water.paint_stream(pen, pose, rivulet, balm, seconds) }
+  salve.paint_plainly(pen, shores.balm)
+  body.paint_plainly(pen, pose, warmth.fever())
 }
 
 // Shrinking a picture by halves and growing it back blurs it, far more cheaply than a shadow or a

@@ -94,11 +94,15 @@ pub fn paint_rivulet(pen: Pen, pose: Pose, rivulet: Rivulet, balm: Balm, seconds
   }
 
   paint_steam(pen, landing, rivulet.opening * rivulet.steam, seconds)
-  trace_blobs(pen, pose.bend_lines(shores_of(rivulet, balm, seconds)))
-  fill(pen, blue, 0.7)
+  paint_stream(pen, pose, rivulet, balm, seconds)
   pen.begin_path()
   for bead in rivulet.beads { trace_dot(pen, pose.bend(bead.place), 5.5 * bead.size) }
   fill(pen, blue, 0.6)
+}
+
+pub fn paint_stream(pen: Pen, pose: Pose, rivulet: Rivulet, balm: Balm, seconds: F64) {
+  trace_blobs(pen, pose.bend_lines(shores_of(rivulet, balm, seconds)))
+  fill(pen, blue, 0.7)
 }
 
 // The middle of a rivulet, which is drawn over the itch that it carries.
@@ -121,10 +125,10 @@ pub fn paint_current(pen: Pen, pose: Pose, rivulet: Rivulet, seconds: F64) {
   paint_streaks(pen, nodes, rivulet, seconds)
 }
 
-// The edge of the running water. A rivulet that never starts has none.
+// The edge of the running water. A dry rivulet has none.
 fn shores_of(rivulet: Rivulet, balm: Balm, seconds: F64) -> List<List<Point>> {
   nodes = rivulet.course.nodes
-  if nodes.is_empty() { return [] }
+  if not rivulet.is_running() { return [] }
   var left_bank = List<Point>(), right_bank = List<Point>()
   for node, place in nodes {
     along = nodes[min(node + 1, nodes.size - 1)] - nodes[max(node - 1, 0)]

@@ -71,6 +71,8 @@ pub fn Rivulet.flow(self, node: Int) -> F64 {
   strength
 }
 
+pub fn Rivulet.is_running(self) -> Bool { @water.any(water => water > 0.3) }
+
 fn Rivulet.dead_end(self) -> read Pond? {
   if @course.ending == :dead_end { @ponds.last() } else { none }
 }
