@@ -4,26 +4,34 @@ import ../rules/balm { Balm, sticky_thickness }
 import ../rules/bear
 import ../rules/descent { cell, place_of }
 import ../rules/field { Field }
-import ../rules/geometry { Point }
+import ../rules/geometry { Point, distance_to_segment }
 import ../rules/pond { Pond }
 import ../rules/pose { Pose }
 import ./contour { shorelines }
-import ./neon { Pen, blue, fill, stroke, trace_blobs, white }
+import ./neon { Pen, blue, fill, stroke, trace, white }
 
 pub fn all_shores(ponds: [Pond], balm: Balm, pose: Pose) -> List<List<Point>> {
   pose.bend_lines(ponds.flat_map(each => shores_of(each, balm)))
 }
 
-// Rivulets can share a pond, so all of them are one path, which is no bluer where it overlaps.
+// They're all one path, so the water is no bluer where two overlap.
 pub fn paint(pen: Pen, shores: [List<Point>]) {
-  trace_blobs(pen, shores)
+  trace_shores(pen, shores)
   fill(pen, blue, 0.62)
 }
 
 // This is drawn over the itch, so that a pond still shows when it's full of that.
 pub fn paint_edges(pen: Pen, shores: [List<Point>]) {
-  trace_blobs(pen, shores)
+  trace_shores(pen, shores)
   stroke(pen, blue.mix(white, 0.25), 1, 3)
+}
+
+fn trace_shores(pen: Pen, shores: [List<Point>]) {
+  pen.begin_path()
+  for shore in shores {
+    trace(pen, shore)
+    pen.close_path()
+  }
 }
 
 // The water goes one corner beyond those that it covers, up to its surface, balm or the outline.
@@ -51,7 +59,18 @@ fn shores_of(water: Pond, balm: Balm) -> List<List<Point>> {
       min(place.y - water.surface(), min(off_balm, bear.depth.at(place) - 3.0))
   }
 
-  shorelines(wetness, 0).map(shore => shore.map(place => origin + place))
+  shorelines(wetness, 0).map(shore => straightened(shore).map(place => origin + place))
+}
+
+// Most of a shore is nearly straight, and it's far quicker to draw with only its bends.
+fn straightened(shore: [Point]) -> List<Point> {
+  var bends: List<Point> = [shore[0]]
+  for i in 1..shore.size {
+    (last, next) = (bends[bends.size - 1], shore[(i + 1) % shore.size])
+    if distance_to_segment(shore[i], last, next) > 0.15 { bends.push(shore[i]) }
+  }
+
+  bends
 }
 
 fn cells_in(length: F64) -> Int { (length / cell).round().to_int_clamped(0, 1000) }

@@ -24,6 +24,10 @@ import ./water
 const lights_corner = point(-80, -60)
 const lights_size = point(stage_width + 160.0, stage_height + 120.0)
 
+// The street has room to reflect the bear only up to its shoulders.
+const mirrored_corner = point(50, 320)
+const mirrored_size = point(540, 550)
+
 pub type Scene {
   pub readonly camera: Camera,
   pub readonly pixel_ratio: F64,
@@ -47,7 +51,7 @@ pub fn Scene.new(canvas: HTMLCanvasElement, camera: Camera, pixel_ratio: F64) ->
     screen: Layer(canvas, from, to - from, sharpness),
     backdrop,
     lights: Layer.offscreen(lights_corner, lights_size, sharpness),
-    mirrored: Layer.offscreen(lights_corner, lights_size, 0.4),
+    mirrored: Layer.offscreen(mirrored_corner, mirrored_size, 0.4),
     blurs: [0.4, 0.2, 0.1, 0.05, 0.025].map(
       each => Layer.offscreen(lights_corner, lights_size, each)
     ),
@@ -117,10 +121,10 @@ fn paint_lights(pen: Pen, world: World, pose: Pose, look: Face, shores: Shores) 
 
 // Sketching the bear again costs far less than copying the lights before the itch goes on them.
 fn paint_mirrored(pen: Pen, world: World, pose: Pose, shores: Shores) {
-  World { warmth, balm, rain, seconds, .. } = world
+  World { warmth, rain, seconds, .. } = world
   embers.paint(pen, pose, warmth.marks, seconds)
   ponds.paint(pen, shores.ponds)
-  for rivulet in rain.rivulets { water.paint_stream(pen, pose, rivulet, balm, seconds) }
+  for rivulet in rain.rivulets { water.paint_plainly(pen, pose, rivulet, 9) }
   salve.paint_plainly(pen, shores.balm)
   body.paint_plainly(pen, pose, warmth.fever())
 }

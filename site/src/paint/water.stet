@@ -94,35 +94,35 @@ pub fn paint_rivulet(pen: Pen, pose: Pose, rivulet: Rivulet, balm: Balm, seconds
   }
 
   paint_steam(pen, landing, rivulet.opening * rivulet.steam, seconds)
-  paint_stream(pen, pose, rivulet, balm, seconds)
+  trace_blobs(pen, pose.bend_lines(shores_of(rivulet, balm, seconds)))
+  fill(pen, blue, 0.7)
   pen.begin_path()
   for bead in rivulet.beads { trace_dot(pen, pose.bend(bead.place), 5.5 * bead.size) }
   fill(pen, blue, 0.6)
 }
 
-pub fn paint_stream(pen: Pen, pose: Pose, rivulet: Rivulet, balm: Balm, seconds: F64) {
-  trace_blobs(pen, pose.bend_lines(shores_of(rivulet, balm, seconds)))
-  fill(pen, blue, 0.7)
-}
-
 // The middle of a rivulet, which is drawn over the itch that it carries.
 pub fn paint_current(pen: Pen, pose: Pose, rivulet: Rivulet, seconds: F64) {
-  nodes = pose.bend_line(rivulet.course.nodes)
-  pen.begin_path()
-  var was_running = false
-  for node, place in nodes {
-    is_running = rivulet.flow(node) > 0.6
-    if is_running and was_running {
-      pen.line_to(place.x, place.y)
-    } else if is_running {
-      pen.move_to(place.x, place.y)
-    }
+  if not rivulet.is_running() { return }
+  paint_plainly(pen, pose, rivulet, 5.5)
+  paint_streaks(pen, pose.bend_line(rivulet.course.nodes), rivulet, seconds)
+}
 
-    was_running = is_running
+// A line through every other node where the water runs.
+pub fn paint_plainly(pen: Pen, pose: Pose, rivulet: Rivulet, width: F64) {
+  pen.begin_path()
+  var stretch = List<Point>()
+  for node in 0..rivulet.course.nodes.size by 2 {
+    if rivulet.flow(node) > 0.6 {
+      stretch.push(pose.bend(rivulet.course.nodes[node]))
+    } else {
+      trace(pen, stretch)
+      stretch.clear()
+    }
   }
 
-  stroke(pen, blue, 1, 5)
-  paint_streaks(pen, nodes, rivulet, seconds)
+  trace(pen, stretch)
+  stroke(pen, blue, 1, width)
 }
 
 // The edge of the running water. A dry rivulet has none.

@@ -21,6 +21,10 @@ pub fn Pond.covers(self, place: Point) -> Bool {
   @depth > 0.0 and place.y >= @surface() and @basin.corners.has(corner_at(place))
 }
 
+pub fn Pond.includes(self, other: Pond) -> Bool {
+  @surface() <= other.surface() and @basin.corners.has_all(other.basin.corners)
+}
+
 pub fn Pond.fill(edit self, seconds: F64) {
   @depth = min(@depth + filling_rate * seconds, @basin.bottom - @basin.brim)
 }

@@ -251,11 +251,21 @@ pub fn Rain.depth_in_dead_end(self, place: Point) -> F64? {
   none
 }
 
-// Every pond that has water in it.
+// Every pond that has water in it. One that several rivulets share is given once.
 pub fn Rain.ponds(self) -> List<Pond> {
-  @rivulets.flat_map(
-    rivulet => (rivulet.ponds + rivulet.old_ponds).filter(each => each.has_water())
-  )
+  var found = List<Pond>()
+  for rivulet in @rivulets {
+    add_missing(edit found, rivulet.ponds)
+    add_missing(edit found, rivulet.old_ponds)
+  }
+
+  found
+}
+
+fn add_missing(edit found: List<Pond>, ponds: [Pond]) {
+  for next in ponds {
+    if next.has_water() and not found.any(other => other.includes(next)) { found.push(next) }
+  }
 }
 
 // Where two rivulets meet, the one with the firmer grip wins.

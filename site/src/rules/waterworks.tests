@@ -150,6 +150,14 @@ test "water ends in a pond in the wrong foot, which dries once the awning is shu
   expect has_no_water(world) and world.itch.sparks.size == world.itch.poured
 }
 
+test "three rivulets on one dam make one pond" {
+  var world = World()
+  drag(edit world, :balm, (130.0, 690.0), (520.0, 690.0), 0.5)
+  for seam in Seam.all { world.rain.toggle(seam) }
+  world.advance(7, none)
+  expect world.rain.ponds().map(pond => pond.depth) == [30.0]
+}
+
 test "a dam holds a pond and the itch, until a scratch melts it" {
   set_time_limit(3m)
   var world = World()
