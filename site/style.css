@@ -58,22 +58,24 @@ h1 svg {
 
 h1 .arrow { stroke: #ffe2a8 }
 
-/* The bear's speech bubble points at its muzzle. */
+/* The bear's speech is below the left ring, and stops short of the rain that falls there.
+   camera.stet keeps the street's rain off its other side, so its sizes have to match these. */
 .remark {
   position: absolute;
-  right: calc(50% + 142 * var(--unit));
-  top: calc(var(--middle) - 342 * var(--unit));
-  max-width: min(11em, 50% - 142 * var(--unit) - 6px);
+  right: calc(50% + 199 * var(--unit));
+  top: calc(var(--middle) - 354 * var(--unit));
+  max-width: min(max(72px, 138 * var(--unit)), 50% - 199 * var(--unit) - 1px);
   margin: 0;
-  padding: 0.45em 0.55em;
+  padding: 0.45em 0.1em;
   border: 1.5px solid #ffdf9f;
   border-radius: 1.1em 1.1em 0.15em;
   background: #0b091ad0;
   box-shadow: 0 0 12px -2px var(--honey), inset 0 0 10px -4px var(--honey);
   color: #ffeecb;
-  font-size: max(12px, 19 * var(--unit));
+  font-size: max(min(11px, (50vw - 199 * var(--unit)) / 6.6), 17.5 * var(--unit));
   font-style: italic;
-  line-height: 1.25;
+  line-height: 1.2;
+  letter-spacing: -0.02em;
   text-align: center;
   pointer-events: none;
 }
@@ -148,8 +150,8 @@ dialog b { color: var(--glow); text-shadow: 0 0 12px var(--glow) }
   /* The stage is 64% as wide as the window is high, and this is what's left on each side. */
   main { --wing: calc(50vw - 32dvh); --unit: 0.1dvh; --middle: 50dvh }
 
-  /* In a short window, the title leaves room for two lines of speech. */
-  main > header { inset: max(27%, 16% + 54px) auto auto 0; width: var(--wing); height: auto }
+  /* In a short window, the speech reaches past the stage, and the title makes room for it. */
+  main > header { inset: 27% auto auto 0; width: min(var(--wing), 50vw - 199 * var(--unit) - 72px); height: auto }
   h1 { flex-direction: column; align-items: start; gap: 1.4vh; rotate: -4deg }
   h1 svg { height: min(7.5vh, var(--wing) / 6) }
 

@@ -1,8 +1,9 @@
 // What the page shows of the water.
-import test_tabs { BrowserTab, role, wait }
+import test_tabs { BrowserTab, css, role, wait }
+import ./camera { Camera }
 import ./helpers { color, drag, grid, hue, is_liquid, open_street, point_to, pour_speck }
 import ./rules/course { partings }
-import ./rules/geometry { evenly_spaced }
+import ./rules/geometry { evenly_spaced, point }
 
 with test_tabs
 
@@ -97,4 +98,27 @@ test "the puddle reflects the bear, but has no pink until some itch has landed" 
   pixels = List.filled_by(600, i => color(tab, F64(140 + i % 100 * 4), F64(900 + i / 100 * 15)))
   expect pixels.any(pixel => pixel.r > 80 and pixel.r > pixel.b)
   expect not pixels.any(pixel => pixel.r > pixel.g + 25 and pixel.b > pixel.g + 10)
+}
+
+test "the bear's speech covers no rain, ring or face" {
+  set_time_limit(5m)
+  tab = open_street()
+  open_every_seam(tab)
+  wait(1s)
+  for (width, height) in [(1280, 800), (390, 800), (320, 568), (568, 320)] {
+    tab.resize(width, height)
+    box = tab.bounding_box(css(".remark"))
+    camera = Camera(F64(width), F64(height))
+    top_right = camera.to_stage(point(box.x + box.width, box.y))
+    expect top_right.x < 123.0 and top_right.y > 141.0
+
+    // Any rain behind it would have to cross its middle, where the wall has hardly any green.
+    for _ in 0..6 {
+      wait(100ms)
+      for i in 0..=72 {
+        x = box.x + box.width * F64(i) / 72.0
+        expect tab.color_at(css("canvas"), x, box.y + box.height / 2.0).g < 45
+      }
+    }
+  }
 }

@@ -84,7 +84,7 @@ pub fn Scene.paint(self, world: World, pose: Pose, look: Face, hand: Hand) {
 
   pen = @screen.pen
   @backdrop.draw_on(pen)
-  water.paint_downpour(pen, @screen.corner, @screen.corner + @screen.size, world.seconds)
+  water.paint_downpour(pen, @camera, world.seconds)
   awning.paint(pen, world.rain, hand.seam())
   puddle.paint_water(pen, world.itch.runoff.puddle)
   @paint_halo(pen)

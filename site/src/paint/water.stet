@@ -1,5 +1,6 @@
 // Rain in the air, and rain running down the bear.
 import browser
+import ../camera { Camera }
 import ../rules/balm { Balm }
 import ../rules/geometry { Point, heading, point, ramp }
 import ../rules/pose { Pose }
@@ -7,15 +8,17 @@ import ../rules/rain { Rivulet }
 import ./awning
 import ./neon { Pen, blue, fill, glow, scatter, stroke, trace, trace_blobs, trace_dot, white }
 
-// It rains all over the street, except under the awning. `from` and `to` are the window's corners.
-pub fn paint_downpour(pen: Pen, from: Point, to: Point, seconds: F64) {
+// It rains all over the street, except under the awning or where the bear's speech goes.
+pub fn paint_downpour(pen: Pen, camera: Camera, seconds: F64) {
+  (from, to) = camera.corners()
+  shelter_left = min(awning.left_end, camera.speech_left() - 3.0)
   size = to - from
   pen.begin_path()
   for i in 0..(size.x * size.y / 6000.0).to_int_clamped(0, 500) {
     nearness = scatter(i, 1)
     fallen = (scatter(i, 2) + seconds * (520.0 + 420.0 * nearness) / size.y).floor_mod(1.0)
     place = from + point(scatter(i, 3) * (size.x + 60.0) - fallen * 60.0, fallen * size.y)
-    if awning.left_end < place.x < awning.right_end and place.y > 10.0 { continue }
+    if shelter_left < place.x < awning.right_end and place.y > 10.0 { continue }
     trace(pen, [place, place + point(-0.06, 1) * (14.0 + 22.0 * nearness)])
   }
 
