@@ -80,6 +80,26 @@ h1 .arrow { stroke: #ffe2a8 }
   pointer-events: none;
 }
 
+/* This points up at the right ring. */
+.ring-hint {
+  position: absolute;
+  left: calc(50% + 170 * var(--unit));
+  top: calc(var(--middle) - 358 * var(--unit));
+  translate: -50%;
+  display: grid;
+  justify-items: center;
+  width: max(4em, 124 * var(--unit));
+  margin: 0;
+  color: #cfe8ff;
+  font-size: max(11px, 17.5 * var(--unit));
+  line-height: 1.2;
+  text-align: center;
+  text-shadow: 0 0 10px var(--blue);
+  pointer-events: none;
+}
+
+.ring-hint svg { width: 1.5em; height: 1.5em }
+
 aside {
   position: absolute;
   inset: auto 0 0;

@@ -1,3 +1,4 @@
+import icons { Icon }
 import ./controls { Controls }
 import ./help { Help }
 import ./keyboard
@@ -26,6 +27,9 @@ view Page() {
     <Stage/>
     <header><Title/></header>
     <p class="remark" role="status">{play.reaction.remark}</p>
+    if not play.has_opened_a_seam {
+      <p class="ring-hint"><Icon name={icons.arrow_up}/>"Press a ring for rain"</p>
+    }
     <Controls/>
     <Help/>
   </main>

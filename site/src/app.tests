@@ -286,12 +286,19 @@ test "the title, the speech and the buttons stay in the window and clear of each
   set_time_limit(3m)
   (width, height) = each((320, 568), (360, 800), (390, 800), (568, 320), (667, 375), (844, 390), (1000, 800), (1280, 800))
   tab = open_street()
+  tab.resize(width, height)
+  expect_tidy(tab, width, height)
 
   // This brings the longest remark.
   tab.click("Rain")
   wait(1s)
-  tab.resize(width, height)
-  boxes = tab.bounding_boxes(css("h1, .remark, .advice, button"))
+  expect_tidy(tab, width, height)
+  tab.click("Balm")
+  expect_tidy(tab, width, height)
+}
+
+fn expect_tidy(tab: BrowserTab, width: Int, height: Int) {
+  boxes = tab.bounding_boxes(css("h1, .remark, .ring-hint, .advice, button"))
   for i, box in boxes {
     expect box.x >= 0.0 and box.x + box.width <= F64(width)
     expect box.y >= 0.0 and box.y + box.height <= F64(height)

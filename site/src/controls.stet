@@ -13,7 +13,7 @@ table label(tool: Tool) -> Str {
 
 table advice(tool: Tool) -> Str {
   :claw => "Drag slowly, and the itch follows your warm trail. Scrub, and it runs wild."
-  :balm => "Dab it on to hold the itch fast. A scratch melts it loose again."
+  :balm => "Smear a bank to steer the rain, or dab to hold the itch. Heat melts it."
   :jar  => "Press on the bear to pour in more. It won't thank you."
 }
 

@@ -41,7 +41,11 @@ pub view Help() {
         " comes in wherever you pull one of the awning's three rings. Lure the itch into a rivulet, and it runs off the bear's toe."
       </p>
       <p>
-        <b class="tool-balm">"Balm"</b>" holds the itch fast, until heat melts the whole patch."
+        <b class="tool-balm">"Balm"</b>" holds the itch fast, until heat melts the whole patch. It also steers the rain, which follows its edge downhill. Smear a sloping bank to bring a rivulet to the itch."
+      </p>
+      <p>
+        <b class="tool-rain">"A pond"</b>
+        " fills where water has no way down. A shallow one spills over, but a deep one is a dead end, so lure the itch out or melt the dam. Scrubbing brings a fever, which boils all the water off until the bear calms."
       </p>
       <p>
         <b class="tool-jar">"Itch"</b>

@@ -4,7 +4,7 @@ import ./rules/geometry { Point }
 import ./rules/hand { Hand, Stroke, Tool }
 import ./rules/mood
 import ./rules/pose { Pose }
-import ./rules/rain { seam_at }
+import ./rules/rain { Seam, seam_at }
 import ./rules/world { World }
 
 pub var world = first_world()
@@ -12,6 +12,7 @@ pub var pose = Pose {}
 pub var face = Face {}
 pub var reaction = mood.greeting
 pub var hand = Hand()
+pub var has_opened_a_seam = false
 pub live tool = @hand.tool
 pub live is_raining = @world.rain.is_let_in()
 pub live description = mood.describe(@world.itch)
@@ -46,7 +47,13 @@ fn on_the_bear(shown: Stroke) -> Stroke {
 pub fn pick_up(choice: Tool) { @hand.pick_up(choice) }
 
 pub fn work_awning() {
-  if @is_raining { @world.rain.shut_out() } else { @world.rain.toggle(:left) }
+  if @is_raining { @world.rain.shut_out() } else { pull(:left) }
+}
+
+// Every seam starts shut, so the first pull opens one.
+fn pull(seam: Seam) {
+  @world.rain.toggle(seam)
+  @has_opened_a_seam = true
 }
 
 pub fn press(pointer: Int, place: Point) {
@@ -54,7 +61,7 @@ pub fn press(pointer: Int, place: Point) {
   @holder = pointer
   if seam_at(place) is some(seam) {
     @hand.move_to(place)
-    @world.rain.toggle(seam)
+    pull(seam)
   } else {
     @hand.press(place)
   }

@@ -122,3 +122,23 @@ test "the bear's speech covers no rain, ring or face" {
     }
   }
 }
+
+test "the first screen points out the rings, until a seam has been opened" {
+  set_time_limit(3m)
+  tab = open_street()
+  tap(tab, 320, 600)
+  expect tab.is_visible("Press a ring for rain")
+  if each(true, false) { tap(tab, 490, 127) } else { tab.click("Rain") }
+  expect not tab.is_visible("Press a ring for rain")
+  tab.click("Rain")
+  expect not tab.is_visible("Press a ring for rain")
+}
+
+test "the balm's advice and the help explain the steering" {
+  set_time_limit(3m)
+  tab = open_street()
+  tab.click("Balm")
+  expect tab.has_text(css(".advice"), "steer the rain")
+  tab.click("Help")
+  expect tab.has_text(role(:dialog), "steers the rain") and tab.has_text(role(:dialog), "dead end")
+}
