@@ -284,7 +284,16 @@ test "frantic scrubbing sends the itch all over the bear" {
 
 test "the title, the speech and the buttons stay in the window and clear of each other" {
   set_time_limit(3m)
-  (width, height) = each((320, 568), (360, 800), (390, 800), (568, 320), (667, 375), (844, 390), (1000, 800), (1280, 800))
+  (width, height) = each(
+    (320, 568),
+    (360, 800),
+    (390, 800),
+    (568, 320),
+    (667, 375),
+    (844, 390),
+    (1000, 800),
+    (1280, 800),
+  )
   tab = open_street()
   tab.resize(width, height)
   expect_tidy(tab, width, height)

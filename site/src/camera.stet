@@ -7,7 +7,8 @@ const wide_shape = 1.25
 const title_height = 56.0
 const controls_height = 132.0
 
-// style.css ends the bear's speech here on the stage, and lets it be at least this many pixels wide.
+// style.css ends the bear's speech here on the stage, and lets it be at least this many pixels
+// wide.
 const speech_right = 121.0
 const speech_width = 72.0
 

@@ -41,7 +41,8 @@ pub view Help() {
         " comes in wherever you pull one of the awning's three rings. Lure the itch into a rivulet, and it runs off the bear's toe."
       </p>
       <p>
-        <b class="tool-balm">"Balm"</b>" holds the itch fast, until heat melts the whole patch. It also steers the rain, which follows its edge downhill. Smear a sloping bank to bring a rivulet to the itch."
+        <b class="tool-balm">"Balm"</b>
+        " holds the itch fast, until heat melts the whole patch. It also steers the rain, which follows its edge downhill. Smear a sloping bank to bring a rivulet to the itch."
       </p>
       <p>
         <b class="tool-rain">"A pond"</b>

@@ -25,6 +25,10 @@ pub fn react(world: World, stroke: Stroke?) -> Reaction {
     return says(:frantic, if left == 0 { "Easy! It's gone!" } else { "Now it's everywhere!" })
   }
 
+  if left == 0 and world.rain.has_dead_end() {
+    return says(:relieved, "Ahhh. That's a dead end, though.")
+  }
+
   if left == 0 { return says(:relieved, "Ahhh. That's the spot.") }
   if is_pouring and left == capacity { return says(:dismayed, "I can't hold any more!") }
   if is_pouring { return says(:dismayed, "Oh, why would you?") }

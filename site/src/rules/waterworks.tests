@@ -308,3 +308,15 @@ test "whatever is built in the rain, it stays whole, and once it's melted each p
   world.advance(8, none)
   expect Seam.all.all(seam => runs_down_its_parting(world, seam)) and world.rain.ponds().is_empty()
 }
+
+test "a bear with no itch left still remarks on a dead end" {
+  set_time_limit(3m)
+  var world = World()
+  drag(edit world, :balm, (430.0, 320.0), (370.0, 335.0), 0.5)
+  world.rain.toggle(:middle)
+  world.advance(30, none)
+  expect react(world, none).remark == "Ahhh. That's the spot."
+  tap_balm(edit world, 500, 800)
+  world.advance(2, none)
+  expect react(world, none).remark == "Ahhh. That's a dead end, though."
+}
