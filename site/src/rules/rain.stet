@@ -86,8 +86,15 @@ spec fn Rivulet.is_dry(self) -> Bool {
     and every water in @water { not (water > 0.3) }
 }
 
+spec fn Rivulet.is_off(self, balm: Balm) -> Bool {
+  (every bead in @beads { not balm.holds(bead.place) }) and every node, place in @course.nodes {
+    if balm.holds(place) { @water.get(node) == 0.0 }
+  }
+}
+
 fn Rivulet.trickle(edit self, seconds: F64, balm: Balm, is_boiling: Bool) {
   claim if seconds >= 0.0 and old @is_dry() { @is_dry() }
+  claim @is_off(balm) and @is_parted == old @is_parted
 
   change = (if @is_parted { seconds } else { -seconds }) / parting_time
   @opening = (@opening + change).clamp(0.0, 1.0)
@@ -113,6 +120,8 @@ fn Rivulet.trickle(edit self, seconds: F64, balm: Balm, is_boiling: Bool) {
 // Water stays wherever the old course and the new one agree. It has yet to reach the rest of the
 // new one, and is left in beads on the rest of the old.
 fn Rivulet.turn_to(edit self, take new_course: Course, balm: Balm) {
+  claim if old @is_dry() { @is_dry() }
+
   if new_course == @course { return }
   for node, place in @course.nodes {
     if @flow(node) > 0.0 and new_course.node_near(place, node_gap) is none {
@@ -133,6 +142,8 @@ fn Rivulet.water_near(self, place: Point) -> F64 {
 }
 
 fn Rivulet.run(edit self, seconds: F64) {
+  claim if old @is_dry() { @is_dry() }
+
   share = min(1.0, water_speed * seconds / node_gap)
   for node in reverse 0..@water.size {
     @water[node] = if node == 0 { @opening } else { mingled(@water[node], @water[node - 1], share) }
@@ -141,6 +152,8 @@ fn Rivulet.run(edit self, seconds: F64) {
 
 // Water goes no further than the bottom of a pond, until that's full.
 fn Rivulet.fill_ponds(edit self, seconds: F64) {
+  claim if old @is_dry() { @is_dry() }
+
   for i in 0..@ponds.size {
     sink = @ponds[i].basin.sink
     if @water[sink] > 0.3 {
@@ -154,11 +167,15 @@ fn Rivulet.fill_ponds(edit self, seconds: F64) {
 }
 
 fn Rivulet.boil(edit self, seconds: F64) {
+  claim if seconds >= 0.0 and old @is_dry() { @is_dry() }
+
   for edit water in @water { water = max(0.0, water - seconds / boiling_time) }
   for edit standing in @ponds { standing.lower(emptying_rate * seconds) }
 }
 
 fn Rivulet.dry_old_course(edit self, seconds: F64) {
+  claim if old @is_dry() { @is_dry() }
+
   for edit bead in @beads { bead.size -= seconds / drying_time }
   @beads.retain(bead => bead.size > 0.0)
   for edit left in @old_ponds { left.lower(emptying_rate * seconds) }
@@ -167,7 +184,10 @@ fn Rivulet.dry_old_course(edit self, seconds: F64) {
 
 // Fresh balm cuts the water off at once, without waiting for the next survey.
 fn Rivulet.keep_off(edit self, balm: Balm) {
-  @water = List.filled_by(@water.size, node => {
+  claim if old @is_dry() { @is_dry() }
+  claim @is_off(balm)
+
+  @water = List.filled_by(@course.nodes.size, node => {
     if balm.holds(@course.nodes[node]) { 0.0 } else { @water[node] }
   })
 
@@ -216,9 +236,20 @@ pub spec fn Rain.is_dry(self) -> Bool {
   every rivulet in @rivulets { rivulet.is_dry() }
 }
 
+// No rivulet has any water where there's sticky balm.
+pub spec fn Rain.is_off(self, balm: Balm) -> Bool {
+  every rivulet in @rivulets { rivulet.is_off(balm) }
+}
+
+pub spec fn Rain.has_seams_of(self, earlier: Rain) -> Bool {
+  @rivulets.size == earlier.rivulets.size
+    and every i, was in earlier.rivulets { @rivulets[i].is_parted == was.is_parted }
+}
+
 pub fn Rain.trickle(edit self, seconds: F64, balm: Balm, is_boiling: Bool = false) {
   // No rain gets past a shut awning.
   claim if seconds >= 0.0 and old @is_dry() { @is_dry() }
+  claim @is_off(balm) and @has_seams_of(old self)
 
   for edit rivulet in @rivulets { rivulet.trickle(seconds, balm, is_boiling) }
 }

@@ -73,6 +73,10 @@ pub fn World.advance(edit self, seconds: F64, stroke: Stroke?) {
     @rain.is_dry() and @itch.runoff.total() == old @itch.runoff.total()
   }
 
+  // No frame ends with water running on sticky balm, and not even a fever works the awning.
+  claim @rain.is_off(@balm)
+  claim @rain.has_seams_of(old @rain)
+
   // Sparks that are too far away to have drifted to the toe are still in the bear. A claw can push
   // them further.
   claim if not is_clawing(stroke) {
@@ -107,6 +111,8 @@ pub fn World.advance(edit self, seconds: F64, stroke: Stroke?) {
       @rain.is_dry() and @itch.runoff.total() == old @itch.runoff.total()
     }
 
+    invariant index == 0 or @rain.is_off(@balm)
+    invariant @rain.has_seams_of(old @rain)
     invariant if not is_clawing(stroke) {
       count_beyond(@itch.sparks, steps - index) >= count_beyond(old @itch.sparks, steps)
     }
@@ -229,6 +235,7 @@ fn World.step(edit self, seconds: F64) {
 
   // These are one step's share of what `advance` claims.
   claim identical(@itch.claw, old @itch.claw)
+  claim @rain.is_off(@balm) and @rain.has_seams_of(old @rain)
   claim if old @warmth.is_cool() { @warmth.is_cool() }
   claim if old @is_cool() { @is_cool() and identical(@balm, old @balm) }
   claim @itch.runoff.follows(old @itch.runoff)
