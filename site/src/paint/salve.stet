@@ -13,8 +13,7 @@ pub fn shores_of(balm: Balm, pose: Pose) -> List<List<Point>> {
 // This is as much of it as a reflection can show.
 pub fn paint_plainly(pen: Pen, shores: [List<Point>]) {
   trace_blobs(pen, shores)
-  fill(pen, green, 0.33)
-  stroke(pen, green, 1, 4)
+  fill(pen, green, 0.42)
 }
 
 // `paint_contents` draws whatever is set in the jelly.

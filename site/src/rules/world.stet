@@ -302,7 +302,8 @@ fn World.urge(self, spark: Spark, center: Point) -> Urge {
   }
 
   dry_wish = warm.pull + idle_wish
-  wet_wish = (current.velocity - spark.velocity) * 7.0 + backwash(spark.place, @balm)
+  rebound = if current.grip > 0.0 { backwash(spark.place, @balm) } else { zero }
+  wet_wish = (current.velocity - spark.velocity) * 7.0 + rebound
   wish = dry_wish.mix(wet_wish, current.grip)
   looseness = warm.looseness + (0.55 - warm.looseness) * current.grip
   Urge { pull: wary(wish, spark, @itch.claw), looseness }
