@@ -47,8 +47,8 @@ The proofs cover every frame that doesn't panic, with any tool. They're on the t
 
 **The itch stays in the bear, until rain takes it off the toe.**
 
-- Proved: every spark is inside the bear's map of itself. The only ones that ever leave are within 15 units of the toe, across and down. A drift moves a spark less than 10 units either way, so none leaps there. None leaves in a step when rain doesn't reach the toe, and a dry bear under a shut awning stays dry.
-- Only tested: the map matches the outline that's drawn, the liquid is drawn inside it, and a spark that the claw corners slips a short way, and never across the air. The fur dries once the awning is shut. Rain alone doesn't reach the first pool, but patient strokes toward any rivulet get every spark into the puddle, even after a scrubbing.
+- Proved: every spark is inside the bear's map of itself. The only ones that ever leave are within 15 units of the toe, across and down. A drift moves a spark less than 10 units either way, so none leaps there. None leaves in a step when rain doesn't reach the toe, and a dry bear under a shut awning gets no rivulet or pond.
+- Only tested: the map matches the outline that's drawn, the liquid is drawn inside it, and a spark that the claw corners slips a short way, and never across the air. The fur dries once the awning is shut. Without balm, rain doesn't reach the first pool, but patient strokes toward any rivulet get every spark into the puddle, even after a scrubbing.
 
 **Balm holds the itch fast, until heat melts it.** The claw cuts through it, since the first rule comes first.
 
@@ -57,7 +57,13 @@ The proofs cover every frame that doesn't panic, with any tool. They're on the t
 
 **Water stays on the fur, never keeps running over sticky balm, and never wears balm away.**
 
+- Proved: after any frame, no rivulet has water at a point of its course that's on sticky balm. Those points are about 8 units apart. The proofs that balm lasts, above, hold in any rain.
+- Only tested: the course stays on the fur, and is unbroken, for generated heaps of balm. It ends in a pond only where a plain flood finds no way down. A pond is drawn inside the outline and off the balm, and a speck shows in a rivulet.
+
 **Once the balm is gone and the bear is cool, every open seam runs down its own parting to the toe.**
+
+- Proved: no frame opens or shuts a seam, even in a fever.
+- Only tested: with no balm each course is its parting, and the water returns to it after waterworks have been built and melted. So is the rest of "Steering the rain".
 
 How the itch moves is only tested: it returns to a scratch, follows a slow trail, and scatters when it's scrubbed. So is the rest of what the page shows and says. Page tests read the canvas's pixels, and use a mouse, fingers and keys. A script in test/ wipes the canvases, as a reset of the GPU does, and checks that the picture comes back.
 
@@ -66,15 +72,19 @@ The sounds are run by a test, but nobody has listened to them. The reflections a
 ## Choices that the brief left open
 
 - The bear starts with 360 sparks, and has room for 800. The puddle has no limit. It shows a glint for each of its first 1,200 sparks, and after that only its color deepens.
-- Rivulets keep to three partings in the fur, which avoid the middle of the back.
+- The fur has three partings, which avoid the middle of the back.
+- Water finds its way on a grid of 4 units, and keeps 5 from the outline, so it may take a narrower crack for a closed one. A crack that's only a little wider lets the water through, but can hold up the itch.
+- A dead end's pond fills to 30 units. Water that gets into the raised foot goes on to the toe, unless balm is in the way.
+- The street reflects the bear, its scratches, balm and water, but not its itch.
+- The bear's speech is narrow, to fit left of the rain. In a small window it sticks out past the awning, and the street's rain keeps off that strip.
 - The itch and the balm are drawn over the face, so that it can't hide a spark.
 - A dab that lands on melting balm stops the thaw for 96 units around it. One that misses leaves it to melt.
 - If the device asks for less motion, the bear stops fidgeting. The liquids still move.
 
 ## The code
 
-- site/src/rules has the simulation, with no vars or views. The liquid, the warmth and the rain only suggest how sparks should move. itch.stet decides, so tuning them can't break a rule. Its lemmas are in proofs/itch.stet, beside it.
+- site/src/rules has the simulation, with no vars or views. The liquid, the warmth and the rain only suggest how sparks should move. itch.stet decides, so tuning them can't break a rule. Its lemmas are in proofs/itch.stet, beside it. descent.stet and course.stet find a rivulet's way, five times a second, and rain.stet runs the water along it.
 - site/src/paint draws it, starting from scene.stet.
 - The rest of site/src is the page. play.stet has its state, and stage.stet has the frame loop.
 
-It uses Stet's look, icons, dialog and shortcuts. It leaves out tooltips, since a finger can't hover and the chosen tool's advice always shows. It leaves out toasts, since the bear's remark has to stay beside its muzzle.
+It uses Stet's look, icons, dialog and shortcuts. It leaves out tooltips, since a finger can't hover and the chosen tool's advice always shows. It leaves out toasts, since the bear's remark has to stay beside its head.
