@@ -76,6 +76,7 @@ h1 .arrow { stroke: #ffe2a8 }
   font-style: italic;
   line-height: 1.2;
   letter-spacing: -0.02em;
+  text-wrap: balance;
   text-align: center;
   pointer-events: none;
 }
