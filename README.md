@@ -6,8 +6,9 @@ Above a wet street stands a neon bear with an itch, a pool of pink sparks that's
 - **Balm** holds the itch fast, and steers the rain. Smear a sloping bank to turn a rivulet, or a dam to stop it. Heat at any part of a patch melts the whole patch.
 - **Rain.** Press the awning to part it at one of its three rings, and again to close it. The button parts the left seam, or closes them all. Itch that's lured into a rivulet runs off one toe.
 - **More itch** pours from a jar, until the bear is full.
+- **Undo** takes the latest smear of balm off the fur, whichever tool is chosen.
 
-With a keyboard, the arrows move, Space presses and Shift hurries. C, B, M and R work the buttons, and ? opens the help. Sound is off until you turn it on. Nothing is saved, so a reload brings a new bear.
+With a keyboard, the arrows move, Space presses and Shift hurries. C, B, M, R and U work the buttons, and ? opens the help. Sound is off until you turn it on. Nothing is saved, so a reload brings a new bear.
 
 It's written in Stet, whose pages are experimental, and it has only been tried in Chromium. It needs Node 22.15 or later, and its page tests need Chromium. `stet test --scripts` also needs Python 3.10 or later.
 
@@ -24,6 +25,12 @@ Try a short bank from the right of the bear's neck down toward its spine, and op
 - **Ponds.** Water with no way down fills a pond, and spills over the lowest lip. If that's more than 30 units above the bottom, on a stage that's 1,000 high, the rivulet ends there. Only the raised toe drips. Rain that lands on balm splashes off. A pond that's no longer fed dries within ten seconds.
 - **Itch.** A turned rivulet carries loose itch, and takes most of it past a bank. At a dead end the itch stays, until it's lured or melted out. Water frees nothing that balm holds.
 - **Heat.** When balm melts, its pond runs off and the water finds its way afresh. While the bear is frantic, rain turns to steam where it lands, and all the water dries within a second. The seams stay as they were, so it returns once the bear calms.
+
+## Undoing a smear
+
+- A smear is the balm that's laid from one press to its release, so a tap is one. A press that lays none doesn't count.
+- Undo takes it off at once, and the water finds its way afresh. Older balm under it stays, and balm that has melted stays melted. The warmth, the seams and the chosen tool are left alone.
+- There's one step, and no redo. Waiting, pulling rings or using another tool doesn't use it up. The button is dimmed, and U does nothing, before the first smear, while one is being drawn, and from an undo until the next smear.
 
 ## The rules
 
@@ -79,6 +86,9 @@ The sounds are run by a test, but nobody has listened to them. The reflections a
 - The bear's speech is narrow, to fit left of the rain. In a small window it sticks out past the awning, and the street's rain keeps off that strip.
 - The itch and the balm are drawn over the face, so that it can't hide a spark.
 - A dab that lands on melting balm stops the thaw for 96 units around it. One that misses leaves it to melt.
+- A press on the wall is no smear, unless it's near enough, or held long enough, to put balm on the fur that can be seen. Undo is dimmed whenever balm is pressed, even there.
+- Changing tools in the middle of a press doesn't end its smear.
+- Undo neither starts nor stops a thaw in older balm. One that has spread there from the smear goes on, and one that the smear stopped stays stopped.
 - If the device asks for less motion, the bear stops fidgeting. The liquids still move.
 
 ## The code
