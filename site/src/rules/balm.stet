@@ -25,8 +25,8 @@ pub type Balm {
   claim @thaw.values.size == @thickness.values.size
   claim every thickness in @thickness.values { 0.0 <= thickness <= 1.0 }
   claim every seconds in @thaw.values { seconds >= 0.0 }
-  // Only a claw or heat takes any away, or sets any melting.
-  claim every pub method except [cut, melt] {
+  // Only a claw, heat or Undo takes any away. Undo has its own claim that it sets none melting.
+  claim every pub method except [cut, melt, take_back] {
     @has_all_of(old self) and (old @is_melting() or not @is_melting())
   }
 
@@ -62,10 +62,10 @@ spec fn Balm.is_beside_thaw(self, corner: Int) -> Bool {
 
 // A dab spreads by building up a film around it. Away from sticky balm, that holds nothing and
 // isn't drawn.
-fn Balm.is_loose_film(self, corner: Int) -> Bool {
-  0.0 < @thickness.values[corner] <= sticky_thickness
-    and @thickness.around(@thickness.place_of(corner), 1.5 * @thickness.cell)
-      .all(near => @thickness.values[near.0] <= sticky_thickness)
+fn is_loose_film(thickness: Field, corner: Int) -> Bool {
+  0.0 < thickness.values[corner] <= sticky_thickness
+    and thickness.around(thickness.place_of(corner), 1.5 * thickness.cell)
+      .all(near => thickness.values[near.0] <= sticky_thickness)
 }
 
 // Sticky balm that's hot is melting. Any other is as it was, unless a thaw had got to it or next to
@@ -81,7 +81,9 @@ spec fn Balm.has_thawed_fairly(self, earlier: Balm, warmth: Warmth, corner: Int)
 pub spec fn Balm.has_melted_fairly(self, earlier: Balm, warmth: Warmth, corner: Int) -> Bool {
   was = earlier.thickness.values.get(corner) else return false
   @has_thawed_fairly(earlier, warmth, corner)
-    or (was <= sticky_thickness and earlier.is_loose_film(corner) and not @is_thawing(corner))
+    or (was <= sticky_thickness
+      and is_loose_film(earlier.thickness, corner)
+      and not @is_thawing(corner))
 }
 
 // A dab spreads for as long as it's pressed, and thins to nothing at the outline. On melting balm,
@@ -127,14 +129,14 @@ pub fn Balm.melt(edit self, warmth: Warmth, seconds: F64) {
   // The same goes for each corner by itself, even while another patch melts. But heat does melt it.
   claim every corner in 0..@thaw.values.size { @has_melted_fairly(old self, warmth, corner) }
 
-  if @is_melting() { @wipe_loose_film() }
+  if @is_melting() { wipe_loose_film(edit @thickness) }
   @run_thaw(warmth, seconds)
 }
 
 // If a melted patch's film stayed, the next dab would top it up, and the patch would come back.
-fn Balm.wipe_loose_film(edit self) {
-  @thickness.values = List.filled_by(@thickness.values.size, corner => {
-    if @is_loose_film(corner) { 0.0 } else { @thickness.values[corner] }
+fn wipe_loose_film(edit thickness: Field) {
+  thickness.values = List.filled_by(thickness.values.size, corner => {
+    if is_loose_film(thickness, corner) { 0.0 } else { thickness.values[corner] }
   })
 }
 
@@ -193,4 +195,34 @@ fn Balm.melt_corner(edit self, index: Int, seconds: F64) {
     @thickness.values[index] = 0.0
     @thaw.values[index] = 0.0
   }
+}
+
+// Brings a record of how thick the balm once was down to what's left of that balm. Newer balm lies
+// on top, so it melts first.
+pub fn Balm.wear_down(self, edit earlier: Field) {
+  var has_melted = false
+  for corner, thickness in @thickness.values {
+    if thickness < earlier.values[corner] {
+      earlier.values[corner] = thickness
+      has_melted = true
+    }
+  }
+
+  // The thaw couldn't get at a melted patch's film where newer balm covered it.
+  if has_melted { wipe_loose_film(edit earlier) }
+}
+
+// Takes off all that has been laid since the balm was as thick as `earlier`.
+pub fn Balm.take_back(edit self, earlier: Field) {
+  var left = copy earlier
+  @wear_down(edit left)
+
+  // A thaw goes with the balm that it was in, or it would spread to an older patch beside it.
+  @thaw.values = List.filled_by(@thaw.values.size, corner => {
+    is_bared =
+      left.values[corner] < @thickness.values[corner] and left.values[corner] <= sticky_thickness
+    if is_bared { 0.0 } else { @thaw.values[corner] }
+  })
+
+  @thickness.values = left.values
 }
