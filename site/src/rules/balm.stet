@@ -9,7 +9,10 @@ import ./warmth { Warmth }
 pub const sticky_thickness = 0.3
 
 // A dab is sticky this far out as soon as it lands.
-const dab_radius = 38.0
+pub const dab_radius = 38.0
+
+// It leaves a film this far out.
+pub const dab_reach = 96.0
 
 // The seconds that a corner melts for before its neighbors start to.
 const thaw_delay = 0.07
@@ -96,7 +99,7 @@ pub fn Balm.dab(edit self, place: Point, seconds: F64) {
     }
 
   is_on_thaw = @thaw.around(place, dab_radius).any(near => @thaw.values[near.0] > 0.0)
-  for (index, nearness) in @thickness.around(place, 96) {
+  for (index, nearness) in @thickness.around(place, dab_reach) {
     if @thaw.values[index] > 0.0 and not is_on_thaw { continue }
     dabbed = max(@thickness.values[index], (nearness - 0.4) * 1.4)
     room = (bear.depth.values[index] * 0.1).clamp(0.0, 1.0)

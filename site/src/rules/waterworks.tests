@@ -9,22 +9,23 @@ import ./world { World }
 
 const frame = 1.0 / 60.0
 
-fn drag(edit world: World, tool: Tool, from: (F64, F64), to: (F64, F64), seconds: F64) {
+pub fn drag(edit world: World, tool: Tool, from: (F64, F64), to: (F64, F64), seconds: F64) {
   stroke = Stroke { tool, from: point(from.0, from.1), to: point(to.0, to.1) }
   frames = (seconds / frame).round().to_int_clamped(1, 10_000)
+  world.begin_press()
   for index in 0..frames {
     world.advance(seconds / F64(frames), stroke.part(index, frames))
   }
 }
 
-fn tap_balm(edit world: World, x: F64, y: F64) { drag(edit world, :balm, (x, y), (x, y), 0.05) }
+pub fn tap_balm(edit world: World, x: F64, y: F64) { drag(edit world, :balm, (x, y), (x, y), 0.05) }
 
 fn pour_on_left_flank(edit world: World) {
   drag(edit world, :jar, (196.0, 430.0), (196.0, 430.0), 0.5)
 }
 
 // Everywhere that a seam's rivulet is running.
-fn running(world: World, seam: Seam) -> List<Point> {
+pub fn running(world: World, seam: Seam) -> List<Point> {
   rivulet = world.rain.rivulets[Int(seam)]
   var places = List<Point>()
   for node, place in rivulet.course.nodes {
@@ -41,11 +42,11 @@ fn wet_places(world: World) -> List<Point> {
 }
 
 // Whether there's water within a rivulet's width of a place.
-fn is_wet(world: World, x: F64, y: F64) -> Bool {
+pub fn is_wet(world: World, x: F64, y: F64) -> Bool {
   wet_places(world).any(place => distance(place, point(x, y)) < 12.0)
 }
 
-fn runs_down_its_parting(world: World, seam: Seam) -> Bool {
+pub fn runs_down_its_parting(world: World, seam: Seam) -> Bool {
   running(world, seam) == partings[Int(seam)] and world.rain.reaches_toe()
 }
 
@@ -119,7 +120,7 @@ test "a turned rivulet takes most of its itch past a bank, and frees none that s
   expect stuck.all(held => world.itch.sparks.any(spark => spark.place == held.place))
 }
 
-fn has_pond(world: World, x: F64, y: F64) -> Bool {
+pub fn has_pond(world: World, x: F64, y: F64) -> Bool {
   world.rain.ponds().any(pond => pond.covers(point(x, y)))
 }
 

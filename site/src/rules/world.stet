@@ -5,11 +5,12 @@ import ./balm { Balm, sticky_thickness }
 import ./bear
 import ./course { away_from }
 import ./geometry { Point, distance, heading, limited, point, ramp, sunflower_seed, zero }
-import ./hand { Stroke }
+import ./hand { Hand, Stroke }
 import ./itch { Itch, Spark, count_beyond }
 import ./liquid { Urge }
 import ./rain { Rain }
 import ./runoff { Drop }
+import ./smears { Smears }
 import ./warmth { Warmth }
 
 pub const first_pool = 360
@@ -27,6 +28,7 @@ pub type World {
   pub readonly itch: Itch,
   pub readonly warmth: Warmth = Warmth(),
   pub readonly balm: Balm = Balm(),
+  smears: Smears = Smears(),
   pub rain: Rain = Rain(),
   // From 0 to 1, this is how far it is from one drip off the toe to the next.
   pub readonly drip_phase: F64 = 0.0,
@@ -140,6 +142,19 @@ pub fn World.advance(edit self, seconds: F64, stroke: Stroke?) {
   }
 }
 
+// Strokes don't show where one press ends and the next begins, since no frame may come between.
+pub fn World.begin_press(edit self) { @smears.begin_press() }
+
+// A smear is being drawn until its press ends, even if the hand has picked up another tool.
+pub fn World.can_undo(self, hand: Hand) -> Bool {
+  is_drawing = hand.is_down and (hand.tool == :balm or @smears.has_press_laid())
+  @smears.beneath is not none and not is_drawing
+}
+
+pub fn World.undo(edit self, hand: Hand) {
+  if @can_undo(hand) { @smears.undo(edit @balm) }
+}
+
 fn steps_in(seconds: F64) -> Int { (seconds / longest_step).ceil().to_int_clamped(1, 3000) }
 
 spec fn World.is_cool(self) -> Bool { @warmth.is_cool() and not @balm.is_melting() }
@@ -211,7 +226,11 @@ fn World.scratch(edit self, stroke: Stroke, seconds: F64) {
 
 fn World.smear(edit self, stroke: Stroke, seconds: F64) {
   pieces = stroke.pieces()
-  for piece in pieces { @balm.dab(piece.to, seconds / F64(pieces.size)) }
+  @smears.before_dabs(@balm)
+  for piece in pieces {
+    @balm.dab(piece.to, seconds / F64(pieces.size))
+    @smears.after_dab(@balm, piece.to)
+  }
 }
 
 // No spark is poured on top of another, since on balm they'd pile up out of sight. A press keeps

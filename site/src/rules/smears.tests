@@ -1,0 +1,136 @@
+// Whole games in which a smear is undone.
+import ./geometry { point }
+import ./hand { Hand, Stroke, Tool }
+import ./waterworks { drag, has_pond, is_wet, running, runs_down_its_parting, tap_balm }
+import ./world { World }
+
+fn undo(edit world: World) { world.undo(Hand()) }
+
+fn can_undo(world: World) -> Bool { world.can_undo(Hand()) }
+
+fn has_balm(world: World, x: F64, y: F64) -> Bool { world.balm.holds(point(x, y)) }
+
+fn is_bare(world: World) -> Bool { world.balm == Balm() }
+
+test "undoing the dab that sent water to the wrong foot sends it back to the toe" {
+  var world = World()
+  tap_balm(edit world, 270, 615)
+  world.rain.toggle(:left)
+  world.advance(5, none)
+  expect has_pond(world, 220, 845) and can_undo(world)
+  undo(edit world)
+  expect is_bare(world) and not can_undo(world)
+  world.advance(10, none)
+  expect world.rain.ponds().is_empty() and not is_wet(world, 224, 760)
+  expect runs_down_its_parting(world, :left)
+}
+
+test "only the latest smear can be undone" {
+  var world = World()
+  tap_balm(edit world, 155, 350)
+  first = world.balm
+  tap_balm(edit world, 465, 490)
+  world.rain.toggle(:left)
+  world.rain.toggle(:middle)
+  world.advance(5, none)
+  expect not is_wet(world, 466, 660)
+  undo(edit world)
+  expect world.balm == first
+  world.advance(5, none)
+  expect is_wet(world, 466, 660) and running(world, :left).is_empty()
+  undo(edit world)
+  expect world.balm == first
+}
+
+test "undoing a dam leaves the dab that it began on, and lets its pond go" {
+  var world = World()
+  tap_balm(edit world, 200, 690)
+  first = world.balm
+  drag(edit world, :balm, (200.0, 690.0), (520.0, 690.0), 1.5)
+  world.rain.toggle(:left)
+  world.advance(8, none)
+  expect world.rain.has_dead_end() and has_balm(world, 400, 690)
+  undo(edit world)
+  expect world.balm == first and not has_balm(world, 400, 690)
+  world.advance(10, none)
+  expect world.rain.ponds().is_empty() and world.rain.reaches_toe()
+}
+
+test "an undo doesn't bring back a dab that has melted, or change the warmth" {
+  var world = World()
+  tap_balm(edit world, 230, 800)
+  tap_balm(edit world, 110, 500)
+  drag(edit world, :claw, (230.0, 790.0), (230.0, 810.0), 0.5)
+  world.advance(5, none)
+  expect has_balm(world, 110, 500) and not has_balm(world, 230, 800)
+  warmth = world.warmth
+  undo(edit world)
+  expect is_bare(world) and world.warmth == warmth
+}
+
+test "a press on the wall is no smear, even if it leaves a trace on the fur or on balm" {
+  (x, y) = each((30.0, 200.0), (90.0, 690.0), (570.0, 690.0), (-40.0, 500.0))
+  var world = World()
+  tap_balm(edit world, x, y)
+  expect not can_undo(world)
+  tap_balm(edit world, 180, 690)
+  tap_balm(edit world, x, y)
+  undo(edit world)
+  expect not has_balm(world, 180, 690) and not can_undo(world)
+}
+
+test "a press on the wall is a smear once its balm reaches the fur" {
+  var world = World()
+  tap_balm(edit world, 320, 230)
+  first = world.balm
+  to = each((90.0, 690.0), (160.0, 690.0))
+  drag(edit world, :balm, (90.0, 690.0), to, 2)
+  expect has_balm(world, 152, 690)
+  undo(edit world)
+  expect world.balm == first
+}
+
+test "a second tap on the same spot is a smear of its own, however brief" {
+  place = point(320, 600)
+  var world = World()
+  drag(edit world, :balm, (320.0, 600.0), (320.0, 600.0), each(0.05, 3.0))
+  first = world.balm
+  world.begin_press()
+  world.advance(0.001, Stroke { tool: :balm, from: place, to: place })
+  undo(edit world)
+  expect world.balm == first
+}
+
+test "a smear over a melted patch goes without uncovering it" {
+  var world = World()
+  tap_balm(edit world, 230, 700)
+  tap_balm(edit world, 320, 230)
+
+  // The one press goes on while the tool changes.
+  place = point(230, 700)
+  world.advance(0.1, Stroke { tool: :claw, from: place, to: place })
+  world.advance(5, none)
+  world.advance(0.1, Stroke { tool: :balm, from: place, to: place })
+  expect has_balm(world, 230, 700)
+  undo(edit world)
+  expect is_bare(world)
+}
+
+test "a smear can't be undone until its press ends, but another tool's press is no bar" {
+  place = point(320, 600)
+  var world = World(), hand = Hand()
+  tap_balm(edit world, 320, 230)
+  hand.press(place)
+  world.begin_press()
+  for (tool, is_undoable) in [(Tool.jar, true), (Tool.balm, false), (Tool.jar, false)] {
+    hand.pick_up(tool)
+    expect world.can_undo(hand) == is_undoable
+    world.advance(0.02, hand.take_stroke())
+  }
+
+  world.undo(hand)
+  expect has_balm(world, 320, 600)
+  hand.lift()
+  world.undo(hand)
+  expect has_balm(world, 320, 230) and not has_balm(world, 320, 600)
+}
