@@ -1,8 +1,10 @@
 // Whole games in which a smear is undone.
-import ./geometry { point }
+import random
+import ./geometry { Point, point }
 import ./hand { Hand, Stroke, Tool }
 import ./waterworks { drag, has_pond, is_wet, running, runs_down_its_parting, tap_balm }
 import ./world { World }
+import ./bear
 
 fn undo(edit world: World) { world.undo(Hand()) }
 
@@ -133,4 +135,60 @@ test "a smear can't be undone until its press ends, but another tool's press is 
   hand.lift()
   world.undo(hand)
   expect has_balm(world, 320, 230) and not has_balm(world, 320, 600)
+}
+
+// A slow model, which looks after every step at what's left of the balm under the latest smear.
+type Game { world: World = World(), older: List<F64>? = none }
+
+fn Game.step(edit self, stroke: Stroke?) {
+  @world.advance(0.02, stroke)
+  if edit @older is some(older) {
+    for corner, now in @world.balm.thickness.values { older[corner] = min(older[corner], now) }
+  }
+}
+
+// Any tool may be picked up partway through.
+fn Game.press(edit self, tools: [Tool], from: Point, to: Point) {
+  @world.begin_press()
+  var has_laid = false
+  for index, tool in tools {
+    if tool == :balm and bear.holds(from) and not has_laid {
+      @older = @world.balm.thickness.values
+      has_laid = true
+    }
+
+    for _ in 0..8 { @step(Stroke { tool, from, to }.part(index, tools.size)) }
+  }
+}
+
+fn Game.undo_and_compare(edit self) {
+  was = @world.balm
+  expect can_undo(@world) == (@older is not none)
+  undo(edit @world)
+  older = @older.take() else was.thickness.values
+  for corner, now in @world.balm.thickness.values {
+    // The unseen film that holds nothing goes with any thaw.
+    expect now == older[corner] or (now == 0.0 and older[corner] <= sticky_thickness)
+    middle = was.thickness.place_of(corner) + 4.0
+    if @world.balm.holds(middle) { expect was.holds(middle) }
+  }
+}
+
+test "whatever was smeared, scratched or undone, an undo leaves what's left of the older balm" {
+  set_time_limit(3m)
+  var game = Game {}, rng = random.new(u64(each(0..16)))
+  for _ in 0..30 {
+    from = point(200.0 + 240.0 * rng.float(), 400.0 + 280.0 * rng.float())
+    to = from.mix(point(320, 540), rng.float())
+    match rng.below(8) {
+      0 | 1 => game.press([:balm], from, to)
+      2 => game.press([:balm], point(30, 200), point(30, 260))
+      3 => game.press([:claw], from, from)
+      4 => game.press(List.filled_by(3, _ => Tool.all[rng.below(3)]), from, to)
+      5 => {
+        for _ in 0..rng.below(60) { game.step(none) }
+      }
+      else => game.undo_and_compare()
+    }
+  }
 }
