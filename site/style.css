@@ -124,7 +124,7 @@ aside button { pointer-events: auto }
   flex-direction: column;
   align-items: center;
   gap: 2px;
-  padding: 8px 0 6px;
+  padding: 8px 3px 6px;
   border: 2px solid color-mix(in srgb, var(--glow) 35%, transparent);
   border-radius: var(--radius);
   background: #0b091acc;
@@ -133,11 +133,13 @@ aside button { pointer-events: auto }
   font-weight: 600;
   white-space: nowrap;
   cursor: pointer;
-  transition: border-color 0.2s, box-shadow 0.2s, color 0.2s;
+  transition: border-color 0.2s, box-shadow 0.2s, color 0.2s, opacity 0.2s;
 }
 
 .tools svg { width: 22px; height: 22px }
-.tools button:hover { border-color: var(--glow) }
+.tools button:hover:where(:enabled) { border-color: var(--glow) }
+.tools button:disabled { opacity: 0.4; cursor: default }
+.tools .undo { min-width: 44px; min-height: 44px }
 
 .tools button[aria-pressed="true"] {
   border-color: color-mix(in srgb, var(--glow) 45%, white);
@@ -150,6 +152,7 @@ aside button { pointer-events: auto }
 .tool-rain { --glow: var(--blue) }
 .tool-jar { --glow: var(--pink) }
 .tool-balm { --glow: var(--green) }
+.undo { --glow: var(--violet) }
 
 .advice { margin: 0; color: #bfb5de; font-size: 14px; line-height: 1.35; text-align: center }
 
@@ -188,4 +191,9 @@ dialog b { color: var(--glow); text-shadow: 0 0 12px var(--glow) }
   .tools { flex-direction: column; gap: 1.6vh }
   .tools button { flex-direction: row; justify-content: start; gap: 12px; padding: 1.3vh 18px; font-size: clamp(14px, 2.2vh, 18px) }
   .advice { font-size: clamp(12px, 1.9vh, 16px); text-align: start }
+}
+
+/* A phone on its side has no room for a fifth button in the column, so Undo goes under the title. */
+@media (min-aspect-ratio: 5/4) and (max-height: 480px) {
+  .tools .undo { position: fixed; left: 12px; bottom: 14px; gap: 6px; padding-inline: 8px }
 }

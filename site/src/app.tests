@@ -358,7 +358,7 @@ test "no button, key or interruption brings a new bear" {
     tab.click(button)
   }
 
-  for key in ["c", "b", "m", "r", "r", "left", "space", "?", "escape"] { tab.press(key) }
+  for key in ["c", "b", "m", "r", "r", "u", "left", "space", "?", "escape"] { tab.press(key) }
   touch(tab, 320, 120)
   tab.cancel_touch()
   tab.hide()

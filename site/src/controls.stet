@@ -42,6 +42,10 @@ pub view Controls() {
         <Icon name={icons.cloud_rain}/>
         "Rain"
       </button>
+      <button class="plain undo" disabled={not play.can_undo} on.click={play.undo()}>
+        <Icon name={icons.undo_2}/>
+        "Undo"
+      </button>
     </div>
     <p class="advice">{advice(play.tool)}</p>
   </aside>

@@ -4,13 +4,14 @@ import widgets/shortcuts { Command }
 import ./play
 import ./rules/hand { Tool }
 
-type Action = pick_up(Tool) | work_awning | explain
+type Action = pick_up(Tool) | work_awning | undo | explain
 
 const commands: List<Command<Action>> = [
   Command { id: :pick_up(:claw), label: "Claw", keys: "c" },
   Command { id: :pick_up(:balm), label: "Balm", keys: "b" },
   Command { id: :pick_up(:jar), label: "More itch", keys: "m" },
   Command { id: :work_awning, label: "Rain", keys: "r" },
+  Command { id: :undo, label: "Undo", keys: "u" },
   Command { id: :explain, label: "Help", keys: "?" },
 ]
 
@@ -24,6 +25,7 @@ pub fn run_shortcut(event: KeyEvent) {
   match @listener.press(event, commands) else return {
     :pick_up(tool) => play.pick_up(tool)
     :work_awning => play.work_awning()
+    :undo => play.undo()
     :explain => open()
   }
 }
@@ -43,6 +45,10 @@ pub view Help() {
       <p>
         <b class="tool-balm">"Balm"</b>
         " holds the itch fast, until heat melts the whole patch. It also steers the rain, which follows its edge downhill. Smear a sloping bank to bring a rivulet to the itch."
+      </p>
+      <p>
+        <b class="undo">"Undo"</b>
+        " takes your latest smear of balm off the fur, and leaves older balm as it was. It goes back just one step."
       </p>
       <p>
         <b class="tool-rain">"A pond"</b>

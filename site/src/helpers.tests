@@ -29,6 +29,8 @@ pub fn drag(tab: BrowserTab, from: (F64, F64), to: (F64, F64), tenths: Int = 10)
   tab.pointer_up()
 }
 
+pub fn tap(tab: BrowserTab, x: F64, y: F64) { drag(tab, (x, y), (x, y), tenths: 1) }
+
 pub fn touch(tab: BrowserTab, x: F64, y: F64, finger: Int = 1) {
   tab.finger_down(css("canvas"), 240.0 + x / 2.0, y / 2.0, finger: finger)
 }

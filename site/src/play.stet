@@ -15,6 +15,7 @@ pub var hand = Hand()
 pub var has_opened_a_seam = false
 pub live tool = @hand.tool
 pub live is_raining = @world.rain.is_let_in()
+pub live can_undo = @world.can_undo(@hand)
 pub live description = mood.describe(@world.itch)
 
 // Each remark stays for at least this many seconds, so that it can be read.
@@ -46,6 +47,12 @@ fn on_the_bear(shown: Stroke) -> Stroke {
 
 pub fn pick_up(choice: Tool) { @hand.pick_up(choice) }
 
+pub fn undo() {
+  // Otherwise the end of the smear would land after the undo, or a quick tap would be passed over.
+  if @hand.has_balm_waiting() { advance(0.001) }
+  @world.undo(@hand)
+}
+
 pub fn work_awning() {
   if @is_raining { @world.rain.shut_out() } else { pull(:left) }
 }
@@ -64,6 +71,7 @@ pub fn press(pointer: Int, place: Point) {
     pull(seam)
   } else {
     @hand.press(place)
+    @world.begin_press()
   }
 }
 

@@ -1,13 +1,11 @@
 // What the page shows of the water.
 import test_tabs { BrowserTab, css, role, wait }
 import ./camera { Camera }
-import ./helpers { color, drag, grid, hue, is_liquid, open_street, point_to, pour_speck }
+import ./helpers { color, drag, grid, hue, is_liquid, open_street, point_to, pour_speck, tap }
 import ./rules/course { partings }
 import ./rules/geometry { evenly_spaced, point }
 
 with test_tabs
-
-fn tap(tab: BrowserTab, x: F64, y: F64) { drag(tab, (x, y), (x, y), tenths: 1) }
 
 fn open_every_seam(tab: BrowserTab) {
   for x in [150.0, 320.0, 490.0] { tap(tab, x, 127) }

@@ -40,6 +40,11 @@ pub fn Hand.seam(self) -> Seam? {
   if @is_down { none } else { seam_at(try @place) }
 }
 
+// It has been lifted, but no frame has laid the last of its balm yet.
+pub fn Hand.has_balm_waiting(self) -> Bool {
+  not @is_down and @stroke is some(Stroke { tool: :balm, .. })
+}
+
 // A stroke that's under way carries on with the new tool.
 pub fn Hand.pick_up(edit self, tool: Tool) {
   @tool = tool
