@@ -3,6 +3,7 @@ import ./controls { Controls }
 import ./help { Help }
 import ./keyboard
 import ./play
+import ./rules/balm { Balm }
 import ./rules/itch { Itch }
 import ./rules/world { World }
 import ./stage { Stage }
@@ -14,6 +15,9 @@ claim never uses World.new except [play.first_world]
 // Nor does any add itch or wash it off behind the back of `World.advance`, which has the claims.
 claim never uses Itch.pour except [play.first_world, World.advance]
 claim never uses Itch.rinse_toe except [World.advance]
+
+// No smear is taken back unless the person asks.
+claim never uses Balm.take_back except [play.undo]
 
 view Page() {
   <main

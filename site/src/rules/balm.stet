@@ -200,9 +200,30 @@ fn Balm.melt_corner(edit self, index: Int, seconds: F64) {
   }
 }
 
+pub spec fn is_thickness(record: Field) -> Bool {
+  every thickness in record.values { 0.0 <= thickness <= 1.0 }
+}
+
+// At each corner, `left` is the thinner of the two, except that film which holds nothing may be
+// gone.
+pub spec fn is_left_of(left: Field, earlier: Field, now: Field) -> Bool {
+  left.values.size == earlier.values.size == now.values.size
+    and every corner, was in earlier.values {
+      thinner = min(was, now.values[corner])
+      left.values[corner] == thinner or (left.values[corner] == 0.0 and thinner <= sticky_thickness)
+    }
+}
+
 // Brings a record of how thick the balm once was down to what's left of that balm. Newer balm lies
 // on top, so it melts first.
 pub fn Balm.wear_down(self, edit earlier: Field) {
+  require earlier.values.size == @thickness.values.size
+  proved require is_thickness(earlier)
+  claim is_thickness(earlier) and is_left_of(earlier, old earlier, @thickness)
+  claim if every corner, now in @thickness.values { now >= (old earlier).values[corner] } {
+    identical(earlier, old earlier)
+  }
+
   var has_melted = false
   for corner, thickness in @thickness.values {
     if thickness < earlier.values[corner] {
@@ -217,6 +238,20 @@ pub fn Balm.wear_down(self, edit earlier: Field) {
 
 // Takes off all that has been laid since the balm was as thick as `earlier`.
 pub fn Balm.take_back(edit self, earlier: Field) {
+  require earlier.values.size == @thickness.values.size
+  proved require is_thickness(earlier)
+  claim is_left_of(@thickness, earlier, old @thickness)
+  claim (old self).has_all_of(self)
+  claim if every corner, was in old @thickness.values { was >= earlier.values[corner] } {
+    @thickness.values == earlier.values
+  }
+
+  // It starts no thaw, and stops none in the sticky balm that's left.
+  claim every corner, seconds in @thaw.values {
+    seconds == (old @thaw).values[corner]
+      or (seconds == 0.0 and @thickness.values[corner] <= sticky_thickness)
+  }
+
   var left = copy earlier
   @wear_down(edit left)
 

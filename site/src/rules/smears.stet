@@ -1,5 +1,5 @@
 // Remembers what lies under the latest smear of balm, so that it can be undone.
-import ./balm { Balm, dab_radius, dab_reach, sticky_thickness }
+import ./balm { Balm, dab_radius, dab_reach, is_left_of, is_thickness, sticky_thickness }
 import ./field { Field }
 import ./geometry { Point }
 
@@ -15,6 +15,30 @@ pub type Smears {
   // Balm only thins between dabs, so what has melted needn't be taken off until a dab or an undo.
   pub readonly beneath: Field? = none,
   press: Press = :unused,
+}
+  claim if @beneath is some(beneath) { is_thickness(beneath) }
+  claim if @press is :grazing(before) { is_thickness(before) }
+  claim if @press is :smearing { @beneath is not none }
+
+// How thick the balm was before the latest press.
+pub spec fn Smears.before_press(self, balm: Balm) -> Field {
+  match @press {
+    :unused => balm.thickness
+    :grazing(before) => before
+    :smearing => @beneath else balm.thickness
+  }
+}
+
+// Once a press has laid some balm, Undo goes back to what's left of the balm from before that
+// press. Until then, it keeps the step that it had. `balm` is how that was before the dabs.
+pub spec fn Smears.follows(self, earlier: Smears, balm: Balm) -> Bool {
+  if not is_left_of(@before_press(balm), earlier.before_press(balm), balm.thickness) {
+    return false
+  }
+
+  if @has_press_laid() { return true }
+  was = earlier.beneath else return @beneath is none
+  not earlier.has_press_laid() and @beneath is some(kept) and is_left_of(kept, was, balm.thickness)
 }
 
 pub fn Smears.new() -> Smears { Smears {} }

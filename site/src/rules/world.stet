@@ -1,7 +1,7 @@
 // Everything on the stage that changes, and how one moment leads to the next.
 import math { tau }
 import random
-import ./balm { Balm, sticky_thickness }
+import ./balm { Balm, is_left_of, sticky_thickness }
 import ./bear
 import ./course { away_from }
 import ./geometry { Point, distance, heading, limited, point, ramp, sunflower_seed, zero }
@@ -95,6 +95,9 @@ pub fn World.advance(edit self, seconds: F64, stroke: Stroke?) {
     if balm_kept_hold(held.place) and claw_missed(held.place) { @itch.has_spark_at(held.place) }
   }
 
+  // Only balm changes what there is to undo.
+  claim stroke is some(Stroke { tool: :balm, .. }) or identical(@smears, old @smears)
+
   // Nothing is pushed, cut or scratched unless the claw is pressed.
   claim before Itch.dodge { is_clawing(stroke) }
   claim before Balm.cut { is_clawing(stroke) }
@@ -113,6 +116,7 @@ pub fn World.advance(edit self, seconds: F64, stroke: Stroke?) {
       @rain.is_dry() and @itch.runoff.total() == old @itch.runoff.total()
     }
 
+    invariant stroke is some(Stroke { tool: :balm, .. }) or identical(@smears, old @smears)
     invariant index == 0 or @rain.is_off(@balm)
     invariant @rain.has_seams_of(old @rain)
     invariant if not is_clawing(stroke) {
@@ -143,15 +147,42 @@ pub fn World.advance(edit self, seconds: F64, stroke: Stroke?) {
 }
 
 // Strokes don't show where one press ends and the next begins, since no frame may come between.
-pub fn World.begin_press(edit self) { @smears.begin_press() }
+pub fn World.begin_press(edit self) {
+  claim identical(self, World { ..old self, smears: @smears })
+  claim identical(@smears.beneath, old @smears.beneath) and not @smears.has_press_laid()
+  claim identical(@smears.before_press(@balm), @balm.thickness)
+
+  @smears.begin_press()
+}
 
 // A smear is being drawn until its press ends, even if the hand has picked up another tool.
 pub fn World.can_undo(self, hand: Hand) -> Bool {
+  claim hand.is_down or result == (@smears.beneath is not none)
+
   is_drawing = hand.is_down and (hand.tool == :balm or @smears.has_press_laid())
   @smears.beneath is not none and not is_drawing
 }
 
 pub fn World.undo(edit self, hand: Hand) {
+  // It leaves the itch, the warmth and the rain alone, and there's no second step.
+  claim identical(self, World { ..old self, balm: @balm, smears: @smears })
+  claim not @can_undo(hand) and (old @can_undo(hand) or identical(self, old self))
+  claim if hand.is_down and hand.tool == :balm { identical(self, old self) }
+
+  // The smear goes, and what's left of the older balm stays.
+  claim if old @can_undo(hand) and old @smears.beneath is some(beneath) {
+    is_left_of(@balm.thickness, beneath, old @balm.thickness)
+  }
+
+  // It never brings any balm back, takes older balm that's sticky, or sets any melting.
+  claim (old @balm).has_all_of(@balm) and (old @balm.is_melting() or not @balm.is_melting())
+  claim if old @can_undo(hand) and old @smears.beneath is some(beneath) {
+    every corner, now in @balm.thickness.values {
+      older = min(beneath.values[corner], (old @balm).thickness.values[corner])
+      older <= sticky_thickness or now >= older
+    }
+  }
+
   if @can_undo(hand) { @smears.undo(edit @balm) }
 }
 
@@ -225,6 +256,8 @@ fn World.scratch(edit self, stroke: Stroke, seconds: F64) {
 }
 
 fn World.smear(edit self, stroke: Stroke, seconds: F64) {
+  claim @smears.follows(old @smears, old @balm)
+
   pieces = stroke.pieces()
   @smears.before_dabs(@balm)
   for piece in pieces {
