@@ -34,7 +34,7 @@ Try a short bank from the right of the bear's neck down toward its spine, and op
 
 ## The rules
 
-The proofs cover every frame that doesn't panic, with any tool. They're on the types in site/src/rules and on `World.advance`, which the page calls for each frame. That checks at run time that a frame takes from 0 to 60 seconds, and works through it in steps of up to 20 ms. No proof covers a pixel.
+The proofs cover every frame that doesn't panic, with any tool. They're on the types in site/src/rules and on `World.advance`, which the page calls for each frame. That checks at run time that a frame takes from 0 to 60 seconds, and works through it in steps of up to 20 ms. An undo comes between frames, and has its own proofs on `World.undo`. No proof covers a pixel.
 
 **The claw never catches the itch.**
 
@@ -57,7 +57,7 @@ The proofs cover every frame that doesn't panic, with any tool. They're on the t
 - Proved: every spark is inside the bear's map of itself. The only ones that ever leave are within 15 units of the toe, across and down. A drift moves a spark less than 10 units either way, so none leaps there. None leaves in a step when rain doesn't reach the toe, and a dry bear under a shut awning gets no rivulet or pond.
 - Only tested: the map matches the outline that's drawn, the liquid is drawn inside it, and a spark that the claw corners slips a short way, and never across the air. The fur dries once the awning is shut. Without balm, rain doesn't reach the first pool, but patient strokes toward any rivulet get every spark into the puddle, even after a scrubbing.
 
-**Balm holds the itch fast, until heat melts it.** The claw cuts through it, since the first rule comes first.
+**Balm holds the itch fast, until heat melts it.** The claw cuts through it, since the first rule comes first, and Undo takes off the latest smear.
 
 - Proved: a spark on balm stays just where it is, unless that balm gives way or the claw passes over it. Without the claw, a cool bear stays cool, and keeps all of its balm unless some was melting already. On a warm bear it's proved for each step, and not for the whole frame, that sticky balm neither thins nor starts to melt until it's hot or a thaw has spread to it, and that sticky balm that's hot does start to melt. A dab that doesn't land on melting balm stops no thaw.
 - Only tested: balm goes where it's dabbed, and holds where it's thick. The claw pushes, cuts and heats only near its stroke, though scrubbing heats the whole bear. A thaw runs through its whole patch and no other, and leaves no trace.
@@ -71,6 +71,13 @@ The proofs cover every frame that doesn't panic, with any tool. They're on the t
 
 - Proved: no frame opens or shuts a seam, even in a fever.
 - Only tested: with no balm each course is its parting, and the water returns to it after waterworks have been built and melted. So is the rest of "Steering the rain".
+
+**Undo never takes away the balm of an earlier smear, and never brings back any that has melted.** It goes by a record of how thick the balm was before the smear.
+
+- Proved: an undo makes the balm nowhere thicker, and sets none melting. At each corner of the grid it leaves the thinner of the record and the balm that's there, except that it may wipe film that's too thin to be sticky. It changes nothing in the itch, the warmth or the rain. It does nothing while balm is pressed, or a second time.
+- Proved for each step of a smear: once a press counts, the record is the balm from before that press, less what has melted and any such film. A press that doesn't count keeps the step, and so does any frame with no stroke of balm.
+- Only tested: which presses count, that the page marks the start of each, and that older balm keeps its exact outline. Random games are compared with a slow model. The button, the key and the water's new way are only tested too.
+- The compiler checks that only the Undo button's handler, which U shares, takes balm back.
 
 How the itch moves is only tested: it returns to a scratch, follows a slow trail, and scatters when it's scrubbed. So is the rest of what the page shows and says. Page tests read the canvas's pixels, and use a mouse, fingers and keys. A script in test/ wipes the canvases, as a reset of the GPU does, and checks that the picture comes back.
 
@@ -89,11 +96,12 @@ The sounds are run by a test, but nobody has listened to them. The reflections a
 - A press on the wall is no smear, unless it's near enough, or held long enough, to put balm on the fur that can be seen. Undo is dimmed whenever balm is pressed, even there.
 - Changing tools in the middle of a press doesn't end its smear.
 - Undo neither starts nor stops a thaw in older balm. One that has spread there from the smear goes on, and one that the smear stopped stays stopped.
+- In a wide window that's no more than 480 pixels high, Undo is under the title, since the column of buttons has no room for it.
 - If the device asks for less motion, the bear stops fidgeting. The liquids still move.
 
 ## The code
 
-- site/src/rules has the simulation, with no vars or views. The liquid, the warmth and the rain only suggest how sparks should move. itch.stet decides, so tuning them can't break a rule. Its lemmas are in proofs/itch.stet, beside it. descent.stet and course.stet find a rivulet's way, five times a second, and rain.stet runs the water along it.
+- site/src/rules has the simulation, with no vars or views. The liquid, the warmth and the rain only suggest how sparks should move. itch.stet decides, so tuning them can't break a rule. Its lemmas are in proofs/itch.stet, beside it. descent.stet and course.stet find a rivulet's way, five times a second, and rain.stet runs the water along it. smears.stet keeps the record for Undo, and only reads the balm until then.
 - site/src/paint draws it, starting from scene.stet.
 - The rest of site/src is the page. play.stet has its state, and stage.stet has the frame loop.
 
