@@ -34,50 +34,59 @@ Try a short bank from the right of the bear's neck down toward its spine, and op
 
 ## The rules
 
-The proofs cover every frame that doesn't panic, with any tool. They're on the types in site/src/rules and on `World.advance`, which the page calls for each frame. That checks at run time that a frame takes from 0 to 60 seconds, and works through it in steps of up to 20 ms. An undo comes between frames, and has its own proofs on `World.undo`. No proof covers a pixel.
+Each rule says which part of it is proved, and which is only tested. These limits apply to them all:
+
+- The proofs are about the simulation in site/src/rules: each frame (`World.advance`) and each undo (`World.undo`). They hold with any tool, but say nothing of a frame that panics. No proof covers a pixel.
+- A frame is worked out in steps of up to 20 ms. What's proved "for each step" isn't proved of the whole frame.
+- The proofs take the program's word for where the fur is, and where balm is thick enough to be sticky. That these match what you see is only tested.
+- The compiler checks that the page adds itch only in a frame, makes a new bear only in `first_world`, and takes balm back only in `play.undo`. It doesn't check when the page calls those last two.
+
+Distances are in the stage's units, and the stage is 1,000 high.
 
 **The claw never catches the itch.**
 
-- Proved: after any stroke, at any speed, no spark is within 32 units of the pressed claw, on a stage that's 1,000 high. A pressed hand's stroke ends where the hand is. In a frame with no stroke of the claw, it isn't on the bear.
+- Proved: after any stroke, at any speed, no spark is within 32 units of the pressed claw. The claw is at the end of its stroke, and is off the bear in any frame that has no stroke of it.
 - Only tested: the claw works and is drawn where the pointer is, and its talons are clear of the liquid that's drawn, even on a slumped bear.
 
 **Itch is neither made nor lost.**
 
 - Proved: the sparks in the bear, on the toe, in the air and in the puddle add up to those that were poured. After the first pool, only the jar adds any. Each picture traces a glint at every spark in the bear, however few are left.
 - Only tested: every spark is inside the liquid that's drawn, and the last one can be seen. So can a speck on the nose or in an eye. The page keeps its itch through each button, key and interruption, and when the window changes. A tap of the jar on a free spot pours at least one spark.
-- The compiler checks that the page adds itch only through `World.advance`, and that no function but `first_world` makes a new bear. It can't stop a handler from calling that again.
 
 **Whatever leaves the bear glows in the puddle.**
 
-- Proved: wet or dry, the toe drips at least once for each 0.6 seconds of frames. Each drip lands the falling drop and lets the hanging one go, and the puddle never loses a spark. Each picture traces a glint for each of the puddle's first 1,200.
+- Proved: itch that has left the bear lands in the puddle within two drips. The toe drips at least once in each 0.6 seconds of play, even after the rain has stopped. The puddle never loses a spark, and each picture traces a glint for each of its first 1,200.
 - Only tested: a drop with itch in it is pink, the glints are in the puddle and the first can be seen, and each spark deepens the color.
 
 **The itch stays in the bear, until rain takes it off the toe.**
 
-- Proved: every spark is inside the bear's map of itself. The only ones that ever leave are within 15 units of the toe, across and down. A drift moves a spark less than 10 units either way, so none leaps there. None leaves in a step when rain doesn't reach the toe, and a dry bear under a shut awning gets no rivulet or pond.
-- Only tested: the map matches the outline that's drawn, the liquid is drawn inside it, and a spark that the claw corners slips a short way, and never across the air. The fur dries once the awning is shut. Without balm, rain doesn't reach the first pool, but patient strokes toward any rivulet get every spark into the puddle, even after a scrubbing.
+- Proved: every spark in the bear is on its fur, and one can leave only from within 15 units of the toe. Unless the claw pushes it, a spark can't leap there, since it moves less than 10 units across or down in a step. A dry bear under a shut awning stays dry, and loses no itch.
+- Proved too: itch leaves only while the program finds that rain reaches the toe. Whether it finds that rightly on a wet bear, as when a dam is in the way, is only tested.
+- Only tested: the liquid is drawn inside the outline. A spark that the claw pushes slips a short way, and never across the air. The fur dries once the awning is shut. Without balm, rain doesn't reach the first pool, but patient strokes toward any rivulet get every spark into the puddle, even after a scrubbing.
 
 **Balm holds the itch fast, until heat melts it.** The claw cuts through it, since the first rule comes first, and Undo takes off the latest smear.
 
-- Proved: a spark on balm stays just where it is, unless that balm gives way or the claw passes over it. Without the claw, a cool bear stays cool, and keeps all of its balm unless some was melting already. On a warm bear it's proved for each step, and not for the whole frame, that sticky balm neither thins nor starts to melt until it's hot or a thaw has spread to it, and that sticky balm that's hot does start to melt. A dab that doesn't land on melting balm stops no thaw.
-- Only tested: balm goes where it's dabbed, and holds where it's thick. The claw pushes, cuts and heats only near its stroke, though scrubbing heats the whole bear. A thaw runs through its whole patch and no other, and leaves no trace.
+- Proved: a spark on sticky balm stays just where it is, unless that balm goes or the claw comes within 32 units. Without the claw, a cool bear stays cool, and keeps all of its balm unless some was melting already. A dab stops no thaw unless it lands on melting balm.
+- Proved for each step: sticky balm that's hot starts to melt. Any other stays as it is, until a thaw spreads to it or the claw cuts it.
+- Only tested: a scratch or a fever makes balm hot, and it then melts away. The claw pushes, cuts and heats only near its stroke, though scrubbing heats the whole bear. A thaw runs through its whole patch and no other, and leaves no trace. Balm goes where it's dabbed.
 
 **Water stays on the fur, never keeps running over sticky balm, and never wears balm away.**
 
-- Proved: after any frame, no rivulet has water at a point of its course that's on sticky balm. Those points are about 8 units apart. The proofs that balm lasts, above, hold in any rain.
-- Only tested: the course stays on the fur, and is unbroken, for generated heaps of balm. It ends in a pond only where a plain flood finds no way down. A pond is drawn inside the outline and off the balm, and a speck shows in a rivulet.
+- Proved: a rivulet's course is a chain of points, and after any frame there's no water at one that's on sticky balm. The proofs that balm lasts, above, hold in any rain.
+- Only tested, on generated heaps of balm: the points are close together, and the course stays on the fur and off the balm between them. It ends in a pond only where there's no way down.
+- Only tested too: a pond is drawn inside the outline and off the balm, and a speck shows in a rivulet.
 
 **Once the balm is gone and the bear is cool, every open seam runs down its own parting to the toe.**
 
-- Proved: no frame opens or shuts a seam, even in a fever.
+- Proved: a seam never opens or shuts by itself, even in a fever.
 - Only tested: with no balm each course is its parting, and the water returns to it after waterworks have been built and melted. So is the rest of "Steering the rain".
 
-**Undo never takes away the balm of an earlier smear, and never brings back any that has melted.** It goes by a record of how thick the balm was before the smear.
+**Undo never takes away the balm of an earlier smear, and never brings back any that has melted.** It goes back to a record of how thick the balm was before the latest press that counted as a smear.
 
-- Proved: an undo makes the balm nowhere thicker, and sets none melting. At each corner of the grid it leaves the thinner of the record and the balm that's there, except that it may wipe film that's too thin to be sticky. It changes nothing in the itch, the warmth or the rain. It does nothing while balm is pressed, or a second time.
-- Proved for each step of a smear: once a press counts, the record is the balm from before that press, less what has melted and any such film. A press that doesn't count keeps the step, and so does any frame with no stroke of balm.
-- Only tested: which presses count, that the page marks the start of each, and that older balm keeps its exact outline. Random games are compared with a slow model. The button, the key and the water's new way are only tested too.
-- The compiler checks that only the Undo button's handler, which U shares, takes balm back.
+- Proved: an undo makes balm nowhere thicker, sets none melting, and leaves the itch, the warmth and the rain alone. It takes off all that was laid since the record, and keeps the sticky balm in the record that hasn't melted. It does nothing while balm is pressed, or a second time.
+- Proved: waiting or using another tool leaves the record alone. For each step of a press of balm, the record is of the balm from before that press if it counts, and is still the earlier one if it doesn't.
+- Only tested: which presses count, and where one ends and the next begins. So it isn't proved that an earlier smear is safe. If a press lays balm but isn't counted, Undo takes off that balm and the smear before it. Taps on the wall just beside the bear can do this today, as REVIEWS.md shows.
+- Only tested too: older balm keeps its exact outline, the button and the key work, and the water finds its new way. Random games are compared with a slow model.
 
 How the itch moves is only tested: it returns to a scratch, follows a slow trail, and scatters when it's scrubbed. So is the rest of what the page shows and says. Page tests read the canvas's pixels, and use a mouse, fingers and keys. A script in test/ wipes the canvases, as a reset of the GPU does, and checks that the picture comes back.
 
