@@ -30,3 +30,37 @@ Places are in the stage's units, 640 across and 1,000 down. Each case starts wit
 - **Undo can't save a bank from a slip that's melting.** Smear from (200, 620) to (320, 620), and scratch from (420, 600) to (420, 640) in a second and a half. Then tap balm at (385, 620), which joins the bank to the warm fur. With U after 0.2 seconds the bank survives. With U after one second the dab goes, but the whole bank melts anyway. README.md gives this as a choice, but it's the kind of slip that Undo was asked for.
 - **Undo stays lit when the latest smear has melted away,** though there's nothing left to take off. Tap balm at (320, 620), tap the claw there, and wait five seconds.
 - **Very small wide windows cut off some text.** At 480 by 320, "More itch" runs out of its button and off the window, and the title loses its left edge. At 568 by 260 the advice runs off the bottom. At 320 by 256 Undo reaches the puddle. Nothing was out of place at 568 by 320, or in any upright size that was tried, down to 280 wide.
+
+## 2027-01-08, a second look
+
+This looked where the review above didn't. Its two bugs weren't tried again, and the code hasn't changed since. Places are in the stage's units, and each case starts with a new bear.
+
+### What was tried
+
+- **The built page, in Chromium:** half an hour left alone, the level of the sound when it's on and off, leaving the page and coming back, scrolling the help by keys, dragging over a button and out of the window, two mouse buttons, two fingers, a cancelled touch, waterworks on a slumped bear, high-contrast colors, and the time that a frame takes with a full bear.
+- **Two proved rules, read off the glints that the page draws,** in six random games at 10 to 240 frames a second. The bear and the puddle ended with 360 between them, the puddle lost none, and the claw caught none.
+- **The rules, in tests that weren't kept,** mostly on a bear without its first pool:
+  - Itch was poured into 874 turned rivulets that reach the toe, 281 of them with a pond. All but two took most of it to the puddle. None leaked from 182 dead ends.
+  - 500 random waterworks all dried within ten seconds of shutting the awning, and within a second of a fever.
+  - A claw that cornered a spark against the outline never moved it more than 54 units.
+  - A dab on a melting bank saved the rest of the bank.
+
+### Bugs
+
+**1. Left alone for half an hour, the itch walks into the rain, and the game finishes itself.**
+
+- Input: press all three rings. Then touch nothing for 31 minutes, with the page in view.
+- Right answer: all 360 sparks are still on the back. README.md says that "Without balm, rain doesn't reach the first pool", and SPEC.md has the player lure the itch, with no clock.
+- What it did: the pool crept up and to the right, by a unit or two a minute. Itch reached the puddle in the 28th minute. By the 31st all of it had gone, and the bear said "Ahhh. That's the spot." This was in real time, at about 47 frames a second.
+- In the rules alone, at 60 frames a second, the middle seam is enough: the first spark goes at 28:24, and the last at 31:12. The pool creeps under a shut awning too. After 40 minutes its middle has gone from (322, 450) to (357, 387), and opening the middle seam then drains all 360 within a minute.
+
+**2. Minor: a smear goes on after the left mouse button is let go, if the right one is down.**
+
+- Input: choose Balm, and press the left button at (200, 620). Press the right button too, let go of the left, move to (450, 620), and let go of the right.
+- Right answer: one dab, since a smear lasts "from one press to its release", and the right button lays no balm by itself.
+- What it did: it laid a bank right across the back. Undo can take it off.
+
+### For the owner to decide
+
+- **One tap can make a crack that passes the water and holds up the itch.** Tap balm at (440, 560), open the right seam, wait seven seconds, and pour for 0.4 seconds at (480, 372). The rivulet runs on to the toe, but after 40 seconds only 12 of the 39 new sparks are in the puddle. README.md names this gap, and it was rare. The water's ticket asked for most to get past, though, and the bear's only hint is "Lead it to the water".
+- **With light high-contrast colors, Sound and Help can hardly be seen.** With `forced-colors: active` and a light theme, they're black on the dark wall. The other buttons can still be read.
