@@ -2,7 +2,9 @@
 import random
 import ./geometry { Point, point }
 import ./hand { Hand, Stroke, Tool }
-import ./waterworks { drag, has_pond, is_wet, running, runs_down_its_parting, tap_balm }
+import ./waterworks {
+  drag, has_pond, is_wet, pour_on_left_flank, running, runs_down_its_parting, scrub, tap_balm,
+}
 import ./world { World }
 import ./bear
 
@@ -135,6 +137,46 @@ test "a smear can't be undone until its press ends, but another tool's press is 
   hand.lift()
   world.undo(hand)
   expect has_balm(world, 320, 230) and not has_balm(world, 320, 600)
+}
+
+// The places of the sparks that balm is holding.
+fn held(world: World) -> List<Point> {
+  world.itch.sparks.map(spark => spark.place).filter(place => world.balm.holds(place))
+}
+
+// A tap that lasts a tenth of a second.
+fn firm_tap(edit world: World, x: F64, y: F64) { drag(edit world, :balm, (x, y), (x, y), 0.1) }
+
+test "itch that a smear holds in the rain stays where it is after an undo" {
+  set_time_limit(3m)
+  var world = World()
+  firm_tap(edit world, 196, 430)
+  pour_on_left_flank(edit world)
+  world.rain.toggle(:left)
+  world.advance(20, none)
+  stuck = held(world)
+  undo(edit world)
+  expect stuck.size > 15 and not can_undo(world)
+  expect held(world) == stuck
+  world.advance(20, none)
+  expect stuck.all(place => held(world).has(place))
+}
+
+test "an undo takes off the part of a smear that holds nothing, and heat melts the rest" {
+  set_time_limit(3m)
+  var world = World()
+  drag(edit world, :balm, (322.0, 450.0), (322.0, 700.0), 1)
+  world.advance(2, none)
+  stuck = held(world)
+  undo(edit world)
+  expect 170 < stuck.size < 230
+  expect held(world) == stuck
+  expect world.balm.thickness.at(point(322, 600)) == 0.0
+  expect world.balm.thickness.at(point(322, 690)) == 0.0
+
+  while not world.warmth.is_frantic() { scrub(edit world) }
+  world.advance(10, none)
+  expect is_bare(world) and held(world).is_empty()
 }
 
 // A slow model, which looks after every step at what's left of the balm under the latest smear.

@@ -20,7 +20,7 @@ pub fn drag(edit world: World, tool: Tool, from: (F64, F64), to: (F64, F64), sec
 
 pub fn tap_balm(edit world: World, x: F64, y: F64) { drag(edit world, :balm, (x, y), (x, y), 0.05) }
 
-fn pour_on_left_flank(edit world: World) {
+pub fn pour_on_left_flank(edit world: World) {
   drag(edit world, :jar, (196.0, 430.0), (196.0, 430.0), 0.5)
 }
 
@@ -251,7 +251,7 @@ test "a rivulet that runs along the outline takes its itch round the seat to the
 }
 
 // A quarter of a second of scrubbing.
-fn scrub(edit world: World) {
+pub fn scrub(edit world: World) {
   drag(edit world, :claw, (230.0, 420.0), (410.0, 500.0), 0.125)
   drag(edit world, :claw, (410.0, 500.0), (230.0, 420.0), 0.125)
 }
