@@ -44,6 +44,14 @@ pub type World {
   claim every pub method {
     @itch.poured >= old @itch.poured and @itch.runoff.follows(old @itch.runoff)
   }
+  // Only heat or the claw frees a spark, and they work only in a frame, which has its own claims.
+  claim every pub method except [advance] {
+    every spark in old @itch.sparks {
+      if old @balm.holds(spark.place) {
+        @itch.has_spark_at(spark.place) and @balm.holds(spark.place)
+      }
+    }
+  }
 
 pub fn World.new() -> World {
   var itch = Itch(), rng = random.new(1)
