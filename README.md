@@ -6,7 +6,7 @@ Above a wet street stands a neon bear with an itch, a pool of pink sparks that's
 - **Balm** holds the itch fast, and steers the rain. Smear a sloping bank to turn a rivulet, or a dam to stop it. Heat at any part of a patch melts the whole patch.
 - **Rain.** Press the awning to part it at one of its three rings, and again to close it. The button parts the left seam, or closes them all. Itch that's lured into a rivulet runs off one toe.
 - **More itch** pours from a jar, until the bear is full.
-- **Undo** takes the latest smear of balm off the fur, whichever tool is chosen.
+- **Undo** takes the latest smear of balm off the fur, whichever tool is chosen. Balm that's holding itch stays.
 
 With a keyboard, the arrows move, Space presses and Shift hurries. C, B, M, R and U work the buttons, and ? opens the help. Sound is off until you turn it on. Nothing is saved, so a reload brings a new bear.
 
@@ -30,6 +30,7 @@ Try a short bank from the right of the bear's neck down toward its spine, and op
 
 - A smear is the balm that's laid from one press to its release, so a tap is one. A press that lays none doesn't count.
 - Undo takes it off at once, and the water finds its way afresh. Older balm under it stays, and balm that has melted stays melted. The warmth, the seams and the chosen tool are left alone.
+- Undo frees no spark. It leaves the balm that's holding itch, and nothing of the smear more than 30 units from a held spark. The step is used up, and what stays is ordinary balm, which heat melts. Where older balm holds the itch by itself, the smear comes off.
 - There's one step, and no redo. Waiting, pulling rings or using another tool doesn't use it up. The button is dimmed, and U does nothing, before the first smear, while one is being drawn, and from an undo until the next smear.
 
 ## The rules
@@ -64,8 +65,9 @@ Distances are in the stage's units, and the stage is 1,000 high.
 - Proved too: itch leaves only while the program finds that rain reaches the toe. Whether it finds that rightly on a wet bear, as when a dam is in the way, is only tested.
 - Only tested: the liquid is drawn inside the outline. A spark that the claw pushes slips a short way, and never across the air. The fur dries once the awning is shut. Without balm, rain doesn't reach the first pool, but patient strokes toward any rivulet get every spark into the puddle, even after a scrubbing.
 
-**Balm holds the itch fast, until heat melts it.** The claw cuts through it, since the first rule comes first, and Undo takes off the latest smear.
+**Balm holds the itch fast, until heat melts it.** The claw cuts through it, since the first rule comes first.
 
+- Proved: Undo frees no spark. Each one that was held is just where it was, and is still held.
 - Proved: a spark on sticky balm stays just where it is, unless that balm goes or the claw comes within 32 units. Without the claw, a cool bear stays cool, and keeps all of its balm unless some was melting already. A dab stops no thaw unless it lands on melting balm.
 - Proved for each step: sticky balm that's hot starts to melt. Any other stays as it is, until a thaw spreads to it or the claw cuts it.
 - Only tested: a scratch or a fever makes balm hot, and it then melts away. The claw pushes, cuts and heats only near its stroke, though scrubbing heats the whole bear. A thaw runs through its whole patch and no other, and leaves no trace. Balm goes where it's dabbed.
@@ -83,10 +85,10 @@ Distances are in the stage's units, and the stage is 1,000 high.
 
 **Undo never takes away the balm of an earlier smear, and never brings back any that has melted.** It goes back to a record of how thick the balm was before the latest press that counted as a smear.
 
-- Proved: an undo makes balm nowhere thicker, sets none melting, and leaves the itch, the warmth and the rain alone. It takes off all that was laid since the record, and keeps the sticky balm in the record that hasn't melted. It does nothing while balm is pressed, or a second time.
+- Proved: an undo makes balm nowhere thicker, sets none melting, and leaves the itch, the warmth and the rain alone. It takes off all that was laid since the record, except at the four corners of the balm's grid around a held spark, and keeps the sticky balm in the record that hasn't melted. It does nothing while balm is pressed, or a second time.
 - Proved: waiting or using another tool leaves the record alone. For each step of a press of balm, the record is of the balm from before that press if it counts, and is still the earlier one if it doesn't.
 - Only tested: which presses count, and where one ends and the next begins. So it isn't proved that an earlier smear is safe. If a press lays balm but isn't counted, Undo takes off that balm and the smear before it. Taps on the wall just beside the bear can do this today, as REVIEWS.md shows.
-- Only tested too: older balm keeps its exact outline, the button and the key work, and the water finds its new way. Random games are compared with a slow model.
+- Only tested too: what stays of a smear is within 30 units of a held spark, older balm keeps its exact outline, the button and the key work, and the water finds its new way. Random games are compared with a slow model.
 
 How the itch moves is only tested: it returns to a scratch, follows a slow trail, and scatters when it's scrubbed. So is the rest of what the page shows and says. Page tests read the canvas's pixels, and use a mouse, fingers and keys. A script in test/ wipes the canvases, as a reset of the GPU does, and checks that the picture comes back.
 
@@ -110,7 +112,7 @@ The sounds are run by a test, but nobody has listened to them. The reflections a
 
 ## The code
 
-- site/src/rules has the simulation, with no vars or views. The liquid, the warmth and the rain only suggest how sparks should move. itch.stet decides, so tuning them can't break a rule. Its lemmas are in proofs/itch.stet, beside it. descent.stet and course.stet find a rivulet's way, five times a second, and rain.stet runs the water along it. smears.stet keeps the record for Undo, and only reads the balm until then.
+- site/src/rules has the simulation, with no vars or views. The liquid, the warmth and the rain only suggest how sparks should move. itch.stet decides, so tuning them can't break a rule. Its lemmas and the balm's are in proofs/, beside it. descent.stet and course.stet find a rivulet's way, five times a second, and rain.stet runs the water along it. smears.stet keeps the record for Undo, and only reads the balm until then.
 - site/src/paint draws it, starting from scene.stet.
 - The rest of site/src is the page. play.stet has its state, and stage.stet has the frame loop.
 

@@ -48,7 +48,7 @@ pub view Help() {
       </p>
       <p>
         <b class="undo">"Undo"</b>
-        " takes your latest smear of balm off the fur, and leaves older balm as it was. It goes back just one step."
+        " takes your latest smear of balm off the fur, and leaves older balm as it was. Any that's holding itch stays, until heat melts it. Undo goes back just one step."
       </p>
       <p>
         <b class="tool-rain">"A pond"</b>

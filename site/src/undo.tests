@@ -99,6 +99,18 @@ test "Undo doesn't bring back a dab that has melted" {
   expect is_bare(tab, 110, 500) and is_bare(tab, 230, 800)
 }
 
+test "Undo leaves just the balm that's holding itch" {
+  set_time_limit(3m)
+  tab = open_with_balm()
+  drag(tab, (322.0, 450.0), (322.0, 700.0))
+  wait(2s)
+  expect shows_dab(tab, 322, 650)
+  tab.click("Undo")
+  wait(2s)
+  expect tab.is_disabled("Undo") and is_bare(tab, 322, 650) and not is_bare(tab, 322, 500)
+  expect tab.texts(role(:status)) == ["Ooh, minty. That's holding it."]
+}
+
 test "there's nothing to undo at first or during a smear, and a tap on the wall isn't one" {
   set_time_limit(3m)
   tab = open_street()
@@ -183,6 +195,7 @@ test "the help explains Undo, and lists its key" {
   tab = open_street()
   tab.click("Help")
   expect tab.has_text(role(:dialog), "latest smear")
+    and tab.has_text(role(:dialog), "holding itch stays")
   tab.click(css("summary"))
   expect tab.has_text(css("dialog dl"), "Undo")
 }

@@ -3,10 +3,16 @@
 import ./bear
 import ./field { Field }
 import ./geometry { Point }
+import ./itch { Spark }
 import ./warmth { Warmth }
+
+part proofs/balm
 
 // Balm that's thicker than this holds the itch, and is drawn.
 pub const sticky_thickness = 0.3
+
+// Balm that's thicker than this is still sticky with more beside it, in spite of any rounding.
+const firm_thickness = sticky_thickness + 1e-9
 
 // A dab is sticky this far out as soon as it lands.
 pub const dab_radius = 38.0
@@ -204,13 +210,15 @@ pub spec fn is_thickness(record: Field) -> Bool {
   every thickness in record.values { 0.0 <= thickness <= 1.0 }
 }
 
-// At each corner, `left` is the thinner of the two, except that film which holds nothing may be
-// gone.
+// `left` is the thinner of the two, except that film which holds nothing may be gone.
+spec fn is_thinner_of(left: F64, was: F64, now: F64) -> Bool {
+  left == min(was, now) or (left == 0.0 and min(was, now) <= sticky_thickness)
+}
+
 pub spec fn is_left_of(left: Field, earlier: Field, now: Field) -> Bool {
   left.values.size == earlier.values.size == now.values.size
     and every corner, was in earlier.values {
-      thinner = min(was, now.values[corner])
-      left.values[corner] == thinner or (left.values[corner] == 0.0 and thinner <= sticky_thickness)
+      is_thinner_of(left.values[corner], was, now.values[corner])
     }
 }
 
@@ -236,14 +244,38 @@ pub fn Balm.wear_down(self, edit earlier: Field) {
   if has_melted { wipe_loose_film(edit earlier) }
 }
 
-// Takes off all that has been laid since the balm was as thick as `earlier`.
-pub fn Balm.take_back(edit self, earlier: Field) {
+// Whether a corner is one of the four around a spark that's held.
+pub spec fn Balm.is_holding_at(self, corner: Int, sparks: [Spark]) -> Bool {
+  any spark in sparks {
+    @holds(spark.place) and @thickness.square_at(spark.place).has(corner)
+  }
+}
+
+// Each corner has gone back to what's left of `earlier`, unless it's holding a spark and is as it
+// was.
+pub spec fn Balm.is_taken_back(self, was: Balm, earlier: Field, sparks: [Spark]) -> Bool {
+  @thickness.values.size == earlier.values.size == was.thickness.values.size
+    and every corner, now in @thickness.values {
+      is_thinner_of(now, earlier.values[corner], was.thickness.values[corner])
+        or (now == was.thickness.values[corner] and was.is_holding_at(corner, sparks))
+    }
+}
+
+// Takes off what has been laid since the balm was as thick as `earlier`, except where one of the
+// sparks would be loose without it.
+pub fn Balm.take_back(edit self, earlier: Field, sparks: [Spark]) {
   require earlier.values.size == @thickness.values.size
   proved require is_thickness(earlier)
-  claim is_left_of(@thickness, earlier, old @thickness)
+  claim @is_taken_back(old self, earlier, sparks)
   claim (old self).has_all_of(self)
+  claim every spark in sparks {
+    if old @holds(spark.place) { @holds(spark.place) }
+  }
+
   claim if every corner, was in old @thickness.values { was >= earlier.values[corner] } {
-    @thickness.values == earlier.values
+    every corner, now in @thickness.values {
+      now == earlier.values[corner] or (old self).is_holding_at(corner, sparks)
+    }
   }
 
   // It starts no thaw, and stops none in the sticky balm that's left.
@@ -252,8 +284,9 @@ pub fn Balm.take_back(edit self, earlier: Field) {
       or (seconds == 0.0 and @thickness.values[corner] <= sticky_thickness)
   }
 
-  var left = copy earlier
-  @wear_down(edit left)
+  var older = Field { ..@thickness, values: earlier.values }
+  @wear_down(edit older)
+  left = @keeping_hold(older, sparks)
 
   // A thaw goes with the balm that it was in, or it would spread to an older patch beside it.
   @thaw.values = List.filled_by(@thaw.values.size, corner => {
@@ -262,5 +295,47 @@ pub fn Balm.take_back(edit self, earlier: Field) {
     if is_bared { 0.0 } else { @thaw.values[corner] }
   })
 
-  @thickness.values = left.values
+  @thickness = left
+}
+
+// The older balm, and the newer balm around each spark that the older doesn't hold by itself.
+fn Balm.keeping_hold(self, older: Field, sparks: [Spark]) -> Field {
+  proved require is_thickness(older) and older.is_under(@thickness)
+  claim every spark in sparks {
+    if @holds(spark.place) { result.at(spark.place) > sticky_thickness }
+  }
+
+  claim result.values.size == older.values.size
+  claim every corner, thickness in result.values {
+    identical(thickness, older.values[corner])
+      or (identical(thickness, @thickness.values[corner]) and @is_holding_at(corner, sparks))
+  }
+
+  var left = copy older
+  for done, spark in sparks {
+    invariant every corner, thickness in left.values {
+      identical(thickness, older.values[corner])
+        or (identical(thickness, @thickness.values[corner]) and @is_holding_at(corner, sparks))
+    }
+
+    invariant every earlier in sparks[..done] {
+      if @needs_newer(older, earlier.place) { left.has_square_of(@thickness, earlier.place) }
+    }
+
+    if @needs_newer(older, spark.place) { left.copy_square(@thickness, spark.place) }
+  }
+
+  prove is_thickness(left) and older.is_under(left)
+
+  prove every spark in sparks {
+    if @holds(spark.place) { left.at(spark.place) > sticky_thickness }
+  } by {
+    stays_held(self, older, left, spark.place)
+  }
+
+  left
+}
+
+fn Balm.needs_newer(self, older: Field, place: Point) -> Bool {
+  @holds(place) and not (older.at(place) > firm_thickness)
 }

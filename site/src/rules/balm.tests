@@ -115,7 +115,7 @@ fn smear_over_dab() -> (Balm, Balm) {
 
 test "taking back a smear leaves the balm under it just as it was" {
   var (balm, dab) = smear_over_dab()
-  balm.take_back(dab.thickness)
+  balm.take_back(dab.thickness, [])
   expect balm == dab
 }
 
@@ -127,7 +127,7 @@ test "a melting smear takes its thaw with it, however near that has got to older
     dab.thickness.values[near.0] > sticky_thickness and balm.thaw.values[near.0] > 0.0
   }) {
     var undone = copy balm
-    undone.take_back(dab.thickness)
+    undone.take_back(dab.thickness, [])
     undone.melt_for(10)
     expect not undone.is_melting() and undone.holds(point(232, 600))
     saved += 1
@@ -137,7 +137,7 @@ test "a melting smear takes its thaw with it, however near that has got to older
   expect saved > 40
 
   // Once it has got there, it goes on.
-  balm.take_back(dab.thickness)
+  balm.take_back(dab.thickness, [])
   balm.melt_for(150)
   expect balm.is_bare()
 }
@@ -146,7 +146,7 @@ test "older balm that has melted under a smear doesn't come back" {
   var (balm, dab) = smear_over_dab()
   balm.cut(point(200, 600))
   balm.melt_for(each(0, 10, 40, 80, 300))
-  balm.take_back(dab.thickness)
+  balm.take_back(dab.thickness, [])
   expect not balm.holds(point(200, 600))
   balm.melt_for(150)
   expect balm.is_bare()
@@ -160,7 +160,7 @@ test "a melted patch leaves no film under a dab that's taken back" {
   balm.cut(point(240, 600))
   balm.melt_for(150)
   expect balm.holds(point(328, 600)) and first.at(point(328, 600)) > 0.0
-  balm.take_back(first)
+  balm.take_back(first, [])
   expect balm.is_bare()
 }
 
@@ -170,6 +170,6 @@ test "a thaw that a dab stopped stays stopped when the dab is taken back" {
   balm.cut(point(320, 560))
   cut = balm.thickness
   balm.dab(point(320, 560), 0.02)
-  balm.take_back(cut)
+  balm.take_back(cut, [])
   expect balm.thickness == cut and not balm.is_melting()
 }

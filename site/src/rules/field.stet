@@ -27,6 +27,47 @@ pub fn Field.at(self, place: Point) -> F64 {
   top + (bottom - top) * (y - y.floor())
 }
 
+// The four corners that `at` blends. There are none off the stage.
+pub fn Field.square_at(self, place: Point) -> List<Int> {
+  x = place.x / @cell
+  y = place.y / @cell
+  if not (0.0 <= x < F64(@columns - 1) and 0.0 <= y < F64(@rows - 1)) { return [] }
+
+  above = y.floor().to_int_clamped(0, 1000) * @columns + x.floor().to_int_clamped(0, 1000)
+  [above, above + 1, above + @columns, above + @columns + 1]
+}
+
+pub spec fn Field.has_grid_of(self, other: Field) -> Bool {
+  identical(@cell, other.cell)
+    and @columns == other.columns
+    and @rows == other.rows
+    and @values.size == other.values.size
+}
+
+// It has the same grid as the other, and is no higher at any corner.
+pub spec fn Field.is_under(self, other: Field) -> Bool {
+  @has_grid_of(other) and every corner, value in @values { value <= other.values[corner] }
+}
+
+pub spec fn Field.has_square_of(self, other: Field, place: Point) -> Bool {
+  every corner in other.square_at(place) {
+    identical(@values.get(corner), other.values.get(corner))
+  }
+}
+
+pub fn Field.copy_square(edit self, other: Field, place: Point) {
+  proved require @has_grid_of(other)
+  claim @has_grid_of(other) and @has_square_of(other, place)
+  claim every corner, value in @values {
+    identical(
+      value,
+      if other.square_at(place).has(corner) { other.values[corner] } else { (old @values)[corner] },
+    )
+  }
+
+  for corner in other.square_at(place) { @values[corner] = other.values[corner] }
+}
+
 // Points uphill, and is as long as the rise for each unit.
 pub fn Field.slope(self, place: Point) -> Point {
   across = @at(point(place.x + @cell, place.y)) - @at(point(place.x - @cell, place.y))

@@ -2,6 +2,7 @@
 import ./balm { Balm, dab_radius, dab_reach, is_left_of, is_thickness, sticky_thickness }
 import ./field { Field }
 import ./geometry { Point }
+import ./itch { Spark }
 
 // A dab on the wall still leaves a trace on balm that's near it. Less than this can't be seen.
 const faint_trace = 0.1
@@ -69,7 +70,7 @@ fn has_laid(before: Field, now: Field, place: Point) -> Bool {
     .any(near => now.values[near.0] > max(sticky_thickness, before.values[near.0] + least))
 }
 
-pub fn Smears.undo(edit self, edit balm: Balm) {
-  if @beneath is some(beneath) { balm.take_back(beneath) }
+pub fn Smears.undo(edit self, edit balm: Balm, sparks: [Spark]) {
+  if @beneath is some(beneath) { balm.take_back(beneath, sparks) }
   self = Smears()
 }

@@ -1,6 +1,6 @@
 // Whole games in which a smear is undone.
 import random
-import ./geometry { Point, point }
+import ./geometry { Point, distance, point }
 import ./hand { Hand, Stroke, Tool }
 import ./waterworks {
   drag, has_pond, is_wet, pour_on_left_flank, running, runs_down_its_parting, scrub, tap_balm,
@@ -133,10 +133,12 @@ test "a smear can't be undone until its press ends, but another tool's press is 
   }
 
   world.undo(hand)
-  expect has_balm(world, 320, 600)
+  expect has_balm(world, 320, 600) and has_balm(world, 352, 600)
   hand.lift()
   world.undo(hand)
-  expect has_balm(world, 320, 230) and not has_balm(world, 320, 600)
+
+  // The middle of the dab is holding what the jar poured.
+  expect has_balm(world, 320, 230) and not has_balm(world, 352, 600)
 }
 
 // The places of the sparks that balm is holding.
@@ -179,6 +181,29 @@ test "an undo takes off the part of a smear that holds nothing, and heat melts t
   expect is_bare(world) and held(world).is_empty()
 }
 
+test "a smear goes whole from over older balm that holds the itch by itself" {
+  var world = World()
+  firm_tap(edit world, 230, 640)
+  drag(edit world, :jar, (230.0, 640.0), (230.0, 640.0), 0.5)
+  first = world.balm
+  drag(edit world, :balm, (230.0, 640.0), (420.0, 640.0), 0.5)
+  undo(edit world)
+  expect world.balm == first and held(world).size > 15
+}
+
+test "what an undo leaves is older balm to the next smear, and a scratch melts all of it" {
+  var world = World()
+  firm_tap(edit world, 322, 450)
+  undo(edit world)
+  left = world.balm
+  firm_tap(edit world, 322, 640)
+  undo(edit world)
+  expect world.balm == left and held(world).size > 100
+  drag(edit world, :claw, (322.0, 480.0), (322.0, 480.0), 0.1)
+  world.advance(5, none)
+  expect is_bare(world)
+}
+
 // A slow model, which looks after every step at what's left of the balm under the latest smear.
 type Game { world: World = World(), older: List<F64>? = none }
 
@@ -204,14 +229,21 @@ fn Game.press(edit self, tools: [Tool], from: Point, to: Point) {
 }
 
 fn Game.undo_and_compare(edit self) {
-  was = @world.balm
+  (was, stuck) = (@world.balm, held(@world))
   expect can_undo(@world) == (@older is not none)
   undo(edit @world)
+  expect held(@world) == stuck
   older = @older.take() else was.thickness.values
   for corner, now in @world.balm.thickness.values {
     // The unseen film that holds nothing goes with any thaw.
-    expect now == older[corner] or (now == 0.0 and older[corner] <= sticky_thickness)
-    middle = was.thickness.place_of(corner) + 4.0
+    is_older = now == older[corner] or (now == 0.0 and older[corner] <= sticky_thickness)
+
+    // A corner's balm reaches 12 units, and none of the smear may stay over 30 from a held spark.
+    place = was.thickness.place_of(corner)
+    expect is_older
+      or (now == was.thickness.values[corner]
+        and stuck.any(spark => distance(spark, place) <= 18.0))
+    middle = place + 4.0
     if @world.balm.holds(middle) { expect was.holds(middle) }
   }
 }

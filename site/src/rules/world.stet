@@ -177,9 +177,9 @@ pub fn World.undo(edit self, hand: Hand) {
   claim not @can_undo(hand) and (old @can_undo(hand) or identical(self, old self))
   claim if hand.is_down and hand.tool == :balm { identical(self, old self) }
 
-  // The smear goes, and what's left of the older balm stays.
+  // The smear goes, except where it's holding a spark, and what's left of the older balm stays.
   claim if old @can_undo(hand) and old @smears.beneath is some(beneath) {
-    is_left_of(@balm.thickness, beneath, old @balm.thickness)
+    @balm.is_taken_back(old @balm, beneath, @itch.sparks)
   }
 
   // It never brings any balm back, takes older balm that's sticky, or sets any melting.
@@ -191,7 +191,7 @@ pub fn World.undo(edit self, hand: Hand) {
     }
   }
 
-  if @can_undo(hand) { @smears.undo(edit @balm) }
+  if @can_undo(hand) { @smears.undo(edit @balm, @itch.sparks) }
 }
 
 fn steps_in(seconds: F64) -> Int { (seconds / longest_step).ceil().to_int_clamped(1, 3000) }
