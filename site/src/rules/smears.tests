@@ -204,6 +204,25 @@ test "what an undo leaves is older balm to the next smear, and a scratch melts a
   expect is_bare(world)
 }
 
+test "taps beside the hip leave no balm, so an undo takes off just the bank before them" {
+  x = each(100.0, 102.0, 90.0)
+  var world = World()
+  drag(edit world, :balm, (430.0, 320.0), (370.0, 335.0), 0.5)
+  bank = world.balm
+  for _ in 0..6 { firm_tap(edit world, x, 640) }
+  expect world.balm == bank
+  undo(edit world)
+  expect is_bare(world)
+}
+
+test "thirty taps beside the hip either light Undo or leave no balm" {
+  set_time_limit(3m)
+  x = each(100.0, 102.0, 90.0)
+  var world = World()
+  for _ in 0..30 { firm_tap(edit world, x, 640) }
+  expect can_undo(world) or is_bare(world)
+}
+
 // A slow model, which looks after every step at what's left of the balm under the latest smear.
 type Game { world: World = World(), older: List<F64>? = none }
 
