@@ -5,7 +5,7 @@ import ./hand { Hand, Stroke, Tool }
 import ./waterworks {
   drag, has_pond, is_wet, pour_on_left_flank, running, runs_down_its_parting, scrub, tap_balm,
 }
-import ./world { World }
+import ./world { World, without_itch }
 import ./bear
 
 fn undo(edit world: World) { world.undo(Hand()) }
@@ -221,6 +221,30 @@ test "thirty taps beside the hip either light Undo or leave no balm" {
   var world = World()
   for _ in 0..30 { firm_tap(edit world, x, 640) }
   expect can_undo(world) or is_bare(world)
+}
+
+// It's up to 128 units from a point of the outline, on either side, and lasts up to a second.
+data EdgePress { along: u8, across: i8, down: i8, length: u8 }
+type EdgePresses = List<EdgePress> where it.size <= 6
+
+test "any press near the outline either changes no balm, or is all that an undo takes off" (
+  presses: EdgePresses,
+) {
+  set_time_limit(3m)
+  var world = without_itch()
+  drag(edit world, :balm, (150.0, 600.0), (150.0, 700.0), 0.1)
+  var before_smear = Balm()
+  for EdgePress { along, across, down, length } in presses {
+    edge = bear.outline[Int(along) * bear.outline.size / 256]
+    place = (edge.x + F64(across), edge.y + F64(down))
+    was = world.balm
+    drag(edit world, :balm, place, place, 0.001 + F64(length) / 256.0)
+    if world.balm != was { before_smear = was }
+
+    var undone = copy world
+    undo(edit undone)
+    expect undone.balm == before_smear
+  }
 }
 
 // A slow model, which looks after every step at what's left of the balm under the latest smear.

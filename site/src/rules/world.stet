@@ -52,6 +52,8 @@ pub type World {
       }
     }
   }
+  // Balm gets thicker only in a press that counts as a smear, so Undo never has any unaccounted for.
+  claim every pub method { @smears.has_press_laid() or (old @balm).has_all_of(@balm) }
 
 pub fn World.new() -> World {
   var itch = Itch(), rng = random.new(1)

@@ -3,6 +3,8 @@ import ./hand { Tool }
 
 const frame = 0.02
 
+pub fn without_itch() -> World { World { itch: Itch(), rng: random.new(1) } }
+
 // Drags a tool through these places, at `speed` units a second.
 fn World.drag(edit self, tool: Tool, places: [(F64, F64)], speed: F64) {
   points = places.map(((x, y)) => point(x, y))
