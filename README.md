@@ -28,7 +28,7 @@ Try a short bank from the right of the bear's neck down toward its spine, and op
 
 ## Undoing a smear
 
-- A smear is the balm that's laid from one press to its release, so a tap is one. A press that lays none doesn't count.
+- A smear is the balm that's laid from one press to its release, so a tap is one. Every press is either a smear of its own, or leaves no balm at all, seen or unseen.
 - Undo takes it off at once, and the water finds its way afresh. Older balm under it stays, and balm that has melted stays melted. The warmth, the seams and the chosen tool are left alone.
 - Undo frees no spark. It leaves the balm that's holding itch, and nothing of the smear more than 30 units from a held spark. The step is used up, and what stays is ordinary balm, which heat melts. Where older balm holds the itch by itself, the smear comes off.
 - There's one step, and no redo. Waiting, pulling rings or using another tool doesn't use it up. The button is dimmed, and U does nothing, before the first smear, while one is being drawn, and from an undo until the next smear.
@@ -87,7 +87,8 @@ Distances are in the stage's units, and the stage is 1,000 high.
 
 - Proved: an undo makes balm nowhere thicker, sets none melting, and leaves the itch, the warmth and the rain alone. It takes off all that was laid since the record, except at the four corners of the balm's grid around a held spark, and keeps the sticky balm in the record that hasn't melted. It does nothing while balm is pressed, or a second time.
 - Proved: waiting or using another tool leaves the record alone. For each step of a press of balm, the record is of the balm from before that press if it counts, and is still the earlier one if it doesn't.
-- Only tested: which presses count, and where one ends and the next begins. So it isn't proved that an earlier smear is safe. If a press lays balm but isn't counted, Undo takes off that balm and the smear before it. Taps on the wall just beside the bear can do this today, as REVIEWS.md shows.
+- Proved: balm gets thicker nowhere, not even by an unseen film, unless the latest press counts as a smear.
+- Only tested: which presses count, and that the page says where one ends and the next begins. An earlier smear is safe only if it does.
 - Only tested too: what stays of a smear is within 30 units of a held spark, older balm keeps its exact outline, the button and the key work, and the water finds its new way. Random games are compared with a slow model.
 
 How the itch moves is only tested: it returns to a scratch, follows a slow trail, and scatters when it's scrubbed. So is the rest of what the page shows and says. Page tests read the canvas's pixels, and use a mouse, fingers and keys. A script in test/ wipes the canvases, as a reset of the GPU does, and checks that the picture comes back.
@@ -104,7 +105,7 @@ The sounds are run by a test, but nobody has listened to them. The reflections a
 - The bear's speech is narrow, to fit left of the rain. In a small window it sticks out past the awning, and the street's rain keeps off that strip.
 - The itch and the balm are drawn over the face, so that it can't hide a spark.
 - A dab that lands on melting balm stops the thaw for 96 units around it. One that misses leaves it to melt.
-- A press on the wall is no smear, unless it's near enough, or held long enough, to put balm on the fur that can be seen. Undo is dimmed whenever balm is pressed, even there.
+- A press on the wall is no smear, unless it's near enough, or held long enough, to put balm on the fur that can be seen. One that isn't leaves nothing and stops no thaw, so such taps never add up. Undo is dimmed whenever balm is pressed, even there.
 - Changing tools in the middle of a press doesn't end its smear.
 - Undo neither starts nor stops a thaw in older balm. One that has spread there from the smear goes on, and one that the smear stopped stays stopped.
 - In a wide window that's no more than 480 pixels high, Undo is under the title, since the column of buttons has no room for it.
@@ -112,7 +113,7 @@ The sounds are run by a test, but nobody has listened to them. The reflections a
 
 ## The code
 
-- site/src/rules has the simulation, with no vars or views. The liquid, the warmth and the rain only suggest how sparks should move. itch.stet decides, so tuning them can't break a rule. Its lemmas and the balm's are in proofs/, beside it. descent.stet and course.stet find a rivulet's way, five times a second, and rain.stet runs the water along it. smears.stet keeps the record for Undo, and only reads the balm until then.
+- site/src/rules has the simulation, with no vars or views. The liquid, the warmth and the rain only suggest how sparks should move. itch.stet decides, so tuning them can't break a rule. Its lemmas and the balm's are in proofs/, beside it. descent.stet and course.stet find a rivulet's way, five times a second, and rain.stet runs the water along it. smears.stet lays the balm, and keeps the record for Undo.
 - site/src/paint draws it, starting from scene.stet.
 - The rest of site/src is the page. play.stet has its state, and stage.stet has the frame loop.
 

@@ -130,6 +130,16 @@ test "there's nothing to undo at first or during a smear, and a tap on the wall 
   expect is_bare(tab, 320, 230) and tab.is_disabled("Undo")
 }
 
+test "taps beside the hip leave nothing, and Undo takes off the bank before them" {
+  set_time_limit(3m)
+  tab = open_with_balm()
+  drag(tab, (430.0, 320.0), (370.0, 335.0), tenths: 5)
+  for _ in 0..6 { tap(tab, 100, 640) }
+  expect is_bare(tab, 150, 640) and shows_dab(tab, 400, 340)
+  tab.press("u")
+  expect is_bare(tab, 400, 340)
+}
+
 test "U takes back a tap that no frame has drawn yet, and not the one before" {
   set_time_limit(3m)
   tab = open_with_balm()

@@ -38,6 +38,8 @@ pub type Balm {
   claim every pub method except [cut, melt, take_back] {
     @has_all_of(old self) and (old @is_melting() or not @is_melting())
   }
+  // Only a dab adds any.
+  claim every pub method except [dab] { (old self).has_all_of(self) }
 
 // It's nowhere thinner than it was.
 pub spec fn Balm.has_all_of(self, earlier: Balm) -> Bool {
@@ -153,8 +155,10 @@ fn Balm.run_thaw(edit self, warmth: Warmth, seconds: F64) {
   proved require 0.0 <= seconds <= 0.05
   claim if not old @is_melting() and not old @is_heated_by(warmth) { identical(self, old self) }
   claim every corner in 0..@thaw.values.size { @has_thawed_fairly(old self, warmth, corner) }
+  claim (old self).has_all_of(self)
 
   for index in 0..@thickness.values.size {
+    invariant (old self).has_all_of(self)
     invariant every done in 0..index { @has_thawed_fairly(old self, warmth, done) }
     invariant every later in index..@thaw.values.size {
       identical(@thickness.values[later], (old @thickness).values[later])
@@ -175,6 +179,7 @@ fn Balm.begin_thaw(edit self, index: Int) {
 fn Balm.melt_corner(edit self, index: Int, seconds: F64) {
   proved require 0 <= index < @thaw.values.size and 0.0 <= seconds <= 0.05
   claim @thaw.values.size == old @thaw.values.size and @thaw.columns == old @thaw.columns
+  claim @thickness.values[index] <= (old @thickness).values[index]
   claim if old @is_thawing(index) and old @thickness.values[index] > sticky_thickness {
     @is_thawing(index)
   }
@@ -267,7 +272,6 @@ pub fn Balm.take_back(edit self, earlier: Field, sparks: [Spark]) {
   require earlier.values.size == @thickness.values.size
   proved require is_thickness(earlier)
   claim @is_taken_back(old self, earlier, sparks)
-  claim (old self).has_all_of(self)
   claim every spark in sparks {
     if old @holds(spark.place) { @holds(spark.place) }
   }

@@ -4,12 +4,16 @@ import ./field { Field }
 import ./geometry { Point }
 import ./itch { Spark }
 
-// A dab on the wall still leaves a trace on balm that's near it. Less than this can't be seen.
+// A dab on the wall would still leave a trace on balm that's near it. Less than this can't be seen.
 const faint_trace = 0.1
 
-// A press is grazing from its first dab until it lays some balm. It keeps how thick that was
-// before.
-type Press = unused | grazing(Field) | smearing
+// The balm as it was, and as it would be with a press's dabs.
+type Draft { over: Balm, dabbed: Balm }
+  claim @dabbed.has_all_of(@over) and (@over.is_melting() or not @dabbed.is_melting())
+
+// A press is grazing until its dabs add up to some balm that can be seen. They go on a draft till
+// then, so one that gets no further leaves nothing behind.
+type Press = unused | grazing(Draft) | smearing
 
 pub type Smears {
   // How thick the older balm is under the latest smear. It's none if there's nothing to undo.
@@ -18,28 +22,21 @@ pub type Smears {
   press: Press = :unused,
 }
   claim if @beneath is some(beneath) { is_thickness(beneath) }
-  claim if @press is :grazing(before) { is_thickness(before) }
   claim if @press is :smearing { @beneath is not none }
 
 // How thick the balm was before the latest press.
 pub spec fn Smears.before_press(self, balm: Balm) -> Field {
-  match @press {
-    :unused => balm.thickness
-    :grazing(before) => before
-    :smearing => @beneath else balm.thickness
-  }
+  if @has_press_laid() and @beneath is some(beneath) { beneath } else { balm.thickness }
 }
 
 // Once a press has laid some balm, Undo goes back to what's left of the balm from before that
 // press. Until then, it keeps the step that it had. `balm` is how that was before the dabs.
 pub spec fn Smears.follows(self, earlier: Smears, balm: Balm) -> Bool {
-  if not is_left_of(@before_press(balm), earlier.before_press(balm), balm.thickness) {
-    return false
+  if @has_press_laid() {
+    is_left_of(@before_press(balm), earlier.before_press(balm), balm.thickness)
+  } else {
+    not earlier.has_press_laid() and identical(@beneath, earlier.beneath)
   }
-
-  if @has_press_laid() { return true }
-  was = earlier.beneath else return @beneath is none
-  not earlier.has_press_laid() and @beneath is some(kept) and is_left_of(kept, was, balm.thickness)
 }
 
 pub fn Smears.new() -> Smears { Smears {} }
@@ -49,16 +46,26 @@ pub fn Smears.begin_press(edit self) { @press = :unused }
 // Whether the latest press has laid any balm.
 pub fn Smears.has_press_laid(self) -> Bool { @press is :smearing }
 
-pub fn Smears.before_dabs(edit self, balm: Balm) {
-  if edit @beneath is some(beneath) { balm.wear_down(edit beneath) }
-  if edit @press is :grazing(before) { balm.wear_down(edit before) }
-  if @press is :unused { @press = :grazing(balm.thickness) }
-}
+// Dabs each of the places for this many seconds.
+pub fn Smears.lay(edit self, edit balm: Balm, places: [Point], seconds: F64) {
+  claim @follows(old self, old balm)
+  claim @has_press_laid() or identical(balm, old balm)
+  claim balm.has_all_of(old balm) and ((old balm).is_melting() or not balm.is_melting())
 
-pub fn Smears.after_dab(edit self, balm: Balm, place: Point) {
-  if @press is :grazing(before) and has_laid(before, balm.thickness, place) {
-    @beneath = before
-    @press = :smearing
+  if @press is :smearing {
+    if edit @beneath is some(beneath) { balm.wear_down(edit beneath) }
+    for place in places { balm.dab(place, seconds) }
+    return
+  }
+
+  // If any balm has melted or been cut since the draft was begun, that would bring it back.
+  var dabbed = if @press is :grazing(draft) and draft.over == balm { draft.dabbed } else { balm }
+  for place in places { dabbed.dab(place, seconds) }
+  if places.any(place => has_laid(balm.thickness, dabbed.thickness, place)) {
+    self = Smears { beneath: balm.thickness, press: :smearing }
+    balm = dabbed
+  } else {
+    @press = :grazing(Draft { over: balm, dabbed })
   }
 }
 

@@ -72,13 +72,15 @@ test "an undo doesn't bring back a dab that has melted, or change the warmth" {
   expect is_bare(world) and world.warmth == warmth
 }
 
-test "a press on the wall is no smear, even if it leaves a trace on the fur or on balm" {
+test "a tap on the wall is no smear, and leaves no trace on the fur or on balm" {
   (x, y) = each((30.0, 200.0), (90.0, 690.0), (570.0, 690.0), (-40.0, 500.0))
   var world = World()
   tap_balm(edit world, x, y)
-  expect not can_undo(world)
+  expect not can_undo(world) and is_bare(world)
   tap_balm(edit world, 180, 690)
+  dab = world.balm
   tap_balm(edit world, x, y)
+  expect world.balm == dab
   undo(edit world)
   expect not has_balm(world, 180, 690) and not can_undo(world)
 }
@@ -92,6 +94,16 @@ test "a press on the wall is a smear once its balm reaches the fur" {
   expect has_balm(world, 152, 690)
   undo(edit world)
   expect world.balm == first
+}
+
+test "a press that begins on the wall doesn't bring back balm that melts meanwhile" {
+  var world = World()
+  tap_balm(edit world, 230, 800)
+  drag(edit world, :claw, (230.0, 800.0), (230.0, 800.0), 0.1)
+  drag(edit world, :balm, (-300.0, 600.0), (125.0, 600.0), 4)
+  expect has_balm(world, 150, 600) and world.balm.thickness.at(point(260, 800)) == 0.0
+  undo(edit world)
+  expect is_bare(world)
 }
 
 test "a second tap on the same spot is a smear of its own, however brief" {

@@ -52,7 +52,8 @@ pub type World {
       }
     }
   }
-  // Balm gets thicker only in a press that counts as a smear, so Undo never has any unaccounted for.
+  // Balm gets thicker only in a press that counts as a smear, so Undo never has any unaccounted
+  // for.
   claim every pub method { @smears.has_press_laid() or (old @balm).has_all_of(@balm) }
 
 pub fn World.new() -> World {
@@ -127,6 +128,7 @@ pub fn World.advance(edit self, seconds: F64, stroke: Stroke?) {
     }
 
     invariant stroke is some(Stroke { tool: :balm, .. }) or identical(@smears, old @smears)
+    invariant @smears.has_press_laid() or (old @balm).has_all_of(@balm)
     invariant index == 0 or @rain.is_off(@balm)
     invariant @rain.has_seams_of(old @rain)
     invariant if not is_clawing(stroke) {
@@ -242,6 +244,10 @@ fn World.use_tool(edit self, stroke: Stroke, seconds: F64) {
       and (old @balm.is_melting() or not @balm.is_melting())
   }
 
+  // Balm gets thicker only in a smear, and a press that has become one stays one.
+  claim @smears.has_press_laid()
+    or (not old @smears.has_press_laid() and (old @balm).has_all_of(@balm))
+
   // No tool takes itch off the bear, or touches the drips or the rain.
   claim identical(@itch.runoff, old @itch.runoff) and identical(@drip_phase, old @drip_phase)
   claim identical(@rain, old @rain)
@@ -258,6 +264,8 @@ fn World.scratch(edit self, stroke: Stroke, seconds: F64) {
     if claw_missed(held.place) { @itch.has_spark_at(held.place) }
   }
 
+  claim (old @balm).has_all_of(@balm)
+
   @warmth.scratch(stroke, seconds)
   for piece in stroke.pieces() {
     @balm.cut(piece.to)
@@ -268,12 +276,8 @@ fn World.scratch(edit self, stroke: Stroke, seconds: F64) {
 fn World.smear(edit self, stroke: Stroke, seconds: F64) {
   claim @smears.follows(old @smears, old @balm)
 
-  pieces = stroke.pieces()
-  @smears.before_dabs(@balm)
-  for piece in pieces {
-    @balm.dab(piece.to, seconds / F64(pieces.size))
-    @smears.after_dab(@balm, piece.to)
-  }
+  places = stroke.pieces().map(piece => piece.to)
+  @smears.lay(edit @balm, places, seconds / F64(places.size))
 }
 
 // No spark is poured on top of another, since on balm they'd pile up out of sight. A press keeps
@@ -298,6 +302,7 @@ fn World.step(edit self, seconds: F64) {
   // These are one step's share of what `advance` claims.
   claim identical(@itch.claw, old @itch.claw)
   claim @rain.is_off(@balm) and @rain.has_seams_of(old @rain)
+  claim (old @balm).has_all_of(@balm)
   claim if old @warmth.is_cool() { @warmth.is_cool() }
   claim if old @is_cool() { @is_cool() and identical(@balm, old @balm) }
   claim @itch.runoff.follows(old @itch.runoff)
