@@ -27,6 +27,15 @@ test "an itch that's left alone stays in one pool on the back" {
   expect 30.0 < world.itch.spread() < 50.0
 }
 
+// It may go 15 units in an hour. slow/left_alone.stet waits for all of that.
+test "the first pool doesn't creep toward the rain" {
+  set_time_limit(3m)
+  var world = World()
+  for seam in rain.Seam.all { world.rain.toggle(seam) }
+  for _ in 0..4 { world.advance(60, none) }
+  expect world.itch.sparks.size == 360 and distance(world.itch.center(), point(322, 450)) < 1.0
+}
+
 test "the itch slips aside from a claw at any speed" {
   var world = World()
   world.drag(:claw, [(200.0, 450.0), (322.0, 450.0)], each(150.0, 9000.0))
