@@ -87,6 +87,82 @@ fn World.cover_the_pool(edit self) {
   for y in [400.0, 450.0, 500.0] { @drag(:balm, [(255.0, y), (390.0, y)], 400) }
 }
 
+// The middle of the itch that's loose.
+fn World.middle(self) -> Point {
+  loose = @places().filter(place => not @balm.holds(place))
+  var total = zero
+  for place in loose { total += place }
+  total / F64(loose.size)
+}
+
+// At this pace, or under it, a pool takes an hour to go 15 units.
+fn World.expect_to_stay(edit self, frame_time: F64 = frame) {
+  (start, end) = (@middle(), @seconds + 30.0)
+  while @seconds < end { @advance(frame_time, none) }
+  expect distance(@middle(), start) < 15.0 / 120.0
+}
+
+const fur = List
+  .filled_by(bear.depth.values.size, corner => bear.depth.place_of(corner))
+  .filter(place => bear.holds(place))
+
+test "a pool of any size settles wherever it's poured, and stays there at any frame rate" (
+  spot: u16,
+  amount: u8,
+  frames: u8,
+) {
+  set_time_limit(3m)
+  var world = without_itch()
+  world.hold(:jar, fur[Int(spot) * 37 % fur.size], 0.001 + F64(amount) / 128.0)
+  world.advance(10, none)
+  world.expect_to_stay(1.0 / (10.0 + F64(frames)))
+}
+
+test "a pool that's lured against the outline stays there once the scratch has cooled" {
+  set_time_limit(3m)
+  to = each((322.0, 230.0), (220.0, 830.0), (480.0, 770.0), (170.0, 560.0))
+  var world = World()
+  world.drag(:claw, [(322.0, 450.0), to], 80)
+  world.advance(45, none)
+  world.expect_to_stay()
+}
+
+test "a pool doesn't travel to a speck that's stuck far away" {
+  set_time_limit(3m)
+  var world = World()
+  world.hold(:balm, point(230, 700), 0.1)
+  world.hold(:jar, point(230, 700), 0.1)
+  world.advance(5, none)
+  world.expect_to_stay()
+}
+
+test "the itch keeps its lazy pace along a trail, and down a rivulet" {
+  set_time_limit(3m)
+  var world = World()
+  world.advance(5, none)
+  world.drag(:claw, [(322.0, 520.0), (322.0, 660.0)], 140)
+  for y in [539.0, 587.0, 615.0] {
+    world.advance(1, none)
+    expect (world.middle().y - y).abs() < 4.0
+  }
+
+  world = World()
+  world.rain.toggle(:middle)
+  world.drag(:claw, [(395.0, 450.0), (450.0, 460.0)], 55)
+  for left in [360, 210, 34] {
+    world.advance(4, none)
+    expect (world.itch.sparks.size - left).abs() <= 10
+  }
+}
+
+test "a stray bead finds its way back to the pool" {
+  set_time_limit(3m)
+  var world = World()
+  world.hold(:jar, point(230, 700), 0.1)
+  world.advance(45, none)
+  expect world.itch.poured > 360 and world.sparks_near(322, 450, 100) == world.itch.poured
+}
+
 test "balm holds the itch against a trail, until a scratch melts it all loose" {
   var world = World()
   world.cover_the_pool()
