@@ -17,6 +17,8 @@ It's written in Stet, whose pages are experimental, and it has only been tried i
     stet test           # runs the tests
     stet release        # writes the site to site/dist
 
+    stet run slow/left_alone.stet    # leaves the bear alone for an hour of play
+
 ## Steering the rain
 
 Try a short bank from the right of the bear's neck down toward its spine, and open the middle seam. The rain falls through the itch, and no claw is needed.
@@ -63,7 +65,7 @@ Distances are in the stage's units, and the stage is 1,000 high.
 
 - Proved: every spark in the bear is on its fur, and one can leave only from within 15 units of the toe. Unless the claw pushes it, a spark can't leap there, since it moves less than 10 units across or down in a step. A dry bear under a shut awning stays dry, and loses no itch.
 - Proved too: itch leaves only while the program finds that rain reaches the toe. Whether it finds that rightly on a wet bear, as when a dam is in the way, is only tested.
-- Only tested: the liquid is drawn inside the outline. A spark that the claw pushes slips a short way, and never across the air. The fur dries once the awning is shut. Without balm, rain doesn't reach the first pool, but patient strokes toward any rivulet get every spark into the puddle, even after a scrubbing.
+- Only tested: the liquid is drawn inside the outline. A spark that the claw pushes slips a short way, and never across the air. The fur dries once the awning is shut. Without balm, rain doesn't reach the first pool until it's disturbed, but patient strokes toward any rivulet get every spark into the puddle, even after a scrubbing.
 
 **Balm holds the itch fast, until heat melts it.** The claw cuts through it, since the first rule comes first.
 
@@ -91,6 +93,10 @@ Distances are in the stage's units, and the stage is 1,000 high.
 - Only tested: which presses count, and that the page says where one ends and the next begins. An earlier smear is safe only if it does.
 - Only tested too: what stays of a smear is within 30 units of a held spark, older balm keeps its exact outline, the button and the key work, and the water finds its new way. Random games are compared with a slow model.
 
+**Left alone, a settled pool shimmers but doesn't travel.** On a cool bear, clear of water, balm and other itch, its middle stays within 15 units for an hour at least.
+
+- Only tested: pools of many sizes are poured all over the fur, or lured against the outline, and watched until they're too slow to get that far. slow/left_alone.stet watches the first pool for the whole hour, in the rain and out of it.
+
 How the itch moves is only tested: it returns to a scratch, follows a slow trail, and scatters when it's scrubbed. So is the rest of what the page shows and says. Page tests read the canvas's pixels, and use a mouse, fingers and keys. A script in test/ wipes the canvases, as a reset of the GPU does, and checks that the picture comes back.
 
 The sounds are run by a test, but nobody has listened to them. The reflections and most of the expressions have only been looked at.
@@ -98,6 +104,7 @@ The sounds are run by a test, but nobody has listened to them. The reflections a
 ## Choices that the brief left open
 
 - The bear starts with 360 sparks, and has room for 800. The puddle has no limit. It shows a glint for each of its first 1,200 sparks, and after that only its color deepens.
+- A pool has settled once its scratch has faded, which takes about half a minute. If the itch is in several pools, the largest stays put, and the others aren't settled: they creep toward the rest of the itch.
 - The fur has three partings, which avoid the middle of the back.
 - Water finds its way on a grid of 4 units, and keeps 5 from the outline, so it may take a narrower crack for a closed one. A crack that's only a little wider lets the water through, but can hold up the itch.
 - A dead end's pond fills to 30 units. Water that gets into the raised foot goes on to the toe, unless balm is in the way.

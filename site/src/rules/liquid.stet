@@ -19,9 +19,13 @@ const viscosity = 2.2
 const drag = 3.2
 const top_speed = 420.0
 
+// The fur can hold an idle pool against this much pull. That's more than all its restlessness, but
+// one that's poured into a corner still spreads out.
+const fur_grip = 80.0
+
 // What its surroundings do to a spark. `pull` is an acceleration, and `looseness` goes from 0, for
-// a liquid, to 1, for a gas.
-pub data Urge { pull: Point = zero, looseness: F64 = 0.0 }
+// a liquid, to 1, for a gas. It `is_idle` if no warmth, water, balm or claw has any part in that.
+pub data Urge { pull: Point = zero, looseness: F64 = 0.0, is_idle: Bool = false }
 
 // `nearness` is 1 for sparks that coincide, and 0 for those at the limit of their reach.
 data Pair { first: Int, second: Int, direction: Point, nearness: F64 }
@@ -38,6 +42,9 @@ pub fn next_velocities(sparks: [Spark], urges: [Urge], seconds: F64) -> List<Poi
 
   pressures = List.filled_by(sparks.size, i => pressure(density[i], urges[i].looseness))
   var pulls = List.filled_by(sparks.size, i => urges[i].pull + cushion(sparks[i].place))
+  pool = largest_pool(sparks.size, pairs)
+  if pool.all(spark => urges[spark].is_idle) { hold_in_place(edit pulls, pool) }
+
   for Pair { first, second, direction, nearness } in pairs {
     crowding = close_stiffness * (close_density[first] + close_density[second]) * nearness
     closing_speed = (sparks[first].velocity - sparks[second].velocity).dot(direction)
@@ -51,6 +58,36 @@ pub fn next_velocities(sparks: [Spark], urges: [Urge], seconds: F64) -> List<Poi
     sparks.size,
     i => limited(sparks[i].velocity * kept + pulls[i] * seconds, top_speed),
   )
+}
+
+// Whatever the pulls on a pool add up to would make it creep, so that's taken off them, and the
+// rest makes it shimmer. The pushes between its own sparks add up to nothing.
+fn hold_in_place(edit pulls: List<Point>, pool: [Int]) {
+  var average = zero
+  for spark in pool { average += pulls[spark] / F64(pool.size) }
+  grip = limited(average, fur_grip)
+  for spark in pool { pulls[spark] -= grip }
+}
+
+// The most sparks that are all joined by chains of neighbors.
+fn largest_pool(count: Int, pairs: [Pair]) -> List<Int> {
+  var links = List.filled_by(count, spark => spark)
+  for Pair { first, second, .. } in pairs {
+    if links[first] == links[second] { continue }
+    (one, other) = (leader(links, first), leader(links, second))
+    for spark in [one, other, first, second] { links[spark] = min(one, other) }
+  }
+
+  var pools = List.filled(count, List<Int>())
+  for spark in 0..count { pools[leader(links, spark)].push(spark) }
+  pools.max_by(pool => pool.size) else []
+}
+
+// Each spark links to an earlier one in its pool, apart from the first, which links to itself.
+fn leader(links: [Int], spark: Int) -> Int {
+  var found = spark
+  while links[found] != found { found = links[found] }
+  found
 }
 
 fn pressure(density: F64, looseness: F64) -> F64 {

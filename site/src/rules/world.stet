@@ -24,6 +24,9 @@ const drip_time = 0.55
 // This is in sparks a second.
 const pouring_rate = 150.0
 
+// A scratch stirs the itch until its pull has faded to this, which takes about half a minute.
+const faintest_pull = 4.0
+
 pub type World {
   pub readonly itch: Itch,
   pub readonly warmth: Warmth = Warmth(),
@@ -363,7 +366,8 @@ fn World.drain(edit self, seconds: F64) {
 fn World.urge(self, spark: Spark, center: Point) -> Urge {
   warm = @warmth.urge(spark, @seconds)
   current = @rain.current_at(spark.place)
-  idle_wish = match @rain.depth_in_dead_end(spark.place) {
+  depth_in_pond = @rain.depth_in_dead_end(spark.place)
+  idle_wish = match depth_in_pond {
     some(depth) => sinking(depth)
     none => restlessness(spark, center, @seconds)
   }
@@ -373,7 +377,9 @@ fn World.urge(self, spark: Spark, center: Point) -> Urge {
   wet_wish = (current.velocity - spark.velocity) * 7.0 + rebound
   wish = dry_wish.mix(wet_wish, current.grip)
   looseness = warm.looseness + (0.55 - warm.looseness) * current.grip
-  Urge { pull: wary(wish, spark, @itch.claw), looseness }
+  pull = wary(wish, spark, @itch.claw)
+  is_stirred = distance(pull, idle_wish) >= faintest_pull or depth_in_pond is not none
+  Urge { pull, looseness, is_idle: not is_stirred and not @balm.holds(spark.place) }
 }
 
 // Water rebounds from a bank, and that keeps most of the itch that it carries from sticking.
@@ -385,7 +391,7 @@ fn backwash(place: Point, bank: Balm) -> Point {
 // In a dead end the itch settles just under the surface, so gently that warmth can lure it out.
 fn sinking(depth: F64) -> Point { point(0, 90.0 * ramp(depth, 18, 6)) }
 
-// An itch that's left alone never quite lies still, and its stray beads slowly find each other.
+// An itch that's left alone shimmers, and its stray beads slowly find the rest.
 fn restlessness(spark: Spark, center: Point, seconds: F64) -> Point {
   Point { x, y } = spark.place
   sway = Point { x: (y * 0.04 + seconds * 1.3).sin(), y: (x * 0.045 - seconds * 1.1).sin() }

@@ -95,11 +95,17 @@ fn World.middle(self) -> Point {
   total / F64(loose.size)
 }
 
-// At this pace, or under it, a pool takes an hour to go 15 units.
+// A pool has to stay within 15 units for an hour. One that's squeezed in a corner may ease out a
+// little, so this watches until it's too slow to get that far in the time.
 fn World.expect_to_stay(edit self, frame_time: F64 = frame) {
-  (start, end) = (@middle(), @seconds + 30.0)
-  while @seconds < end { @advance(frame_time, none) }
-  expect distance(@middle(), start) < 15.0 / 120.0
+  start = @middle()
+  for half_minutes_left in reverse 0..120 {
+    (from, end) = (@middle(), @seconds + 30.0)
+    while @seconds < end { @advance(frame_time, none) }
+    gone = distance(@middle(), start)
+    expect gone < 15.0
+    if gone + distance(@middle(), from) * F64(half_minutes_left) < 15.0 { return }
+  }
 }
 
 const fur = List
@@ -116,6 +122,13 @@ test "a pool of any size settles wherever it's poured, and stays there at any fr
   world.hold(:jar, fur[Int(spot) * 37 % fur.size], 0.001 + F64(amount) / 128.0)
   world.advance(10, none)
   world.expect_to_stay(1.0 / (10.0 + F64(frames)))
+}
+
+test "a speck that's poured into the tip of an ear eases out, and then stays" {
+  var world = without_itch()
+  world.hold(:jar, point(248, 152), 0.165)
+  world.advance(10, none)
+  world.expect_to_stay(0.1)
 }
 
 test "a pool that's lured against the outline stays there once the scratch has cooled" {
