@@ -1,5 +1,5 @@
 #!/usr/bin/env python3
-"""What's drawn over the wall can be seen with high-contrast colors, both light and dark.
+"""Every icon and word over the wall can be seen with high-contrast colors, both light and dark.
 
 A page test can't force the colors, so this drives Chromium itself.
 """
@@ -33,10 +33,22 @@ FIND_FAINT = """(async png => {
     return lights.filter(light => Math.max(light / behind, behind / light) >= 4.5).length < lights.length / 20
   }
 
-  const marks = [...document.querySelectorAll('.extras svg, .ring-hint svg')]
-  if (marks.length < 3) return ['a mark that is missing']
-  return marks.filter(isFaint).map(mark => mark.closest('[aria-label]')?.ariaLabel ?? mark.parentNode.textContent)
+  // Every icon and every piece of text is a mark, unless it's dimmed on purpose.
+  const faint = []
+  for (const element of document.querySelectorAll('main :not(:disabled, :disabled *)')) {
+    const name = element.closest('[aria-label]:not([role=group])')?.ariaLabel ?? element.parentNode.textContent
+    if (element.matches('svg') && isFaint(element)) faint.push(`the icon of "${name}"`)
+    for (const node of element.childNodes) {
+      const words = new Range()
+      words.selectNode(node)
+      if (node instanceof Text && node.data.trim() && isFaint(words)) faint.push(`"${node.data}"`)
+    }
+  }
+  return faint
 })"""
+
+# There's a screenshot after each of these, so that every button is seen both on and off.
+PRESSES = [[], ["[aria-label=Sound]", ".tools .tool-balm"], [".tools .tool-jar", ".tools .tool-rain"]]
 
 
 def check(tab, address):
@@ -48,12 +60,13 @@ def check(tab, address):
             {"name": "prefers-color-scheme", "value": theme},
         ])
         tab("Page.navigate", url=address)
-        for sound in ["off", "on"]:
+        for buttons in PRESSES:
+            for button in buttons:
+                chromium.evaluate(tab, f"document.querySelector('{button}').click()")
             chromium.evaluate(tab, FRAMES)
             png = tab("Page.captureScreenshot")["data"]
             for name in chromium.evaluate(tab, f"{FIND_FAINT}('{png}')"):
-                problems.append(f"{width} wide, {theme}, sound {sound}: it's hard to see {name}")
-            chromium.evaluate(tab, "document.querySelector('[aria-label=Sound]').click()")
+                problems.append(f"{width} wide, {theme}, after {buttons}: it's hard to see {name}")
     return "\n".join(problems) or "ok"
 
 
