@@ -97,7 +97,7 @@ Distances are in the stage's units, and the stage is 1,000 high.
 
 - Only tested: pools of many sizes are poured all over the fur, or lured against the outline, and watched until they're too slow to get that far. slow/left_alone.stet watches the first pool for the whole hour, in the rain and out of it.
 
-How the itch moves is only tested: it returns to a scratch, follows a slow trail, and scatters when it's scrubbed. So is the rest of what the page shows and says. Page tests read the canvas's pixels, and use a mouse, fingers and keys. A script in test/ wipes the canvases, as a reset of the GPU does, and checks that the picture comes back.
+How the itch moves is only tested: it returns to a scratch, follows a slow trail, and scatters when it's scrubbed. So is the rest of what the page shows and says. Page tests read the canvas's pixels, and use a mouse, fingers and keys. A script in test/ wipes the canvases, as a reset of the GPU does, and checks that the picture comes back. Another measures the contrast of each icon and word over the wall, with light and dark high-contrast colors.
 
 The sounds are run by a test, but nobody has listened to them. The reflections and most of the expressions have only been looked at.
 

@@ -197,3 +197,11 @@ dialog b { color: var(--glow); text-shadow: 0 0 12px var(--glow) }
 @media (min-aspect-ratio: 5/4) and (max-height: 480px) {
   .tools .undo { position: fixed; left: 12px; bottom: 14px; gap: 6px; padding-inline: 8px }
 }
+
+/* High-contrast colors leave the wall dark. They put a backing behind text, but not behind icons. */
+@media (forced-colors: active) {
+  .ring-hint svg { background: Canvas; color: CanvasText }
+  .extras button { background: ButtonFace; color: ButtonText }
+  .extras button[aria-pressed="true"] { background: ButtonText; color: ButtonFace }
+  .extras button:focus-visible { outline-color: currentColor; outline-offset: -5px }
+}
