@@ -1,0 +1,87 @@
+#!/usr/bin/env python3
+"""Taps all count on a device that's too slow to draw a frame between them.
+
+A page test draws a frame after each of its steps, so this drives Chromium itself.
+"""
+import sys
+
+sys.dont_write_bytecode = True
+import chromium
+
+# This runs before the page does. The page gets frames only from `draw`, and each is 1/60 second.
+HOLD_FRAMES = """
+  let waiting = [], now = 0
+  window.requestAnimationFrame = callback => waiting.push(callback)
+  window.draw = async count => {
+    while (count--) {
+      while (!waiting.length) await new Promise(done => setTimeout(done))
+      now += 1000 / 60
+      for (const callback of waiting.splice(0)) callback(now)
+      await new Promise(done => setTimeout(done))
+    }
+  }
+"""
+
+# As in helpers.tests, the stage is half size and 240 pixels in, and these are the same hues.
+HUES_AROUND = """(x, y, reach) => {
+  const pen = document.querySelector('canvas').getContext('2d')
+  const { data } = pen.getImageData(240 + (x - reach) / 2, (y - reach) / 2, reach, reach)
+  const hues = new Set()
+  for (let i = 0; i < data.length; i += 4) {
+    const [r, g, b] = data.subarray(i)
+    if (Math.max(r, g, b) < 110) continue
+    if (r > g + 30) hues.add(b > g ? 'pink' : 'orange')
+    else if (g > r + 30 && g > b) hues.add('green')
+  }
+  return [...hues]
+}"""
+
+
+class Game:
+    def __init__(self, tab, address):
+        self.tab = tab
+        tab("Page.navigate", url=address)
+        self.draw(5)
+
+    def draw(self, frames=1):
+        chromium.evaluate(self.tab, f"draw({frames})")
+
+    def mouse(self, kind, x, y, **more):
+        self.tab("Input.dispatchMouseEvent", type=kind, x=240 + x / 2, y=y / 2, **more)
+
+    def tap(self, x, y):
+        for kind in ["mousePressed", "mouseReleased"]:
+            self.mouse(kind, x, y, button="left", clickCount=1)
+
+    def press(self, key):
+        for kind in ["keyDown", "keyUp"]:
+            self.tab("Input.dispatchKeyEvent", type=kind, key=key)
+
+    def shows(self, hue, x, y, reach=50):
+        # The hand is moved away first, as it has a hue too.
+        self.mouse("mouseMoved", 20, 950)
+        self.draw(2)
+        return hue in chromium.evaluate(self.tab, f"({HUES_AROUND})({x}, {y}, {reach})")
+
+
+def two_dabs(game):
+    game.press("b")
+    game.tap(320, 620)
+    game.tap(200, 700)
+    if not (game.shows("green", 320, 620) and game.shows("green", 200, 700)):
+        yield "one of two quick dabs is missing"
+    if game.shows("green", 260, 660, reach=10):
+        yield "there's balm between two quick dabs"
+    game.press("u")
+    if not game.shows("green", 320, 620) or game.shows("green", 200, 700):
+        yield "Undo didn't take off just the second of two quick dabs"
+
+
+def check(tab, address):
+    tab("Emulation.setDeviceMetricsOverride", width=800, height=500, deviceScaleFactor=1, mobile=False)
+    tab("Page.addScriptToEvaluateOnNewDocument", source=HOLD_FRAMES)
+    problems = [*two_dabs(Game(tab, address))]
+    return "\n".join(problems) or "ok"
+
+
+chromium.run(check)
