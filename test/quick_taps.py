@@ -3,7 +3,7 @@
 
 A page test draws a frame after each of its steps, so this drives Chromium itself.
 """
-import sys
+import random, sys
 
 sys.dont_write_bytecode = True
 import chromium
@@ -77,10 +77,38 @@ def two_dabs(game):
         yield "Undo didn't take off just the second of two quick dabs"
 
 
+# Each tool's key and hue, with places where nothing else has that hue.
+TOOLS = [
+    ("b", "green", [(210, 390), (440, 390), (230, 560)]),
+    ("c", "orange", [(220, 770)]),
+    ("m", "pink", [(420, 560), (440, 660), (230, 670), (400, 730)]),
+]
+
+
+def any_taps(game, seed):
+    """Taps with each tool in a random order, with a frame now and then, and undoes the last dab."""
+    rng = random.Random(seed)
+    taps = [(key, hue, place) for key, hue, places in TOOLS for place in places]
+    rng.shuffle(taps)
+    for key, _, place in taps:
+        game.press(key)
+        game.tap(*place)
+        if rng.random() < 0.25:
+            game.draw()
+    game.press("u")
+
+    undone = [place for key, _, place in taps if key == "b"][-1]
+    for key, hue, place in taps:
+        if game.shows(hue, *place, reach=24) != (place != undone):
+            yield f"in game {seed}, the tap of {key} at {place} {'stayed' if place == undone else 'was lost'}"
+
+
 def check(tab, address):
     tab("Emulation.setDeviceMetricsOverride", width=800, height=500, deviceScaleFactor=1, mobile=False)
     tab("Page.addScriptToEvaluateOnNewDocument", source=HOLD_FRAMES)
     problems = [*two_dabs(Game(tab, address))]
+    for seed in range(10):
+        problems += any_taps(Game(tab, address), seed)
     return "\n".join(problems) or "ok"
 
 

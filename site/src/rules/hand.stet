@@ -32,6 +32,10 @@ pub type Hand {
   claim if @is_down {
     @stroke is some(stroke) and stroke.tool == @tool and identical(@place, some(stroke.to))
   }
+  // No stroke is lost. One that's over stays as it is, until it's taken to be played.
+  claim every pub method except [take_stroke] {
+    old @is_down or old @stroke is none or identical(@stroke, old @stroke)
+  }
 
 pub fn Hand.new() -> Hand { Hand {} }
 

@@ -386,6 +386,18 @@ test "any tap of the jar on a free spot of the bear pours some, however brief" (
   }
 }
 
+test "each press of the jar pours some, with no frame between that finds it lifted" (
+  lengths: List<u8>,
+) {
+  var world = without_itch()
+  for index, length in lengths[..min(lengths.size, 20)] {
+    poured = world.itch.poured
+    world.begin_press()
+    world.hold(:jar, point(320, 300.0 + 20.0 * F64(index)), 0.001 + F64(length) / 16_000.0)
+    expect world.itch.poured > poured
+  }
+}
+
 test "the jar pours as fast at any frame rate" {
   frames = each(10, 60, 360)
   var world = World { itch: Itch(), rng: random.new(1) }
