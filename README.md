@@ -93,6 +93,11 @@ Distances are in the stage's units, and the stage is 1,000 high.
 - Only tested: which presses count, and that the page says where one ends and the next begins. An earlier smear is safe only if it does.
 - Only tested too: what stays of a smear is within 30 units of a held spark, older balm keeps its exact outline, the button and the key work, and the water finds its new way. Random games are compared with a slow model.
 
+**Every tap counts, in order, even with no frame drawn between them.**
+
+- Proved: the hand keeps a finished stroke as it is, until the page takes it to play. That it has been taken is checked at every new press.
+- Only tested: the page plays it. A script in test/ holds the frames back, and taps with every tool in random orders.
+
 **Left alone, a settled pool shimmers but doesn't travel.** On a cool bear, clear of water, balm and other itch, its middle stays within 15 units for an hour at least.
 
 - Only tested: pools of many sizes are poured all over the fur, or lured against the outline, and watched until they're too slow to get that far. slow/left_alone.stet watches the first pool for the whole hour, in the rain and out of it.
@@ -113,6 +118,7 @@ The sounds are run by a test, but nobody has listened to them. The reflections a
 - The itch and the balm are drawn over the face, so that it can't hide a spark.
 - A dab that lands on melting balm stops the thaw for 96 units around it. One that misses leaves it to melt.
 - A press on the wall is no smear, unless it's near enough, or held long enough, to put balm on the fur that can be seen. One that isn't leaves nothing and stops no thaw, so such taps never add up. Undo is dimmed whenever balm is pressed, even there.
+- A tap that no frame has drawn by the next press, or by an undo, lasts a thousandth of a second. That's enough for a dab, a claw's print or a spark.
 - Changing tools in the middle of a press doesn't end its smear.
 - Undo neither starts nor stops a thaw in older balm. One that has spread there from the smear goes on, and one that the smear stopped stays stopped.
 - In a wide window that's no more than 480 pixels high, Undo is under the title, since the column of buttons has no room for it.

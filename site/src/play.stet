@@ -47,9 +47,14 @@ fn on_the_bear(shown: Stroke) -> Stroke {
 
 pub fn pick_up(choice: Tool) { @hand.pick_up(choice) }
 
+// A press or an undo may come before the frame that would play the last stroke. That stroke has to
+// go first, so it gets a brief frame of its own.
+fn finish_stroke() {
+  if @hand.has_stroke_waiting() { advance(0.001) }
+}
+
 pub fn undo() {
-  // Otherwise the end of the smear would land after the undo, or a quick tap would be passed over.
-  if @hand.has_balm_waiting() { advance(0.001) }
+  finish_stroke()
   @world.undo(@hand)
 }
 
@@ -70,6 +75,7 @@ pub fn press(pointer: Int, place: Point) {
     @hand.move_to(place)
     pull(seam)
   } else {
+    finish_stroke()
     @hand.press(place)
     @world.begin_press()
   }

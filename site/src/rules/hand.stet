@@ -34,7 +34,7 @@ pub type Hand {
   }
   // No stroke is lost. One that's over stays as it is, until it's taken to be played.
   claim every pub method except [take_stroke] {
-    old @is_down or old @stroke is none or identical(@stroke, old @stroke)
+    if old @has_stroke_waiting() { identical(@stroke, old @stroke) }
   }
 
 pub fn Hand.new() -> Hand { Hand {} }
@@ -44,10 +44,8 @@ pub fn Hand.seam(self) -> Seam? {
   if @is_down { none } else { seam_at(try @place) }
 }
 
-// It has been lifted, but no frame has laid the last of its balm yet.
-pub fn Hand.has_balm_waiting(self) -> Bool {
-  not @is_down and @stroke is some(Stroke { tool: :balm, .. })
-}
+// It has been lifted, but no frame has played the end of its stroke yet.
+pub fn Hand.has_stroke_waiting(self) -> Bool { not @is_down and @stroke is not none }
 
 // A stroke that's under way carries on with the new tool.
 pub fn Hand.pick_up(edit self, tool: Tool) {
@@ -56,6 +54,8 @@ pub fn Hand.pick_up(edit self, tool: Tool) {
 }
 
 pub fn Hand.press(edit self, place: Point) {
+  require not @has_stroke_waiting()
+
   @place = place
   @is_down = true
   @stroke = Stroke { tool: @tool, from: place, to: place }

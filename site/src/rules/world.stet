@@ -163,11 +163,12 @@ pub fn World.advance(edit self, seconds: F64, stroke: Stroke?) {
 
 // Strokes don't show where one press ends and the next begins, since no frame may come between.
 pub fn World.begin_press(edit self) {
-  claim identical(self, World { ..old self, smears: @smears })
+  claim identical(self, World { ..old self, smears: @smears, has_jar_poured: false })
   claim identical(@smears.beneath, old @smears.beneath) and not @smears.has_press_laid()
   claim identical(@smears.before_press(@balm), @balm.thickness)
 
   @smears.begin_press()
+  @has_jar_poured = false
 }
 
 // A smear is being drawn until its press ends, even if the hand has picked up another tool.
