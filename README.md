@@ -31,7 +31,7 @@ Try a short bank from the right of the bear's neck down toward its spine, and op
 ## Undoing a smear
 
 - A smear is the balm that's laid from one press to its release, so a tap is one. Every press is either a smear of its own, or leaves no balm at all, seen or unseen.
-- Undo takes it off at once, and the water finds its way afresh. Older balm under it stays, and balm that has melted stays melted. The warmth, the seams and the chosen tool are left alone.
+- Undo takes the latest off at once, and the water finds its way afresh. Older balm under it stays, and balm that has melted stays melted. The warmth, the seams and the chosen tool are left alone.
 - Undo frees no spark. It leaves the balm that's holding itch, and nothing of the smear more than 30 units from a held spark. The step is used up, and what stays is ordinary balm, which heat melts. Where older balm holds the itch by itself, the smear comes off.
 - There's one step, and no redo. Waiting, pulling rings or using another tool doesn't use it up. The button is dimmed, and U does nothing, before the first smear, while one is being drawn, and from an undo until the next smear.
 
@@ -39,7 +39,7 @@ Try a short bank from the right of the bear's neck down toward its spine, and op
 
 Each rule says which part of it is proved, and which is only tested. These limits apply to them all:
 
-- The proofs are about the simulation in site/src/rules: each frame (`World.advance`) and each undo (`World.undo`). They hold with any tool, but say nothing of a frame that panics. No proof covers a pixel.
+- The proofs are about the simulation in site/src/rules: each frame (`World.advance`), each undo (`World.undo`) and the hand's strokes. They hold with any tool, but say nothing of a frame that panics. No proof covers a pixel.
 - A frame is worked out in steps of up to 20 ms. What's proved "for each step" isn't proved of the whole frame.
 - The proofs take the program's word for where the fur is, and where balm is thick enough to be sticky. That these match what you see is only tested.
 - The compiler checks that the page adds itch only in a frame, makes a new bear only in `first_world`, and takes balm back only in `play.undo`. It doesn't check when the page calls those last two.
@@ -106,12 +106,20 @@ How the itch moves is only tested: it returns to a scratch, follows a slow trail
 
 The sounds are run by a test, but nobody has listened to them. The reflections and most of the expressions have only been looked at.
 
+## Limits
+
+- Undo may stay lit after its smear has melted, though there's nothing left to take off.
+- Undo doesn't stop a thaw that has spread from the smear to older balm.
+- A narrow crack may let the water through, but hold up the itch.
+- A press may last until every mouse button is let go.
+- A wide window that's smaller than 568 by 320 may cut off some text.
+
 ## Choices that the brief left open
 
 - The bear starts with 360 sparks, and has room for 800. The puddle has no limit. It shows a glint for each of its first 1,200 sparks, and after that only its color deepens.
 - A pool has settled once its scratch has faded, which takes about half a minute. If the itch is in several pools, the largest stays put, and the others aren't settled: they creep toward the rest of the itch.
 - The fur has three partings, which avoid the middle of the back.
-- Water finds its way on a grid of 4 units, and keeps 5 from the outline, so it may take a narrower crack for a closed one. A crack that's only a little wider lets the water through, but can hold up the itch.
+- Water finds its way on a grid of 4 units, and keeps 5 from the outline, so it may take a narrower crack for a closed one.
 - A dead end's pond fills to 30 units. Water that gets into the raised foot goes on to the toe, unless balm is in the way.
 - The street reflects the bear, its scratches, balm and water, but not its itch.
 - The bear's speech is narrow, to fit left of the rain. In a small window it sticks out past the awning, and the street's rain keeps off that strip.
@@ -120,7 +128,7 @@ The sounds are run by a test, but nobody has listened to them. The reflections a
 - A press on the wall is no smear, unless it's near enough, or held long enough, to put balm on the fur that can be seen. One that isn't leaves nothing and stops no thaw, so such taps never add up. Undo is dimmed whenever balm is pressed, even there.
 - A tap that no frame has drawn by the next press, or by an undo, lasts a thousandth of a second. That's enough for a dab, a claw's print or a spark.
 - Changing tools in the middle of a press doesn't end its smear.
-- Undo neither starts nor stops a thaw in older balm. One that has spread there from the smear goes on, and one that the smear stopped stays stopped.
+- Undo starts no thaw, so one that the smear stopped stays stopped.
 - In a wide window that's no more than 480 pixels high, Undo is under the title, since the column of buttons has no room for it.
 - If the device asks for less motion, the bear stops fidgeting. The liquids still move.
 
