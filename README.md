@@ -95,8 +95,8 @@ Distances are in the stage's units, and the stage is 1,000 high.
 
 **Every tap counts, in order, even with no frame drawn between them.**
 
-- Proved: the hand keeps a finished stroke as it is, until the page takes it to play. That it has been taken is checked at every new press.
-- Only tested: the page plays it. A script in test/ holds the frames back, and taps with every tool in random orders.
+- Proved: a stroke that's waiting for a frame stays as it is, until the page takes it. That it has been taken is checked at every new press.
+- Only tested: a release leaves its stroke waiting, and the page then plays it. A script in test/ holds the frames back, and taps with every tool in random orders.
 
 **Left alone, a settled pool shimmers but doesn't travel.** On a cool bear, clear of water, balm and other itch, its middle stays within 15 units for an hour at least.
 

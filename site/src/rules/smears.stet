@@ -1,4 +1,4 @@
-// Remembers what lies under the latest smear of balm, so that it can be undone.
+// Lays balm, and remembers what lies under the latest smear, so that it can be undone.
 import ./balm { Balm, dab_radius, dab_reach, is_left_of, is_thickness, sticky_thickness }
 import ./field { Field }
 import ./geometry { Point }
