@@ -1,6 +1,6 @@
 import test_tabs { BrowserTab, becomes_true, css, role, wait }
 import ./helpers {
-  color, drag, grid, hue, is_liquid, open_street, point_to, pour_speck, shows_itch, touch,
+  color, drag, grid, hue, is_liquid, open_street, point_to, pour_speck, scrub, shows_itch, touch,
 }
 import ./paint/puddle { glint_place }
 import ./rules/geometry { Point }
@@ -269,14 +269,7 @@ test "frantic scrubbing sends the itch all over the bear" {
 
   // A screen can have more frames than the pointer has moves, so in some frames the claw is still.
   tab.set_frame_rate(20)
-  point_to(tab, 240, 420)
-  tab.pointer_down()
-  for i in 0..36 {
-    if i % 2 == 0 { point_to(tab, 400, 500) } else { point_to(tab, 240, 420) }
-    wait(100ms)
-  }
-
-  tab.pointer_up()
+  scrub(tab, (240.0, 420.0), (400.0, 500.0), tenths: 36)
   wait(2s)
   expect tab.texts(role(:status)) == ["Now it's everywhere!"]
   expect tab.name_of(css("canvas")).ends_with("The itch is all over it.")

@@ -31,6 +31,19 @@ pub fn drag(tab: BrowserTab, from: (F64, F64), to: (F64, F64), tenths: Int = 10)
 
 pub fn tap(tab: BrowserTab, x: F64, y: F64) { drag(tab, (x, y), (x, y), tenths: 1) }
 
+// Presses, jumps from one place to the other in each tenth of a second, and lets go.
+pub fn scrub(tab: BrowserTab, from: (F64, F64), to: (F64, F64), tenths: Int) {
+  point_to(tab, from.0, from.1)
+  tab.pointer_down()
+  for step in 0..tenths {
+    (x, y) = if step % 2 == 0 { to } else { from }
+    point_to(tab, x, y)
+    wait(100ms)
+  }
+
+  tab.pointer_up()
+}
+
 pub fn touch(tab: BrowserTab, x: F64, y: F64, finger: Int = 1) {
   tab.finger_down(css("canvas"), 240.0 + x / 2.0, y / 2.0, finger: finger)
 }

@@ -54,6 +54,17 @@ test "each shortcut does what the help says" {
   expect tab.texts(css(".tools [aria-pressed=true]")) == ["Claw"]
 }
 
+test "holding R lets the rain in once, however often the key repeats" {
+  set_time_limit(3m)
+  tab = open_street()
+  tab.key_down("r")
+  expect tab.attribute("Rain", "aria-pressed") == "true"
+  for _ in 0..5 {
+    tab.key_repeat("r")
+    expect tab.attribute("Rain", "aria-pressed") == "true"
+  }
+}
+
 test "Space presses on a page that has just loaded" {
   set_time_limit(3m)
   tab = open_street()

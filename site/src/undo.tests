@@ -99,6 +99,19 @@ test "Undo doesn't bring back a dab that has melted" {
   expect is_bare(tab, 110, 500) and is_bare(tab, 230, 800)
 }
 
+test "Undo stays lit after its smear has melted, and dims when it's pressed" {
+  set_time_limit(3m)
+  tab = open_with_balm()
+  tap(tab, 320, 620)
+  expect shows_dab(tab, 320, 620)
+  tab.click("Claw")
+  tap(tab, 320, 620)
+  wait(5s)
+  expect is_bare(tab, 320, 620) and tab.is_enabled("Undo")
+  tab.click("Undo")
+  expect tab.is_disabled("Undo")
+}
+
 test "Undo leaves just the balm that's holding itch" {
   set_time_limit(3m)
   tab = open_with_balm()
@@ -128,6 +141,31 @@ test "there's nothing to undo at first or during a smear, and a tap on the wall 
   tap(tab, 30, 200)
   tab.press("u")
   expect is_bare(tab, 320, 230) and tab.is_disabled("Undo")
+}
+
+test "the right mouse button lays no balm" {
+  set_time_limit(3m)
+  tab = open_with_balm()
+  point_to(tab, 320, 620)
+  tab.right_click(css("canvas"))
+  expect is_bare(tab, 320, 620) and tab.is_disabled("Undo")
+}
+
+test "a smear ends when the window loses the focus, though the button is still down" {
+  set_time_limit(3m)
+  tab = open_with_balm()
+  point_to(tab, 200, 620)
+  tab.pointer_down()
+  wait(100ms)
+
+  // Hiding the tab takes the focus from its window.
+  tab.hide()
+  tab.show()
+  point_to(tab, 450, 620)
+  wait(100ms)
+  expect tab.is_enabled("Undo")
+  tab.pointer_up()
+  expect shows_dab(tab, 200, 620) and is_bare(tab, 320, 620) and is_bare(tab, 440, 620)
 }
 
 test "taps beside the hip leave nothing, and Undo takes off the bank before them" {

@@ -1,7 +1,7 @@
 // What the page shows of the water.
 import test_tabs { BrowserTab, css, role, wait }
 import ./camera { Camera }
-import ./helpers { color, drag, grid, hue, is_liquid, open_street, point_to, pour_speck, tap }
+import ./helpers { color, drag, grid, hue, is_liquid, open_street, pour_speck, scrub, tap }
 import ./rules/course { partings }
 import ./rules/geometry { evenly_spaced, point }
 
@@ -75,14 +75,7 @@ test "a fever shows steam and dry fur, and then the water comes back" {
   open_every_seam(tab)
   wait(4s)
   expect hue(tab, 436, 738) == :blue and not shows_steam(tab)
-  point_to(tab, 230, 420)
-  tab.pointer_down()
-  for i in 0..30 {
-    if i % 2 == 0 { point_to(tab, 410, 500) } else { point_to(tab, 230, 420) }
-    wait(100ms)
-  }
-
-  tab.pointer_up()
+  scrub(tab, (230.0, 420.0), (410.0, 500.0), tenths: 30)
   expect hue(tab, 436, 738) != :blue and shows_steam(tab)
   expect tab.texts(role(:status)) == ["So hot! The rain's all steam!"]
   wait(12s)
