@@ -33,6 +33,17 @@ def evaluate(tab, code):
     return answer.get("value", answer)
 
 
+def use_small_window(tab, first_script):
+    """Gives the tab the window that page tests have, and a script to run before each page does."""
+    tab("Emulation.setDeviceMetricsOverride", width=800, height=500, deviceScaleFactor=1, mobile=False)
+    tab("Page.addScriptToEvaluateOnNewDocument", source=first_script)
+
+
+def pixel_at(x, y):
+    """Where a place on the stage is in that window. The stage is half size, and 240 pixels in."""
+    return [240 + x / 2, y / 2]
+
+
 def run(check):
     """Calls check(tab, address), which returns what went wrong, or "ok"."""
     chromium = os.environ.get("CHROME_PATH") or shutil.which("chromium") or shutil.which("google-chrome")

@@ -22,10 +22,10 @@ HOLD_FRAMES = """
   }
 """
 
-# As in helpers.tests, the stage is half size and 240 pixels in, and these are the same hues.
-HUES_AROUND = """(x, y, reach) => {
+# The hues between two pixels, by the names that helpers.tests gives them.
+HUES_BETWEEN = """([left, top], [right, bottom]) => {
   const pen = document.querySelector('canvas').getContext('2d')
-  const { data } = pen.getImageData(240 + (x - reach) / 2, (y - reach) / 2, reach, reach)
+  const { data } = pen.getImageData(left, top, right - left, bottom - top)
   const hues = new Set()
   for (let i = 0; i < data.length; i += 4) {
     const [r, g, b] = data.subarray(i)
@@ -47,7 +47,8 @@ class Game:
         chromium.evaluate(self.tab, f"draw({frames})")
 
     def mouse(self, kind, x, y, **more):
-        self.tab("Input.dispatchMouseEvent", type=kind, x=240 + x / 2, y=y / 2, **more)
+        left, top = chromium.pixel_at(x, y)
+        self.tab("Input.dispatchMouseEvent", type=kind, x=left, y=top, **more)
 
     def tap(self, x, y):
         for kind in ["mousePressed", "mouseReleased"]:
@@ -61,7 +62,8 @@ class Game:
         # The hand is moved away first, as it has a hue too.
         self.mouse("mouseMoved", 20, 950)
         self.draw(2)
-        return hue in chromium.evaluate(self.tab, f"({HUES_AROUND})({x}, {y}, {reach})")
+        start, end = chromium.pixel_at(x - reach, y - reach), chromium.pixel_at(x + reach, y + reach)
+        return hue in chromium.evaluate(self.tab, f"({HUES_BETWEEN})({start}, {end})")
 
 
 def two_dabs(game):
@@ -104,8 +106,7 @@ def any_taps(game, seed):
 
 
 def check(tab, address):
-    tab("Emulation.setDeviceMetricsOverride", width=800, height=500, deviceScaleFactor=1, mobile=False)
-    tab("Page.addScriptToEvaluateOnNewDocument", source=HOLD_FRAMES)
+    chromium.use_small_window(tab, HOLD_FRAMES)
     problems = [*two_dabs(Game(tab, address))]
     for seed in range(10):
         problems += any_taps(Game(tab, address), seed)

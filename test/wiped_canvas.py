@@ -18,18 +18,19 @@ COLLECT_PENS = """
   }
 """
 
-# Returns what went wrong, or "ok".
-CHECK = """(async () => {
+# The picture is judged by its colors at these places on the stage.
+PLACES = {"wall": (-300, 700), "outline": (228, 858), "itch": (322, 450), "fur": (320, 600)}
+
+# Takes those places' pixels, and returns what went wrong, or "ok".
+CHECK = """(async ({ wall, outline, itch, fur }) => {
   const frames = async count => { while (count--) await new Promise(requestAnimationFrame) }
   while (!window.pens?.size) await frames(1)
   const screen = document.querySelector('canvas').getContext('2d')
 
-  // As in helpers.tests, the stage is half size and 240 pixels in.
-  const color = (x, y) => screen.getImageData(240 + x / 2, y / 2, 1, 1).data
+  const color = pixel => screen.getImageData(...pixel, 1, 1).data
   await frames(3)
   const looksRight = () =>
-    color(-300, 700)[3] == 255 && color(228, 858)[0] > 200 && color(322, 450)[0] > 170
-      && color(320, 600)[0] < 110
+    color(wall)[3] == 255 && color(outline)[0] > 200 && color(itch)[0] > 170 && color(fur)[0] < 110
   if (!looksRight()) return 'the first picture is wrong'
 
   for (const pen of pens) pen.reset()
@@ -47,14 +48,14 @@ CHECK = """(async () => {
     }
   }
   return 'ok'
-})()"""
+})"""
 
 
 def check(tab, address):
-    tab("Emulation.setDeviceMetricsOverride", width=800, height=500, deviceScaleFactor=1, mobile=False)
-    tab("Page.addScriptToEvaluateOnNewDocument", source=COLLECT_PENS)
+    chromium.use_small_window(tab, COLLECT_PENS)
     tab("Page.navigate", url=address)
-    return chromium.evaluate(tab, CHECK)
+    pixels = {name: chromium.pixel_at(*place) for name, place in PLACES.items()}
+    return chromium.evaluate(tab, f"{CHECK}({pixels})")
 
 
 chromium.run(check)

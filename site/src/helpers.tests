@@ -1,8 +1,9 @@
 // Steps for page tests, which name places in the stage's units.
 import test_tabs { BrowserTab, TestColor, css, open_blank_tab, wait }
+import ./rules/course { partings }
 import ./rules/geometry { Point, point }
 
-// The window is small and slow, so that tests are quick. Its stage is half size, 240 pixels in.
+// The window is small and slow, so that tests are quick.
 pub fn open_street() -> BrowserTab {
   tab = open_blank_tab()
   tab.resize(800, 500)
@@ -12,8 +13,12 @@ pub fn open_street() -> BrowserTab {
   tab
 }
 
+// In that window, the stage is half size and 240 pixels in.
+fn pixel_at(x: F64, y: F64) -> (F64, F64) { (240.0 + x / 2.0, y / 2.0) }
+
 pub fn point_to(tab: BrowserTab, x: F64, y: F64) {
-  tab.point_at(css("canvas"), 240.0 + x / 2.0, y / 2.0)
+  (left, top) = pixel_at(x, y)
+  tab.point_at(css("canvas"), left, top)
 }
 
 // Presses, moves in a straight line for this many tenths of a second, and lets go.
@@ -45,7 +50,8 @@ pub fn scrub(tab: BrowserTab, from: (F64, F64), to: (F64, F64), tenths: Int) {
 }
 
 pub fn touch(tab: BrowserTab, x: F64, y: F64, finger: Int = 1) {
-  tab.finger_down(css("canvas"), 240.0 + x / 2.0, y / 2.0, finger: finger)
+  (left, top) = pixel_at(x, y)
+  tab.finger_down(css("canvas"), left, top, finger: finger)
 }
 
 // The jar pours 150 sparks a second, so it takes very short frames to get only a few. A press of 16
@@ -81,7 +87,8 @@ pub fn grid(reach: Int, gap: Int) -> List<Point> {
 }
 
 pub fn color(tab: BrowserTab, x: F64, y: F64) -> TestColor {
-  tab.color_at(css("canvas"), 240.0 + x / 2.0, y / 2.0)
+  (left, top) = pixel_at(x, y)
+  tab.color_at(css("canvas"), left, top)
 }
 
 pub type Hue = dark | pale | pink | orange | green | blue
@@ -94,6 +101,11 @@ pub fn hue(tab: BrowserTab, x: F64, y: F64) -> Hue {
   if r > g + 30 and g > b { return :orange }
   if g > r + 30 and g > b { return :green }
   if b > r + 30 { :blue } else { :pale }
+}
+
+// Whether a rivulet shows on its way down the raised leg.
+pub fn runs_down_the_leg(tab: BrowserTab) -> Bool {
+  partings[0].count(node => node.y > 690.0 and hue(tab, node.x, node.y) == :blue) > 8
 }
 
 // A place is in a liquid if a ray going left from it crosses its shores an odd number of times.

@@ -1,8 +1,7 @@
 // The Undo button and its key.
 import test_tabs { BrowserTab, css, role, wait }
 import ./camera { Camera }
-import ./helpers { color, drag, grid, hue, open_street, point_to, tap, touch }
-import ./rules/course { partings }
+import ./helpers { color, drag, grid, hue, open_street, point_to, runs_down_the_leg, tap, touch }
 import ./rules/geometry { point, stage_width }
 
 with test_tabs
@@ -24,10 +23,6 @@ fn balm_around(tab: BrowserTab, x: F64, y: F64) -> Int {
 fn shows_dab(tab: BrowserTab, x: F64, y: F64) -> Bool { balm_around(tab, x, y) > 40 }
 
 fn is_bare(tab: BrowserTab, x: F64, y: F64) -> Bool { balm_around(tab, x, y) == 0 }
-
-fn runs_down_the_leg(tab: BrowserTab) -> Bool {
-  partings[0].count(node => node.y > 690.0 and hue(tab, node.x, node.y) == :blue) > 8
-}
 
 test "Undo takes back the dab that sent the water to the wrong foot" {
   set_time_limit(3m)

@@ -1,7 +1,9 @@
 // What the page shows of the water.
 import test_tabs { BrowserTab, css, role, wait }
 import ./camera { Camera }
-import ./helpers { color, drag, grid, hue, is_liquid, open_street, pour_speck, scrub, tap }
+import ./helpers {
+  color, drag, grid, hue, is_liquid, open_street, pour_speck, runs_down_the_leg, scrub, tap,
+}
 import ./rules/course { partings }
 import ./rules/geometry { evenly_spaced, point }
 
@@ -80,7 +82,7 @@ test "a fever shows steam and dry fur, and then the water comes back" {
   expect tab.texts(role(:status)) == ["So hot! The rain's all steam!"]
   wait(12s)
   expect not shows_steam(tab)
-  expect partings[0].count(node => node.y > 690.0 and hue(tab, node.x, node.y) == :blue) > 8
+  expect runs_down_the_leg(tab)
 }
 
 test "the puddle reflects the bear, but has no pink until some itch has landed" {
