@@ -1,5 +1,5 @@
 #!/usr/bin/env python3
-"""Taps all count on a device that's too slow to draw a frame between them.
+"""Taps all count, and can be undone, on a device that's too slow to draw a frame between them.
 
 A page test draws a frame after each of its steps, so this drives Chromium itself.
 """
@@ -79,6 +79,20 @@ def two_dabs(game):
         yield "Undo didn't take off just the second of two quick dabs"
 
 
+def undo_before_a_frame(game):
+    game.press("b")
+    game.tap(220, 600)
+    game.draw()
+    game.tap(420, 600)
+    game.press("u")
+    if game.shows("green", 420, 600):
+        yield "U didn't take back a tap that no frame had drawn yet"
+    if not game.shows("green", 220, 600):
+        yield "U took back the tap before the one that no frame had drawn yet"
+    if not chromium.evaluate(game.tab, "document.querySelector('button.undo').disabled"):
+        yield "Undo is still lit after taking back a tap that no frame had drawn yet"
+
+
 # Each tool's key and hue, with places where nothing else has that hue.
 TOOLS = [
     ("b", "green", [(210, 390), (440, 390), (230, 560)]),
@@ -107,7 +121,7 @@ def any_taps(game, seed):
 
 def check(tab, address):
     chromium.use_small_window(tab, HOLD_FRAMES)
-    problems = [*two_dabs(Game(tab, address))]
+    problems = [*two_dabs(Game(tab, address)), *undo_before_a_frame(Game(tab, address))]
     for seed in range(10):
         problems += any_taps(Game(tab, address), seed)
     return "\n".join(problems) or "ok"

@@ -173,7 +173,8 @@ test "taps beside the hip leave nothing, and Undo takes off the bank before them
   expect is_bare(tab, 400, 340)
 }
 
-test "U takes back a tap that no frame has drawn yet, and not the one before" {
+// A page test draws a frame after each step, so test/quick_taps.py has the tap that none has drawn.
+test "U does nothing during a second tap, and afterward takes back just that one" {
   set_time_limit(3m)
   tab = open_with_balm()
   tap(tab, 220, 600)
