@@ -1,12 +1,12 @@
 // Whole games in which a smear is undone.
 import random
+import ./bear
+import ./games {
+  drag, has_pond, is_wet, press, running, runs_down_its_parting, scrub, spark_places, still,
+}
 import ./geometry { Point, distance, point }
 import ./hand { Hand, Stroke, Tool }
-import ./waterworks {
-  drag, has_pond, is_wet, pour_on_left_flank, running, runs_down_its_parting, scrub, tap_balm,
-}
 import ./world { World, without_itch }
-import ./bear
 
 fn undo(edit world: World) { world.undo(Hand()) }
 
@@ -18,7 +18,7 @@ fn is_bare(world: World) -> Bool { world.balm == Balm() }
 
 test "undoing the dab that sent water to the wrong foot sends it back to the toe" {
   var world = World()
-  tap_balm(edit world, 270, 615)
+  press(edit world, :balm, 270, 615, seconds: 0.05)
   world.rain.toggle(:left)
   world.advance(5, none)
   expect has_pond(world, 220, 845) and can_undo(world)
@@ -31,9 +31,9 @@ test "undoing the dab that sent water to the wrong foot sends it back to the toe
 
 test "only the latest smear can be undone" {
   var world = World()
-  tap_balm(edit world, 155, 350)
+  press(edit world, :balm, 155, 350, seconds: 0.05)
   first = world.balm
-  tap_balm(edit world, 465, 490)
+  press(edit world, :balm, 465, 490, seconds: 0.05)
   world.rain.toggle(:left)
   world.rain.toggle(:middle)
   world.advance(5, none)
@@ -48,9 +48,9 @@ test "only the latest smear can be undone" {
 
 test "undoing a dam leaves the dab that it began on, and lets its pond go" {
   var world = World()
-  tap_balm(edit world, 200, 690)
+  press(edit world, :balm, 200, 690, seconds: 0.05)
   first = world.balm
-  drag(edit world, :balm, (200.0, 690.0), (520.0, 690.0), 1.5)
+  drag(edit world, :balm, [(200.0, 690.0), (520.0, 690.0)], :seconds(1.5))
   world.rain.toggle(:left)
   world.advance(8, none)
   expect world.rain.has_dead_end() and has_balm(world, 400, 690)
@@ -62,9 +62,9 @@ test "undoing a dam leaves the dab that it began on, and lets its pond go" {
 
 test "an undo doesn't bring back a dab that has melted, or change the warmth" {
   var world = World()
-  tap_balm(edit world, 230, 800)
-  tap_balm(edit world, 110, 500)
-  drag(edit world, :claw, (230.0, 790.0), (230.0, 810.0), 0.5)
+  press(edit world, :balm, 230, 800, seconds: 0.05)
+  press(edit world, :balm, 110, 500, seconds: 0.05)
+  drag(edit world, :claw, [(230.0, 790.0), (230.0, 810.0)], :seconds(0.5))
   world.advance(5, none)
   expect has_balm(world, 110, 500) and not has_balm(world, 230, 800)
   warmth = world.warmth
@@ -75,11 +75,11 @@ test "an undo doesn't bring back a dab that has melted, or change the warmth" {
 test "a tap on the wall is no smear, and leaves no trace on the fur or on balm" {
   (x, y) = each((30.0, 200.0), (90.0, 690.0), (570.0, 690.0), (-40.0, 500.0))
   var world = World()
-  tap_balm(edit world, x, y)
+  press(edit world, :balm, x, y, seconds: 0.05)
   expect not can_undo(world) and is_bare(world)
-  tap_balm(edit world, 180, 690)
+  press(edit world, :balm, 180, 690, seconds: 0.05)
   dab = world.balm
-  tap_balm(edit world, x, y)
+  press(edit world, :balm, x, y, seconds: 0.05)
   expect world.balm == dab
   undo(edit world)
   expect not has_balm(world, 180, 690) and not can_undo(world)
@@ -87,10 +87,10 @@ test "a tap on the wall is no smear, and leaves no trace on the fur or on balm" 
 
 test "a press on the wall is a smear once its balm reaches the fur" {
   var world = World()
-  tap_balm(edit world, 320, 230)
+  press(edit world, :balm, 320, 230, seconds: 0.05)
   first = world.balm
   to = each((90.0, 690.0), (160.0, 690.0))
-  drag(edit world, :balm, (90.0, 690.0), to, 2)
+  drag(edit world, :balm, [(90.0, 690.0), to], :seconds(2))
   expect has_balm(world, 152, 690)
   undo(edit world)
   expect world.balm == first
@@ -98,35 +98,33 @@ test "a press on the wall is a smear once its balm reaches the fur" {
 
 test "a press that begins on the wall doesn't bring back balm that melts meanwhile" {
   var world = World()
-  tap_balm(edit world, 230, 800)
-  drag(edit world, :claw, (230.0, 800.0), (230.0, 800.0), 0.1)
-  drag(edit world, :balm, (-300.0, 600.0), (125.0, 600.0), 4)
+  press(edit world, :balm, 230, 800, seconds: 0.05)
+  press(edit world, :claw, 230, 800, seconds: 0.1)
+  drag(edit world, :balm, [(-300.0, 600.0), (125.0, 600.0)], :seconds(4))
   expect has_balm(world, 150, 600) and world.balm.thickness.at(point(260, 800)) == 0.0
   undo(edit world)
   expect is_bare(world)
 }
 
 test "a second tap on the same spot is a smear of its own, however brief" {
-  place = point(320, 600)
   var world = World()
-  drag(edit world, :balm, (320.0, 600.0), (320.0, 600.0), each(0.05, 3.0))
+  press(edit world, :balm, 320, 600, seconds: each(0.05, 3.0))
   first = world.balm
   world.begin_press()
-  world.advance(0.001, Stroke { tool: :balm, from: place, to: place })
+  world.advance(0.001, still(:balm, 320, 600))
   undo(edit world)
   expect world.balm == first
 }
 
 test "a smear over a melted patch goes without uncovering it" {
   var world = World()
-  tap_balm(edit world, 230, 700)
-  tap_balm(edit world, 320, 230)
+  press(edit world, :balm, 230, 700, seconds: 0.05)
+  press(edit world, :balm, 320, 230, seconds: 0.05)
 
   // The one press goes on while the tool changes.
-  place = point(230, 700)
-  world.advance(0.1, Stroke { tool: :claw, from: place, to: place })
+  world.advance(0.1, still(:claw, 230, 700))
   world.advance(5, none)
-  world.advance(0.1, Stroke { tool: :balm, from: place, to: place })
+  world.advance(0.1, still(:balm, 230, 700))
   expect has_balm(world, 230, 700)
   undo(edit world)
   expect is_bare(world)
@@ -135,7 +133,7 @@ test "a smear over a melted patch goes without uncovering it" {
 test "a smear can't be undone until its press ends, but another tool's press is no bar" {
   place = point(320, 600)
   var world = World(), hand = Hand()
-  tap_balm(edit world, 320, 230)
+  press(edit world, :balm, 320, 230, seconds: 0.05)
   hand.press(place)
   world.begin_press()
   for (tool, is_undoable) in [(Tool.jar, true), (Tool.balm, false), (Tool.jar, false)] {
@@ -155,17 +153,14 @@ test "a smear can't be undone until its press ends, but another tool's press is 
 
 // The places of the sparks that balm is holding.
 fn held(world: World) -> List<Point> {
-  world.itch.sparks.map(spark => spark.place).filter(place => world.balm.holds(place))
+  spark_places(world).filter(place => world.balm.holds(place))
 }
-
-// A tap that lasts a tenth of a second.
-fn firm_tap(edit world: World, x: F64, y: F64) { drag(edit world, :balm, (x, y), (x, y), 0.1) }
 
 test "itch that a smear holds in the rain stays where it is after an undo" {
   set_time_limit(3m)
   var world = World()
-  firm_tap(edit world, 196, 430)
-  pour_on_left_flank(edit world)
+  press(edit world, :balm, 196, 430, seconds: 0.1)
+  press(edit world, :jar, 196, 430, seconds: 0.5)
   world.rain.toggle(:left)
   world.advance(20, none)
   stuck = held(world)
@@ -179,7 +174,7 @@ test "itch that a smear holds in the rain stays where it is after an undo" {
 test "an undo takes off the part of a smear that holds nothing, and heat melts the rest" {
   set_time_limit(3m)
   var world = World()
-  drag(edit world, :balm, (322.0, 450.0), (322.0, 700.0), 1)
+  drag(edit world, :balm, [(322.0, 450.0), (322.0, 700.0)], :seconds(1))
   world.advance(2, none)
   stuck = held(world)
   undo(edit world)
@@ -188,30 +183,30 @@ test "an undo takes off the part of a smear that holds nothing, and heat melts t
   expect world.balm.thickness.at(point(322, 600)) == 0.0
   expect world.balm.thickness.at(point(322, 690)) == 0.0
 
-  while not world.warmth.is_frantic() { scrub(edit world) }
+  while not world.warmth.is_frantic() { scrub(edit world, seconds: 0.25) }
   world.advance(10, none)
   expect is_bare(world) and held(world).is_empty()
 }
 
 test "a smear goes whole from over older balm that holds the itch by itself" {
   var world = World()
-  firm_tap(edit world, 230, 640)
-  drag(edit world, :jar, (230.0, 640.0), (230.0, 640.0), 0.5)
+  press(edit world, :balm, 230, 640, seconds: 0.1)
+  press(edit world, :jar, 230, 640, seconds: 0.5)
   first = world.balm
-  drag(edit world, :balm, (230.0, 640.0), (420.0, 640.0), 0.5)
+  drag(edit world, :balm, [(230.0, 640.0), (420.0, 640.0)], :seconds(0.5))
   undo(edit world)
   expect world.balm == first and held(world).size > 15
 }
 
 test "what an undo leaves is older balm to the next smear, and a scratch melts all of it" {
   var world = World()
-  firm_tap(edit world, 322, 450)
+  press(edit world, :balm, 322, 450, seconds: 0.1)
   undo(edit world)
   left = world.balm
-  firm_tap(edit world, 322, 640)
+  press(edit world, :balm, 322, 640, seconds: 0.1)
   undo(edit world)
   expect world.balm == left and held(world).size > 100
-  drag(edit world, :claw, (322.0, 480.0), (322.0, 480.0), 0.1)
+  press(edit world, :claw, 322, 480, seconds: 0.1)
   world.advance(5, none)
   expect is_bare(world)
 }
@@ -219,9 +214,9 @@ test "what an undo leaves is older balm to the next smear, and a scratch melts a
 test "taps beside the hip leave no balm, so an undo takes off just the bank before them" {
   x = each(100.0, 102.0, 90.0)
   var world = World()
-  drag(edit world, :balm, (430.0, 320.0), (370.0, 335.0), 0.5)
+  drag(edit world, :balm, [(430.0, 320.0), (370.0, 335.0)], :seconds(0.5))
   bank = world.balm
-  for _ in 0..6 { firm_tap(edit world, x, 640) }
+  for _ in 0..6 { press(edit world, :balm, x, 640, seconds: 0.1) }
   expect world.balm == bank
   undo(edit world)
   expect is_bare(world)
@@ -231,7 +226,7 @@ test "thirty taps beside the hip either light Undo or leave no balm" {
   set_time_limit(3m)
   x = each(100.0, 102.0, 90.0)
   var world = World()
-  for _ in 0..30 { firm_tap(edit world, x, 640) }
+  for _ in 0..30 { press(edit world, :balm, x, 640, seconds: 0.1) }
   expect can_undo(world) or is_bare(world)
 }
 
@@ -244,13 +239,13 @@ test "any press near the outline either changes no balm, or is all that an undo 
 ) {
   set_time_limit(3m)
   var world = without_itch()
-  drag(edit world, :balm, (150.0, 600.0), (150.0, 700.0), 0.1)
+  drag(edit world, :balm, [(150.0, 600.0), (150.0, 700.0)], :seconds(0.1))
   var before_smear = Balm()
   for EdgePress { along, across, down, length } in presses {
     edge = bear.outline[Int(along) * bear.outline.size / 256]
-    place = (edge.x + F64(across), edge.y + F64(down))
+    (x, y) = (edge.x + F64(across), edge.y + F64(down))
     was = world.balm
-    drag(edit world, :balm, place, place, 0.001 + F64(length) / 256.0)
+    press(edit world, :balm, x, y, seconds: 0.001 + F64(length) / 256.0)
     if world.balm != was { before_smear = was }
 
     var undone = copy world

@@ -1,60 +1,20 @@
 // Whole games in which balm steers the rain.
 import random
-import ./course { partings }
-import ./geometry { Point, distance, point }
-import ./hand { Stroke, Tool }
+import ./games {
+  drag, frame, has_pond, is_wet, press, runs_down_its_parting, scrub, sparks_near, wet_places,
+}
 import ./mood { react }
 import ./rain { Seam }
 import ./world { World }
-
-const frame = 1.0 / 60.0
-
-pub fn drag(edit world: World, tool: Tool, from: (F64, F64), to: (F64, F64), seconds: F64) {
-  stroke = Stroke { tool, from: point(from.0, from.1), to: point(to.0, to.1) }
-  frames = (seconds / frame).round().to_int_clamped(1, 10_000)
-  world.begin_press()
-  for index in 0..frames {
-    world.advance(seconds / F64(frames), stroke.part(index, frames))
-  }
-}
-
-pub fn tap_balm(edit world: World, x: F64, y: F64) { drag(edit world, :balm, (x, y), (x, y), 0.05) }
-
-pub fn pour_on_left_flank(edit world: World) {
-  drag(edit world, :jar, (196.0, 430.0), (196.0, 430.0), 0.5)
-}
-
-// Everywhere that a seam's rivulet is running.
-pub fn running(world: World, seam: Seam) -> List<Point> {
-  rivulet = world.rain.rivulets[Int(seam)]
-  var places = List<Point>()
-  for node, place in rivulet.course.nodes {
-    if rivulet.flow(node) > 0.0 { places.push(place) }
-  }
-
-  places
-}
-
-fn wet_places(world: World) -> List<Point> {
-  world.rain.rivulets.flat_map(
-    rivulet => running(world, rivulet.seam) + rivulet.beads.map(bead => bead.place)
-  )
-}
-
-// Whether there's water within a rivulet's width of a place.
-pub fn is_wet(world: World, x: F64, y: F64) -> Bool {
-  wet_places(world).any(place => distance(place, point(x, y)) < 12.0)
-}
-
-pub fn runs_down_its_parting(world: World, seam: Seam) -> Bool {
-  running(world, seam) == partings[Int(seam)] and world.rain.reaches_toe()
-}
 
 test "a bank brings the rain to the itch, and without it none drains" {
   set_time_limit(3m)
   has_bank = each(true, false)
   var world = World()
-  if has_bank { drag(edit world, :balm, (430.0, 320.0), (370.0, 335.0), 0.5) }
+  if has_bank {
+    drag(edit world, :balm, [(430.0, 320.0), (370.0, 335.0)], :seconds(0.5))
+  }
+
   bank = world.balm
   world.rain.toggle(:middle)
   world.advance(60, none)
@@ -71,7 +31,7 @@ test "a dab turns a running rivulet into a shut seam's parting, and the old stre
   world.rain.toggle(:middle)
   world.advance(5, none)
   expect is_wet(world, 454, 490) and is_wet(world, 466, 660)
-  tap_balm(edit world, 465, 490)
+  press(edit world, :balm, 465, 490, seconds: 0.05)
   expect not wet_places(world).any(place => world.balm.holds(place))
   world.advance(0.95, none)
   expect is_wet(world, 420, 490) and not wet_places(world).any(place => world.balm.holds(place))
@@ -88,7 +48,7 @@ test "a dab turns a running rivulet into a shut seam's parting, and the old stre
 
 test "rain that lands on balm starts no rivulet, and the other seams run as ever" {
   var world = World()
-  tap_balm(edit world, 155, 350)
+  press(edit world, :balm, 155, 350, seconds: 0.05)
   world.rain.toggle(:left)
   for _ in 0..60 {
     world.advance(0.1, none)
@@ -109,19 +69,15 @@ test "a turned rivulet takes most of its itch past a bank, and frees none that s
   )
 
   var world = World()
-  drag(edit world, :balm, from, to, 0.4)
+  drag(edit world, :balm, [from, to], :seconds(0.4))
   world.rain.toggle(:middle)
   world.advance(2, none)
-  drag(edit world, :jar, (378.0, 250.0), (378.0, 250.0), each(0.1, 2.0))
+  press(edit world, :jar, 378, 250, seconds: each(0.1, 2.0))
   world.advance(8, none)
   stuck = world.itch.sparks.filter(spark => world.balm.holds(spark.place))
   world.advance(10, none)
   expect world.itch.runoff.puddle * 4 > (world.itch.poured - 360) * 3
   expect stuck.all(held => world.itch.sparks.any(spark => spark.place == held.place))
-}
-
-pub fn has_pond(world: World, x: F64, y: F64) -> Bool {
-  world.rain.ponds().any(pond => pond.covers(point(x, y)))
 }
 
 fn has_no_water(world: World) -> Bool {
@@ -131,10 +87,10 @@ fn has_no_water(world: World) -> Bool {
 // The left rivulet has been turned into the standing foot, and has taken some new itch there.
 fn wrong_foot() -> World {
   var world = World()
-  tap_balm(edit world, 270, 615)
+  press(edit world, :balm, 270, 615, seconds: 0.05)
   world.rain.toggle(:left)
   world.advance(5, none)
-  pour_on_left_flank(edit world)
+  press(edit world, :jar, 196, 430, seconds: 0.5)
   world.advance(20, none)
   world
 }
@@ -153,7 +109,7 @@ test "water ends in a pond in the wrong foot, which dries once the awning is shu
 
 test "three rivulets on one dam make one pond" {
   var world = World()
-  drag(edit world, :balm, (130.0, 690.0), (520.0, 690.0), 0.5)
+  drag(edit world, :balm, [(130.0, 690.0), (520.0, 690.0)], :seconds(0.5))
   for seam in Seam.all { world.rain.toggle(seam) }
   world.advance(7, none)
   expect world.rain.ponds().map(pond => pond.depth) == [30.0]
@@ -162,17 +118,17 @@ test "three rivulets on one dam make one pond" {
 test "a dam holds a pond and the itch, until a scratch melts it" {
   set_time_limit(3m)
   var world = World()
-  drag(edit world, :balm, (130.0, 690.0), (520.0, 690.0), 2)
+  drag(edit world, :balm, [(130.0, 690.0), (520.0, 690.0)], :seconds(2))
   dam = world.balm
   world.rain.toggle(:left)
   world.advance(5, none)
-  pour_on_left_flank(edit world)
+  press(edit world, :jar, 196, 430, seconds: 0.5)
   world.advance(60, none)
   expect has_pond(world, 200, 632) and has_pond(world, 450, 632)
   expect wet_places(world).all(place => place.y < 660.0) and not world.rain.reaches_toe()
   expect world.balm == dam and world.itch.runoff.sparks() == 0
 
-  drag(edit world, :claw, (400.0, 690.0), (440.0, 700.0), each(0.5, 2.0))
+  drag(edit world, :claw, [(400.0, 690.0), (440.0, 700.0)], :seconds(each(0.5, 2.0)))
   world.advance(18, none)
   expect world.balm.thickness.values.all(thickness => thickness <= 0.3)
   expect world.rain.ponds().is_empty() and runs_down_its_parting(world, :left)
@@ -182,9 +138,9 @@ test "a dam holds a pond and the itch, until a scratch melts it" {
 // The middle rivulet falls into a cup that's about 20 deep, and whose lower lip is on the right.
 fn cupped() -> World {
   var world = World()
-  tap_balm(edit world, 384, 290)
-  drag(edit world, :balm, (240.0, 450.0), (320.0, 500.0), 0.2)
-  drag(edit world, :balm, (320.0, 500.0), (400.0, 472.0), 0.2)
+  press(edit world, :balm, 384, 290, seconds: 0.05)
+  drag(edit world, :balm, [(240.0, 450.0), (320.0, 500.0)], :seconds(0.2))
+  drag(edit world, :balm, [(320.0, 500.0), (400.0, 472.0)], :seconds(0.2))
   world.rain.toggle(:middle)
   world
 }
@@ -200,15 +156,11 @@ test "a rivulet fills a pond before it goes on" {
 test "a pond dries once its rivulet is cut off" {
   var world = cupped()
   world.advance(5, none)
-  tap_balm(edit world, 320, 180)
+  press(edit world, :balm, 320, 180, seconds: 0.05)
   world.advance(0.2, none)
   expect has_pond(world, 320, 445)
   world.advance(2, none)
   expect has_no_water(world)
-}
-
-fn sparks_near(world: World, x: F64, y: F64, radius: F64) -> Int {
-  world.itch.sparks.count(spark => distance(spark.place, point(x, y)) < radius)
 }
 
 test "itch that's carried to the wrong foot stays there, until it's lured out" {
@@ -221,8 +173,8 @@ test "itch that's carried to the wrong foot stays there, until it's lured out" {
   left_alone.advance(40, none)
   expect sparks_near(left_alone, 220, 835, 70) >= in_foot
 
-  drag(edit world, :claw, (250.0, 835.0), (272.0, 800.0), 0.5)
-  drag(edit world, :claw, (272.0, 800.0), (285.0, 700.0), 1.5)
+  drag(edit world, :claw, [(250.0, 835.0), (272.0, 800.0)], :seconds(0.5))
+  drag(edit world, :claw, [(272.0, 800.0), (285.0, 700.0)], :seconds(1.5))
   world.advance(5, none)
   expect sparks_near(world, 220, 835, 70) * 2 < in_foot
 }
@@ -230,10 +182,10 @@ test "itch that's carried to the wrong foot stays there, until it's lured out" {
 test "a speck stays in a paw's pond, though the rest of the itch is on the back" {
   set_time_limit(3m)
   var world = World()
-  tap_balm(edit world, 198, 410)
+  press(edit world, :balm, 198, 410, seconds: 0.05)
   world.rain.toggle(:left)
   world.advance(2, none)
-  drag(edit world, :jar, (140.0, 390.0), (140.0, 390.0), frame)
+  press(edit world, :jar, 140, 390, seconds: frame)
   world.advance(60, none)
   in_pond = world.itch.sparks.count(spark => has_pond(world, spark.place.x, spark.place.y))
   expect in_pond > 0 and in_pond == world.itch.poured - 360
@@ -242,18 +194,12 @@ test "a speck stays in a paw's pond, though the rest of the itch is on the back"
 test "a rivulet that runs along the outline takes its itch round the seat to the toe" {
   set_time_limit(3m)
   var world = World()
-  tap_balm(edit world, 360, 640)
+  press(edit world, :balm, 360, 640, seconds: 0.05)
   world.rain.toggle(:left)
   world.advance(2, none)
-  drag(edit world, :jar, (196.0, 430.0), (196.0, 430.0), 0.05)
+  press(edit world, :jar, 196, 430, seconds: 0.05)
   world.advance(15, none)
   expect is_wet(world, 420, 785) and world.itch.runoff.puddle == world.itch.poured - 360
-}
-
-// A quarter of a second of scrubbing.
-pub fn scrub(edit world: World) {
-  drag(edit world, :claw, (230.0, 420.0), (410.0, 500.0), 0.125)
-  drag(edit world, :claw, (410.0, 500.0), (230.0, 420.0), 0.125)
 }
 
 test "scrubbing boils the rain off, and it returns once the bear calms" {
@@ -261,7 +207,7 @@ test "scrubbing boils the rain off, and it returns once the bear calms" {
   var world = World()
   for seam in Seam.all { world.rain.toggle(seam) }
   world.advance(3, none)
-  for _ in 0..16 { scrub(edit world) }
+  scrub(edit world, seconds: 4)
   expect world.rain.rivulets.all(rivulet => rivulet.is_parted and rivulet.steam == 1.0)
   expect has_no_water(world) and react(world, none).remark == "So hot! The rain's all steam!"
   world.advance(10, none)
@@ -275,8 +221,8 @@ test "a fever dries a full pond within a second, even as its basin melts and dee
   set_time_limit(3m)
   var world = if each(true, false) { wrong_foot() } else { cupped() }
   world.advance(5, none)
-  while not world.warmth.is_frantic() { scrub(edit world) }
-  for _ in 0..3 { scrub(edit world) }
+  while not world.warmth.is_frantic() { scrub(edit world, seconds: 0.25) }
+  scrub(edit world, seconds: 0.75)
   expect has_no_water(world)
 }
 
@@ -286,8 +232,8 @@ test "slow strokes boil nothing, even along the rivulet" {
   world.rain.toggle(:left)
   world.advance(5, none)
   for _ in 0..20 {
-    drag(edit world, :claw, (196.0, 400.0), (196.0, 550.0), 0.6)
-    drag(edit world, :claw, (196.0, 550.0), (196.0, 400.0), 0.6)
+    drag(edit world, :claw, [(196.0, 400.0), (196.0, 550.0)], :seconds(0.6))
+    drag(edit world, :claw, [(196.0, 550.0), (196.0, 400.0)], :seconds(0.6))
     expect runs_down_its_parting(world, :left) and world.rain.rivulets[0].steam == 0.0
   }
 }
@@ -298,14 +244,15 @@ test "whatever is built in the rain, it stays whole, and once it's melted each p
   for seam in Seam.all { world.rain.toggle(seam) }
   for _ in 0..4 {
     (x, y) = (100.0 + 440.0 * rng.float(), 160.0 + 680.0 * rng.float())
-    drag(edit world, :balm, (x, y), (100.0 + 440.0 * rng.float(), y + 60.0 * rng.float()), 0.2)
+    end = (100.0 + 440.0 * rng.float(), y + 60.0 * rng.float())
+    drag(edit world, :balm, [(x, y), end], :seconds(0.2))
     built = world.balm
     expect not wet_places(world).any(place => built.holds(place))
     world.advance(1, none)
     expect world.balm == built and not wet_places(world).any(place => built.holds(place))
   }
 
-  for _ in 0..8 { scrub(edit world) }
+  scrub(edit world, seconds: 2)
   world.advance(8, none)
   expect Seam.all.all(seam => runs_down_its_parting(world, seam)) and world.rain.ponds().is_empty()
 }
@@ -313,11 +260,11 @@ test "whatever is built in the rain, it stays whole, and once it's melted each p
 test "a bear with no itch left still remarks on a dead end" {
   set_time_limit(3m)
   var world = World()
-  drag(edit world, :balm, (430.0, 320.0), (370.0, 335.0), 0.5)
+  drag(edit world, :balm, [(430.0, 320.0), (370.0, 335.0)], :seconds(0.5))
   world.rain.toggle(:middle)
   world.advance(30, none)
   expect react(world, none).remark == "Ahhh. That's the spot."
-  tap_balm(edit world, 500, 800)
+  press(edit world, :balm, 500, 800, seconds: 0.05)
   world.advance(2, none)
   expect react(world, none).remark == "Ahhh. That's a dead end, though."
 }

@@ -1,23 +1,12 @@
+import ./games { drag, press, scrub, spark_places, sparks_near, still }
 import ./geometry { distance, distance_to_segment, point }
 import ./hand { Tool }
 
-const frame = 0.02
+// The longest frame that's played in one step, which is when the liquid is least steady.
+const slow_frame = 0.02
 
+// The other shared helpers are in games.tests, but this one needs the world's private fields.
 pub fn without_itch() -> World { World { itch: Itch(), rng: random.new(1) } }
-
-// Drags a tool through these places, at `speed` units a second.
-fn World.drag(edit self, tool: Tool, places: [(F64, F64)], speed: F64) {
-  points = places.map(((x, y)) => point(x, y))
-  for i in 1..points.size {
-    stroke = Stroke { tool, from: points[i - 1], to: points[i] }
-    frames = (stroke.length() / speed / frame).to_int_clamped(1, 10_000)
-    for index in 0..frames { @advance(frame, stroke.part(index, frames)) }
-  }
-}
-
-fn World.sparks_near(self, x: F64, y: F64, radius: F64) -> Int {
-  @itch.sparks.count(spark => distance(spark.place, point(x, y)) < radius)
-}
 
 test "an itch that's left alone stays in one pool on the back" {
   var world = World()
@@ -38,14 +27,14 @@ test "the first pool doesn't creep toward the rain" {
 
 test "the itch slips aside from a claw at any speed" {
   var world = World()
-  world.drag(:claw, [(200.0, 450.0), (322.0, 450.0)], each(150.0, 9000.0))
-  expect world.sparks_near(322, 450, 32) == 0 and world.itch.sparks.size == 360
+  drag(edit world, :claw, [(200.0, 450.0), (322.0, 450.0)], :speed(each(150.0, 9000.0)))
+  expect sparks_near(world, 322, 450, 32) == 0 and world.itch.sparks.size == 360
 }
 
 test "once the claw has gone, the itch creeps back to the scratch and spreads along it" {
   var world = World()
-  world.drag(:claw, [(322.0, 330.0), (322.0, 640.0)], 600)
-  expect world.sparks_near(322, 450, 20) == 0
+  drag(edit world, :claw, [(322.0, 330.0), (322.0, 640.0)], :speed(600))
+  expect sparks_near(world, 322, 450, 20) == 0
   world.advance(3, none)
   heights = world.itch.sparks.map(spark => spark.place.y).sorted()
   expect world.itch.sparks.count(spark => (spark.place.x - 322.0).abs() < 40.0) > 320
@@ -54,42 +43,32 @@ test "once the claw has gone, the itch creeps back to the scratch and spreads al
 
 test "a slow stroke leads the itch round a corner to its end" {
   var world = World()
-  world.drag(:claw, [(322.0, 520.0), (322.0, 620.0), (220.0, 660.0)], each(60.0, 200.0))
+  speed = each(60.0, 200.0)
+  drag(edit world, :claw, [(322.0, 520.0), (322.0, 620.0), (220.0, 660.0)], :speed(speed))
   world.advance(9, none)
-  expect world.sparks_near(220, 660, 100) > 320
-}
-
-// Four seconds of scrubbing, all of it in the middle of the back.
-fn World.scrub(edit self) {
-  for _ in 0..16 {
-    @drag(:claw, [(230.0, 420.0), (410.0, 500.0), (230.0, 420.0)], 1600)
-  }
+  expect sparks_near(world, 220, 660, 100) > 320
 }
 
 test "frantic scrubbing gives the itch the run of the whole bear" {
   var world = World()
-  world.scrub()
+  scrub(edit world, seconds: 4)
   world.advance(3, none)
   for (x, y) in [(320.0, 230.0), (110.0, 500.0), (530.0, 500.0), (220.0, 800.0), (480.0, 760.0)] {
-    expect world.sparks_near(x, y, 70) > 0
+    expect sparks_near(world, x, y, 70) > 0
   }
 
   expect world.itch.spread() > 160.0 and world.itch.sparks.size == 360
 }
 
-fn World.places(self) -> List<Point> { @itch.sparks.map(spark => spark.place) }
-
-fn World.hold(edit self, tool: Tool, place: Point, seconds: F64) {
-  @advance(seconds, Stroke { tool, from: place, to: place })
-}
-
-fn World.cover_the_pool(edit self) {
-  for y in [400.0, 450.0, 500.0] { @drag(:balm, [(255.0, y), (390.0, y)], 400) }
+fn cover_the_pool(edit world: World) {
+  for y in [400.0, 450.0, 500.0] {
+    drag(edit world, :balm, [(255.0, y), (390.0, y)], :speed(400))
+  }
 }
 
 // The middle of the itch that's loose.
-fn World.middle(self) -> Point {
-  loose = @places().filter(place => not @balm.holds(place))
+fn middle(world: World) -> Point {
+  loose = spark_places(world).filter(place => not world.balm.holds(place))
   var total = zero
   for place in loose { total += place }
   total / F64(loose.size)
@@ -97,14 +76,14 @@ fn World.middle(self) -> Point {
 
 // A pool has to stay within 15 units for an hour. One that's squeezed in a corner may ease out a
 // little, so this watches until it's too slow to get that far in the time.
-fn World.expect_to_stay(edit self, frame_time: F64 = frame) {
-  start = @middle()
+fn expect_to_stay(edit world: World, frame_time: F64 = slow_frame) {
+  start = middle(world)
   for half_minutes_left in reverse 0..120 {
-    (from, end) = (@middle(), @seconds + 30.0)
-    while @seconds < end { @advance(frame_time, none) }
-    gone = distance(@middle(), start)
+    (from, end) = (middle(world), world.seconds + 30.0)
+    while world.seconds < end { world.advance(frame_time, none) }
+    gone = distance(middle(world), start)
     expect gone < 15.0
-    if gone + distance(@middle(), from) * F64(half_minutes_left) < 15.0 { return }
+    if gone + distance(middle(world), from) * F64(half_minutes_left) < 15.0 { return }
   }
 }
 
@@ -119,49 +98,50 @@ test "a pool of any size settles wherever it's poured, and stays there at any fr
 ) {
   set_time_limit(3m)
   var world = without_itch()
-  world.hold(:jar, fur[Int(spot) * 37 % fur.size], 0.001 + F64(amount) / 128.0)
+  Point { x, y } = fur[Int(spot) * 37 % fur.size]
+  world.advance(0.001 + F64(amount) / 128.0, still(:jar, x, y))
   world.advance(10, none)
-  world.expect_to_stay(1.0 / (10.0 + F64(frames)))
+  expect_to_stay(edit world, 1.0 / (10.0 + F64(frames)))
 }
 
 test "a speck that's poured into the tip of an ear eases out, and then stays" {
   var world = without_itch()
-  world.hold(:jar, point(248, 152), 0.165)
+  world.advance(0.165, still(:jar, 248, 152))
   world.advance(10, none)
-  world.expect_to_stay(0.1)
+  expect_to_stay(edit world, 0.1)
 }
 
 test "a pool that's lured against the outline stays there once the scratch has cooled" {
   set_time_limit(3m)
   to = each((322.0, 230.0), (220.0, 830.0), (480.0, 770.0), (170.0, 560.0))
   var world = World()
-  world.drag(:claw, [(322.0, 450.0), to], 80)
+  drag(edit world, :claw, [(322.0, 450.0), to], :speed(80))
   world.advance(45, none)
-  world.expect_to_stay()
+  expect_to_stay(edit world)
 }
 
 test "a pool doesn't travel to a speck that's stuck far away" {
   set_time_limit(3m)
   var world = World()
-  world.hold(:balm, point(230, 700), 0.1)
-  world.hold(:jar, point(230, 700), 0.1)
+  press(edit world, :balm, 230, 700, seconds: 0.1)
+  press(edit world, :jar, 230, 700, seconds: 0.1)
   world.advance(5, none)
-  world.expect_to_stay()
+  expect_to_stay(edit world)
 }
 
 test "the itch keeps its lazy pace along a trail, and down a rivulet" {
   set_time_limit(3m)
   var world = World()
   world.advance(5, none)
-  world.drag(:claw, [(322.0, 520.0), (322.0, 660.0)], 140)
+  drag(edit world, :claw, [(322.0, 520.0), (322.0, 660.0)], :speed(140))
   for y in [539.0, 587.0, 615.0] {
     world.advance(1, none)
-    expect (world.middle().y - y).abs() < 4.0
+    expect (middle(world).y - y).abs() < 4.0
   }
 
   world = World()
   world.rain.toggle(:middle)
-  world.drag(:claw, [(395.0, 450.0), (450.0, 460.0)], 55)
+  drag(edit world, :claw, [(395.0, 450.0), (450.0, 460.0)], :speed(55))
   for left in [360, 210, 34] {
     world.advance(4, none)
     expect (world.itch.sparks.size - left).abs() <= 10
@@ -171,45 +151,45 @@ test "the itch keeps its lazy pace along a trail, and down a rivulet" {
 test "a stray bead finds its way back to the pool" {
   set_time_limit(3m)
   var world = World()
-  world.hold(:jar, point(230, 700), 0.1)
+  press(edit world, :jar, 230, 700, seconds: 0.1)
   world.advance(45, none)
-  expect world.itch.poured > 360 and world.sparks_near(322, 450, 100) == world.itch.poured
+  expect world.itch.poured > 360 and sparks_near(world, 322, 450, 100) == world.itch.poured
 }
 
 test "balm holds the itch against a trail, until a scratch melts it all loose" {
   var world = World()
-  world.cover_the_pool()
-  held = world.places()
-  world.drag(:claw, [(322.0, 590.0), (322.0, 660.0)], 100)
+  cover_the_pool(edit world)
+  held = spark_places(world)
+  drag(edit world, :claw, [(322.0, 590.0), (322.0, 660.0)], :speed(100))
   world.advance(4, none)
-  expect world.places() == held
+  expect spark_places(world) == held
 
-  world.drag(:claw, [(322.0, 545.0), (322.0, 660.0)], 100)
+  drag(edit world, :claw, [(322.0, 545.0), (322.0, 660.0)], :speed(100))
   world.advance(9, none)
   expect not held.any(place => world.balm.holds(place))
-  expect world.sparks_near(322, 660, 110) > 320
+  expect sparks_near(world, 322, 660, 110) > 320
 }
 
 test "balm outlasts rain, poured itch and scratches that don't reach it" {
-  var world = World { itch: Itch(), rng: random.new(1) }
-  world.hold(:balm, point(200, 505), 0.2)
+  var world = without_itch()
+  press(edit world, :balm, 200, 505, seconds: 0.2)
   dabbed = world.balm
   world.rain.toggle(:left)
-  world.hold(:jar, point(200, 505), 0.2)
-  held = world.places()
+  press(edit world, :jar, 200, 505, seconds: 0.2)
+  held = spark_places(world)
   for _ in 0..3 {
-    world.drag(:claw, [(322.0, 420.0), (322.0, 600.0)], 100)
+    drag(edit world, :claw, [(322.0, 420.0), (322.0, 600.0)], :speed(100))
     world.advance(10, none)
   }
 
-  expect world.balm == dabbed and world.places() == held and held.size > 10
+  expect world.balm == dabbed and spark_places(world) == held and held.size > 10
 }
 
 test "a fever melts balm that the claw never came near" {
   var world = World()
-  world.hold(:balm, point(220, 780), 0.2)
+  press(edit world, :balm, 220, 780, seconds: 0.2)
   expect world.balm.holds(point(220, 780))
-  world.scrub()
+  scrub(edit world, seconds: 4)
   expect not world.balm.holds(point(220, 780))
 }
 
@@ -222,32 +202,33 @@ test "rain alone doesn't reach the itch" {
 
 // What a patient person does: strokes from a spark across the back to the water, and waits. A trail
 // has to stay on the fur, so the way out of an arm is over the shoulder.
-fn World.coax_toward(edit self, seam: rain.Seam) {
-  Point { x, y } = (@itch.sparks.first() else return).place
+fn coax_toward(edit world: World, seam: rain.Seam) {
+  Point { x, y } = (world.itch.sparks.first() else return).place
   is_in_arm = (x - 320.0).abs() > 150.0 and y < 570.0
   turn = if is_in_arm { (x.clamp(160.0, 480.0), 390.0) } else { (322.0, y.clamp(300.0, 650.0)) }
-  @drag(:claw, [(x, y), turn, (if seam == :left { 196.0 } else { 450.0 }, 480.0)], 100)
-  @advance(8, none)
+  water = (if seam == :left { 196.0 } else { 450.0 }, 480.0)
+  drag(edit world, :claw, [(x, y), turn, water], :speed(100))
+  world.advance(8, none)
 }
 
 test "a few patient strokes toward any rivulet put the whole itch in the puddle" {
   set_time_limit(3m)
   seam = each(rain.Seam.all)
   var world = World()
-  if each(false, true) { world.scrub() }
+  if each(false, true) { scrub(edit world, seconds: 4) }
   world.rain.toggle(seam)
-  for _ in 0..10 { world.coax_toward(seam) }
+  for _ in 0..10 { coax_toward(edit world, seam) }
   world.advance(2, none)
   expect world.itch.runoff.puddle == 360
 }
 
 test "itch that's hanging or falling when the toe dries still lands, at any frame rate" {
   seconds = each(0.004, 0.1)
-  var world = World { itch: Itch(), rng: random.new(1) }
+  var world = without_itch()
   world.rain.toggle(:left)
   world.advance(5, none)
   world.rain.shut_out()
-  while world.rain.reaches_toe() { world.hold(:jar, point(490, 788), frame) }
+  while world.rain.reaches_toe() { world.advance(slow_frame, still(:jar, 490, 788)) }
   expect world.itch.runoff.hanging.sparks > 0 and world.itch.runoff.falling.sparks > 0
 
   gone = world.itch.poured - world.itch.sparks.size
@@ -258,28 +239,28 @@ test "itch that's hanging or falling when the toe dries still lands, at any fram
 
 test "balm in a rivulet dams the itch" {
   var world = World()
-  world.hold(:balm, point(498, 795), 0.5)
+  press(edit world, :balm, 498, 795, seconds: 0.5)
   world.rain.toggle(:left)
-  world.drag(:claw, [(250.0, 450.0), (196.0, 460.0)], 80)
+  drag(edit world, :claw, [(250.0, 450.0), (196.0, 460.0)], :speed(80))
   world.advance(20, none)
-  expect world.itch.sparks.size == 360 and world.sparks_near(470, 740, 130) > 300
+  expect world.itch.sparks.size == 360 and sparks_near(world, 470, 740, 130) > 300
 }
 
 test "the jar adds itch on the bear, up to what it can hold, and none on the wall" {
   var world = World()
-  world.hold(:jar, point(60, 700), 1)
+  press(edit world, :jar, 60, 700, seconds: 1)
   expect world.itch.poured == 360
-  world.hold(:jar, point(322, 640), 1)
+  press(edit world, :jar, 322, 640, seconds: 1)
   expect 420 < world.itch.poured <= 510
-  world.hold(:jar, point(322, 640), 8)
+  press(edit world, :jar, 322, 640, seconds: 8)
   expect world.itch.poured == 800
 }
 
 test "itch that's poured on balm doesn't pile up" {
   var world = World()
-  world.hold(:balm, point(322, 640), 0.5)
-  world.hold(:jar, point(322, 640), 5)
-  expect world.sparks_near(322, 640, 20) < 70
+  press(edit world, :balm, 322, 640, seconds: 0.5)
+  press(edit world, :jar, 322, 640, seconds: 5)
+  expect sparks_near(world, 322, 640, 20) < 70
 }
 
 // A place is given in steps of four units, so it may be anywhere on the stage or beside it.
@@ -294,12 +275,12 @@ test "whatever is done, the itch stays in the bear and clear of the claw, at a s
     match move {
       :use(tool, x, y) => {
         to = point(F64(x) * 4.0, F64(y) * 4.0)
-        world.advance(frame, Stroke { tool, from, to })
+        world.advance(slow_frame, Stroke { tool, from, to })
         from = to
-        if tool == :claw { expect world.sparks_near(to.x, to.y, 32) == 0 }
+        if tool == :claw { expect sparks_near(world, to.x, to.y, 32) == 0 }
       }
       :pull(seam) => world.rain.toggle(seam)
-      :rest => world.advance(frame, none)
+      :rest => world.advance(slow_frame, none)
     }
 
     expect world.itch.sparks.all(
@@ -310,11 +291,11 @@ test "whatever is done, the itch stays in the bear and clear of the claw, at a s
 
 // Rain is running off the raised foot, which has itch on it, and some of that is in balm.
 fn busy_foot() -> World {
-  var world = World { itch: Itch(), rng: random.new(1) }
+  var world = without_itch()
   world.rain.toggle(:left)
   world.advance(4, none)
-  world.hold(:balm, point(436, 738), 0.1)
-  world.drag(:jar, [(400.0, 660.0), (436.0, 738.0), (490.0, 788.0)], 300)
+  press(edit world, :balm, 436, 738, seconds: 0.1)
+  drag(edit world, :jar, [(400.0, 660.0), (436.0, 738.0), (490.0, 788.0)], :speed(300))
   world
 }
 
@@ -329,7 +310,7 @@ fn expect_fair_frame(was: World, now: World, stroke: Stroke?) {
 
     if distance(place, point(500, 808)) > 60.0 { too_far_to_leave += 1 }
     if was.balm.thickness.at(place) > 0.45 and now.balm.holds(place) {
-      expect now.places().has(place)
+      expect spark_places(now).has(place)
     }
   }
 
@@ -361,11 +342,11 @@ test "in slow frames with any tool, balm keeps its sparks, and none goes but by 
 }
 
 test "one frame's tap of the jar pours some itch, on a screen with 240 frames a second" {
-  place = each(point(322, 640), bear.middle_of_back)
+  Point { x, y } = each(point(322, 640), bear.middle_of_back)
   var world = World()
   for _ in 0..40 {
     poured = world.itch.poured
-    world.hold(:jar, place, 1.0 / 240.0)
+    world.advance(1.0 / 240.0, still(:jar, x, y))
     expect world.itch.poured > poured
     world.advance(0.3, none)
   }
@@ -379,8 +360,8 @@ test "any tap of the jar on a free spot of the bear pours some, however brief" (
   for (x, y, length) in taps {
     place = point(140.0 + 1.5 * F64(x), 340.0 + 2.0 * F64(y))
     poured = world.itch.poured
-    is_taken = world.sparks_near(place.x, place.y, 2.5) > 0
-    world.hold(:jar, place, 0.001 + F64(length) / 16_000.0)
+    is_taken = sparks_near(world, place.x, place.y, 2.5) > 0
+    world.advance(0.001 + F64(length) / 16_000.0, still(:jar, place.x, place.y))
     if bear.holds(place) and not is_taken { expect world.itch.poured > poured }
     world.advance(0.001, none)
   }
@@ -392,15 +373,14 @@ test "each press of the jar pours some, with no frame between that finds it lift
   var world = without_itch()
   for index, length in lengths[..min(lengths.size, 20)] {
     poured = world.itch.poured
-    world.begin_press()
-    world.hold(:jar, point(320, 300.0 + 20.0 * F64(index)), 0.001 + F64(length) / 16_000.0)
+    press(edit world, :jar, 320, 300.0 + 20.0 * F64(index), seconds: 0.001 + F64(length) / 16_000.0)
     expect world.itch.poured > poured
   }
 }
 
 test "the jar pours as fast at any frame rate" {
   frames = each(10, 60, 360)
-  var world = World { itch: Itch(), rng: random.new(1) }
+  var world = without_itch()
   stroke = Stroke { tool: :jar, from: point(320, 700), to: point(320, 200) }
   for index in 0..frames { world.advance(1.0 / F64(frames), stroke.part(index, frames)) }
   expect 120 < world.itch.poured < 170
@@ -408,9 +388,12 @@ test "the jar pours as fast at any frame rate" {
 
 // One foot is hot, and the whole back is covered in balm.
 fn warm_and_balmed() -> World {
-  var world = World { itch: Itch(), rng: random.new(1) }
-  for y in 380..=620 by 60 { world.drag(:balm, [(160.0, F64(y)), (480.0, F64(y))], 9000) }
-  world.hold(:claw, point(220, 820), 1.2)
+  var world = without_itch()
+  for y in 380..=620 by 60 {
+    drag(edit world, :balm, [(160.0, F64(y)), (480.0, F64(y))], :speed(9000))
+  }
+
+  press(edit world, :claw, 220, 820, seconds: 1.2)
   world
 }
 
