@@ -1,7 +1,7 @@
 // An hour of play with nothing touched, in the rain and under a shut awning. It takes a few
 // minutes, so it's apart from the tests: `stet run slow/left_alone.stet`.
 import ../site/src/rules/geometry { distance, point }
-import ../site/src/rules/rain { Seam }
+import ../site/src/rules/seams { Seam }
 import ../site/src/rules/world { World }
 
 const frames_a_second = 60

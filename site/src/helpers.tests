@@ -1,7 +1,7 @@
 // Steps for page tests, which name places in the stage's units.
 import test_tabs { BrowserTab, TestColor, css, open_blank_tab, wait }
-import ./rules/course { partings }
 import ./rules/geometry { Point, point }
+import ./rules/seams { partings }
 
 // The window is small and slow, so that tests are quick.
 pub fn open_street() -> BrowserTab {

@@ -4,7 +4,7 @@ import ./rules/geometry { Point }
 import ./rules/hand { Hand, Stroke, Tool }
 import ./rules/mood
 import ./rules/pose { Pose }
-import ./rules/rain { Seam, seam_at }
+import ./rules/seams { Seam, seam_at }
 import ./rules/world { World }
 
 pub var world = first_world()

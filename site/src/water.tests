@@ -4,8 +4,8 @@ import ./camera { Camera }
 import ./helpers {
   color, drag, grid, hue, is_liquid, open_street, pour_speck, runs_down_the_leg, scrub, tap,
 }
-import ./rules/course { partings }
 import ./rules/geometry { evenly_spaced, point }
+import ./rules/seams { partings }
 
 with test_tabs
 

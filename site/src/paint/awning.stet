@@ -1,7 +1,8 @@
 // The striped awning, whose cloth bunches up on either side of a parted seam.
 import browser
 import ../rules/geometry { Point, point, ramp }
-import ../rules/rain { Rain, Seam }
+import ../rules/rain { Rain }
+import ../rules/seams { Seam }
 import ./neon { Pen, blue, fill, night, rgb, stroke, trace, trace_dot, tube, violet }
 
 const ridge = 16.0

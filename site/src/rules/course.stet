@@ -2,34 +2,8 @@
 import math { tau }
 import ./balm { Balm }
 import ./descent { Descent, Hollow, Step, is_bare, is_clear }
-import ./geometry { Point, curve, distance, evenly_spaced, heading, zero }
-import ./rain { Seam }
-
-pub const node_gap = 8.0
-
-// Rain keeps to the partings in the fur, which all go down to one toe. None of them crosses the
-// middle of the back, so the itch has to be lured.
-pub const partings: List<List<Point>> = Seam.all.map(parting_below)
-
-fn parting_below(seam: Seam) -> List<Point> {
-  line = match seam {
-    :left => curve([
-      (151, 340), (172, 378), (196, 412), (192, 458), (202, 505), (190, 552), (218, 590),
-      (282, 602), (346, 612), (388, 646), (420, 690), (436, 738), (474, 776), (500, 806),
-    ])
-    :middle => curve([
-      (320, 168), (336, 200), (372, 226), (380, 270), (384, 312), (424, 348), (450, 392),
-      (446, 440), (454, 490), (446, 545), (468, 600), (466, 660), (492, 712), (504, 762),
-      (500, 806),
-    ])
-    :right => curve([
-      (489, 339), (480, 372), (458, 406), (446, 440), (452, 490), (432, 540), (400, 578),
-      (394, 616), (400, 654), (420, 690), (436, 738), (474, 776), (500, 806),
-    ])
-  }
-
-  evenly_spaced(line, node_gap)
-}
+import ./geometry { Point, distance, heading, zero }
+import ./seams { Seam, node_gap }
 
 // Where a pond forms. `brim` and `bottom` are heights on the stage, so the bottom's is the greater.
 // The course comes in at the node `inlet`, and gets deepest at the node `sink`.

@@ -1,18 +1,12 @@
 import random
 import ./bear
 import ./geometry { point }
+import ./seams { partings }
 
-test "every parting runs downhill inside the bear, from below its seam to the toe" (seam: Seam) {
-  parting = parting_below(seam)
-  expect parting[0].x.is_near(seam.x, 2) and bear.depth.at(parting[0]).abs() < 3.0
-  expect bear.is_at_toe(parting[parting.size - 1])
-  for node in 1..parting.size - 1 {
-    expect bear.holds(parting[node]) and parting[node].y > parting[node - 1].y
-  }
-}
+fn parting_of(seam: Seam) -> List<Point> { partings[Int(seam)] }
 
 test "with no balm, a course is its parting" (seam: Seam) {
-  expect chart(seam, Balm()) == Course { nodes: parting_below(seam), ending: :toe }
+  expect chart(seam, Balm()) == Course { nodes: parting_of(seam), ending: :toe }
 }
 
 fn taps(places: [(F64, F64)]) -> Balm {
@@ -27,9 +21,9 @@ fn Course.passes(self, x: F64, y: F64) -> Bool {
 
 test "a rivulet rounds a dab downhill, falls straight, and takes the next parting that it meets" {
   turned = chart(:middle, taps([(465.0, 490.0)]))
-  expect turned.nodes[..40] == parting_below(:middle)[..40]
+  expect turned.nodes[..40] == parting_of(:middle)[..40]
   expect turned.passes(422, 490) and turned.passes(422, 525) and turned.passes(420, 555)
-  expect turned.nodes.reversed()[..35] == parting_below(:right).reversed()[..35]
+  expect turned.nodes.reversed()[..35] == parting_of(:right).reversed()[..35]
   expect turned.ending == :toe and turned.basins.is_empty()
 }
 
@@ -58,7 +52,7 @@ test "water that falls into the raised foot finds the toe, unless balm covers it
 }
 
 test "rain that lands on balm splashes off" (seam: Seam) {
-  Point { x, y } = parting_below(seam)[0]
+  Point { x, y } = parting_of(seam)[0]
   expect chart(seam, taps([(x, y + 10.0)])) == Course { nodes: [], ending: :splash }
 }
 

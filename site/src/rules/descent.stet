@@ -3,9 +3,8 @@
 // fill a hollow and spill over the lowest lip. It visits no spot twice, so the search always ends.
 import ./balm { Balm }
 import ./bear
-import ./course { partings }
 import ./geometry { Point, distance, distance_to_segment, point, stage_width }
-import ./rain { Seam }
+import ./seams { Seam, partings }
 
 // The spots are the corners of a grid. It's twice as fine as the balm's, so there's no balm between
 // two neighbors that are bare.

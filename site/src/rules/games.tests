@@ -1,8 +1,7 @@
 // Steps and questions for the tests that play whole games. Places are in the stage's units.
-import ./course { partings }
 import ./geometry { Point, distance, point }
 import ./hand { Stroke, Tool }
-import ./rain { Seam }
+import ./seams { Seam, partings }
 import ./world { World }
 
 pub const frame = 1.0 / 60.0

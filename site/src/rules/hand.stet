@@ -1,6 +1,6 @@
 // Turns presses and moves, which come at any time, into one stroke for each frame.
 import ./geometry { Point, distance }
-import ./rain { Seam, seam_at }
+import ./seams { Seam, seam_at }
 
 pub type Tool = claw | balm | jar
 

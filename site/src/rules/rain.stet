@@ -1,15 +1,10 @@
-// The awning, and the rivulets that run down the bear wherever it's parted.
+// The rivulets that run down the bear wherever the awning is parted. This is the last of the
+// water's files. Each builds on the ones before it: seams, descent, course and pond.
 import ./balm { Balm }
-import ./course { Course, chart, node_gap, partings }
+import ./course { Course, chart }
 import ./geometry { Point, distance, ramp, zero }
 import ./pond { Pond, drying_rate, emptying_rate }
-
-// The awning can part in three places.
-pub table Seam | x: F64 {
-  left         | 150.0
-  middle       | 320.0
-  right        | 490.0
-}
+import ./seams { Seam, node_gap, partings }
 
 const water_speed = 190.0
 const carrying_speed = 135.0
@@ -308,10 +303,4 @@ pub fn Rain.current_at(self, place: Point) -> Current {
   }
 
   strongest
-}
-
-// The seam that a press would pull at, if it's on the awning.
-pub fn seam_at(place: Point) -> Seam? {
-  if not (0.0 < place.y < 142.0 and -20.0 < place.x < 660.0) { return none }
-  Seam.all.min_by(seam => (seam.x - place.x).abs())
 }

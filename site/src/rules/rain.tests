@@ -19,6 +19,3 @@ test "rain trickles down below a parted seam, and drains away once it's shut" {
   rain.run_for(3)
   expect not rain.reaches_toe()
 }
-
-expect seam_at(point(0, 60)) == Seam.left and seam_at(point(380, 130)) == Seam.middle
-expect seam_at(point(396, 155)) is none and seam_at(point(800, 60)) is none

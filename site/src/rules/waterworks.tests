@@ -4,7 +4,7 @@ import ./games {
   drag, frame, has_pond, is_wet, press, runs_down_its_parting, scrub, sparks_near, wet_places,
 }
 import ./mood { react }
-import ./rain { Seam }
+import ./seams { Seam }
 import ./world { World }
 
 test "a bank brings the rain to the itch, and without it none drains" {

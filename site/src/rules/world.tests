@@ -1,6 +1,7 @@
 import ./games { drag, press, scrub, spark_places, sparks_near, still }
 import ./geometry { distance, distance_to_segment, point }
 import ./hand { Tool }
+import ./seams { Seam }
 
 // The longest frame that's played in one step, which is when the liquid is least steady.
 const slow_frame = 0.02
@@ -20,7 +21,7 @@ test "an itch that's left alone stays in one pool on the back" {
 test "the first pool doesn't creep toward the rain" {
   set_time_limit(3m)
   var world = World()
-  for seam in rain.Seam.all { world.rain.toggle(seam) }
+  for seam in Seam.all { world.rain.toggle(seam) }
   for _ in 0..4 { world.advance(60, none) }
   expect world.itch.sparks.size == 360 and distance(world.itch.center(), point(322, 450)) < 1.0
 }
@@ -195,14 +196,14 @@ test "a fever melts balm that the claw never came near" {
 
 test "rain alone doesn't reach the itch" {
   var world = World()
-  for seam in rain.Seam.all { world.rain.toggle(seam) }
+  for seam in Seam.all { world.rain.toggle(seam) }
   world.advance(20, none)
   expect world.itch.sparks.size == 360
 }
 
 // What a patient person does: strokes from a spark across the back to the water, and waits. A trail
 // has to stay on the fur, so the way out of an arm is over the shoulder.
-fn coax_toward(edit world: World, seam: rain.Seam) {
+fn coax_toward(edit world: World, seam: Seam) {
   Point { x, y } = (world.itch.sparks.first() else return).place
   is_in_arm = (x - 320.0).abs() > 150.0 and y < 570.0
   turn = if is_in_arm { (x.clamp(160.0, 480.0), 390.0) } else { (322.0, y.clamp(300.0, 650.0)) }
@@ -213,7 +214,7 @@ fn coax_toward(edit world: World, seam: rain.Seam) {
 
 test "a few patient strokes toward any rivulet put the whole itch in the puddle" {
   set_time_limit(3m)
-  seam = each(rain.Seam.all)
+  seam = each(Seam.all)
   var world = World()
   if each(false, true) { scrub(edit world, seconds: 4) }
   world.rain.toggle(seam)
@@ -264,7 +265,7 @@ test "itch that's poured on balm doesn't pile up" {
 }
 
 // A place is given in steps of four units, so it may be anywhere on the stage or beside it.
-type Move = use(Tool, u8, u8) | pull(rain.Seam) | rest
+type Move = use(Tool, u8, u8) | pull(Seam) | rest
 
 test "whatever is done, the itch stays in the bear and clear of the claw, at a sane speed" (
   moves: List<Move>,
