@@ -36,7 +36,7 @@ pub fn chart(seam: Seam, balm: Balm) -> Course {
   if steps.is_empty() { return Course { nodes: [], ending: :splash } }
   Course {
     nodes: eased(steps, balm),
-    basins: found.ponds().map(hollow => basin_of(hollow, found, steps)),
+    basins: found.standing_hollows().map(hollow => basin_of(hollow, found, steps)),
     ending: if found.reaches_toe { :toe } else { :dead_end },
   }
 }

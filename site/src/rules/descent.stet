@@ -182,7 +182,8 @@ pub fn Descent.trail(self) -> List<Step> {
   trail.reversed()
 }
 
-pub fn Descent.ponds(self) -> List<Hollow> {
+// The hollows that are deep enough to hold a pond, and a dead end's however shallow it is.
+pub fn Descent.standing_hollows(self) -> List<Hollow> {
   @hollows.filter(hollow => {
     is_dead_end = not @reaches_toe and hollow.end == @flooded.size
     is_dead_end or hollow.bottom - hollow.brim >= shallowest_pond

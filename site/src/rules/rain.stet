@@ -9,6 +9,12 @@ import ./seams { Seam, node_gap, partings }
 const water_speed = 190.0
 const carrying_speed = 135.0
 
+// A node with no more water than this is only damp, so nothing runs there or feeds a pond.
+const damp_water = 0.3
+
+// With this much, it runs at its full strength.
+const full_water = 0.7
+
 // The seconds that a seam takes to part or close.
 const parting_time = 0.5
 
@@ -58,7 +64,7 @@ pub fn Rivulet.landing(self) -> Point { partings[Int(@seam)][0] }
 
 // How strongly it runs at a node, from 0 to 1. In a dead end, it dies away just below the surface.
 pub fn Rivulet.flow(self, node: Int) -> F64 {
-  strength = ramp(@water[node], 0.3, 0.7)
+  strength = ramp(@water[node], damp_water, full_water)
   if strength > 0.0 and @dead_end() is some(last) and node >= last.basin.inlet {
     return strength * ramp(@course.nodes[node].y - last.surface(), 18, 4)
   }
@@ -66,12 +72,13 @@ pub fn Rivulet.flow(self, node: Int) -> F64 {
   strength
 }
 
-pub fn Rivulet.is_running(self) -> Bool { @water.any(water => water > 0.3) }
+pub fn Rivulet.is_running(self) -> Bool { @water.any(water => water > damp_water) }
 
 fn Rivulet.dead_end(self) -> read Pond? {
   if @course.ending == :dead_end { @ponds.last() } else { none }
 }
 
+// This has its own figure for `damp_water`, so that changing the code can't change what's proved.
 spec fn Rivulet.is_dry(self) -> Bool {
   not @is_parted
     and @opening == 0.0
@@ -151,7 +158,7 @@ fn Rivulet.fill_ponds(edit self, seconds: F64) {
 
   for i in 0..@ponds.size {
     sink = @ponds[i].basin.sink
-    if @water[sink] > 0.3 {
+    if @water[sink] > damp_water {
       @ponds[i].fill(seconds)
     } else {
       @ponds[i].lower(drying_rate * seconds)
