@@ -17,7 +17,7 @@ claim never uses Itch.pour except [play.first_world, World.advance]
 claim never uses Itch.rinse_toe except [World.advance]
 
 // No smear is taken back unless the person asks.
-claim never uses Balm.take_back except [play.undo]
+claim never uses Balm.thin_to except [play.undo]
 
 view Page() {
   <main

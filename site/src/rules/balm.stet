@@ -1,18 +1,12 @@
-// Balm sticks to the bear until it's heated. Once any of a patch melts, the thaw runs through it
-// all.
+// Balm sticks to the bear until it's heated or wiped off. Once any of a patch melts, the thaw runs
+// through it all.
 import ./bear
 import ./field { Field }
 import ./geometry { Point }
-import ./itch { Spark }
 import ./warmth { Warmth }
-
-part proofs/balm
 
 // Balm that's thicker than this holds the itch, and is drawn.
 pub const sticky_thickness = 0.3
-
-// Balm that's thicker than this is still sticky with more beside it, in spite of any rounding.
-const firm_thickness = sticky_thickness + 1e-9
 
 // A dab is sticky this far out as soon as it lands.
 pub const dab_radius = 38.0
@@ -32,14 +26,18 @@ pub type Balm {
   pub readonly thaw: Field = Field(),
 }
   claim @thaw.values.size == @thickness.values.size
-  claim every thickness in @thickness.values { 0.0 <= thickness <= 1.0 }
+  claim is_thickness(@thickness)
   claim every seconds in @thaw.values { seconds >= 0.0 }
   // Only a claw, heat or Undo takes any away. Undo has its own claim that it sets none melting.
-  claim every pub method except [cut, melt, take_back] {
+  claim every pub method except [cut, melt, thin_to] {
     @has_all_of(old self) and (old @is_melting() or not @is_melting())
   }
   // Only a dab adds any.
   claim every pub method except [dab] { (old self).has_all_of(self) }
+
+pub spec fn is_thickness(field: Field) -> Bool {
+  every thickness in field.values { 0.0 <= thickness <= 1.0 }
+}
 
 // It's nowhere thinner than it was.
 pub spec fn Balm.has_all_of(self, earlier: Balm) -> Bool {
@@ -145,7 +143,7 @@ pub fn Balm.melt(edit self, warmth: Warmth, seconds: F64) {
 }
 
 // If a melted patch's film stayed, the next dab would top it up, and the patch would come back.
-fn wipe_loose_film(edit thickness: Field) {
+pub fn wipe_loose_film(edit thickness: Field) {
   thickness.values = List.filled_by(thickness.values.size, corner => {
     if is_loose_film(thickness, corner) { 0.0 } else { thickness.values[corner] }
   })
@@ -211,88 +209,11 @@ fn Balm.melt_corner(edit self, index: Int, seconds: F64) {
   }
 }
 
-pub spec fn is_thickness(record: Field) -> Bool {
-  every thickness in record.values { 0.0 <= thickness <= 1.0 }
-}
+// Wipes balm off without melting it, until it's only as thick as `left`.
+pub fn Balm.thin_to(edit self, take left: Field) {
+  proved require is_thickness(left) and left.is_under(@thickness)
 
-// `left` is the thinner of the two, except that film which holds nothing may be gone.
-spec fn is_thinner_of(left: F64, was: F64, now: F64) -> Bool {
-  left == min(was, now) or (left == 0.0 and min(was, now) <= sticky_thickness)
-}
-
-pub spec fn is_left_of(left: Field, earlier: Field, now: Field) -> Bool {
-  left.values.size == earlier.values.size == now.values.size
-    and every corner, was in earlier.values {
-      is_thinner_of(left.values[corner], was, now.values[corner])
-    }
-}
-
-// Brings a record of how thick the balm once was down to what's left of that balm. Newer balm lies
-// on top, so it melts first.
-pub fn Balm.wear_down(self, edit earlier: Field) {
-  require earlier.values.size == @thickness.values.size
-  proved require is_thickness(earlier)
-  claim is_thickness(earlier) and is_left_of(earlier, old earlier, @thickness)
-  claim if every corner, now in @thickness.values { now >= (old earlier).values[corner] } {
-    identical(earlier, old earlier)
-  }
-
-  var has_melted = false
-  for corner, thickness in @thickness.values {
-    if thickness < earlier.values[corner] {
-      earlier.values[corner] = thickness
-      has_melted = true
-    }
-  }
-
-  // The thaw couldn't get at a melted patch's film where newer balm covered it.
-  if has_melted { wipe_loose_film(edit earlier) }
-}
-
-// Whether a corner is one of the four around a spark that's held.
-pub spec fn Balm.is_holding_at(self, corner: Int, sparks: [Spark]) -> Bool {
-  any spark in sparks {
-    @holds(spark.place) and @thickness.square_at(spark.place).has(corner)
-  }
-}
-
-// Each corner has gone back to what's left of `earlier`, unless it's holding a spark and is as it
-// was.
-pub spec fn Balm.is_taken_back(self, was: Balm, earlier: Field, sparks: [Spark]) -> Bool {
-  @thickness.values.size == earlier.values.size == was.thickness.values.size
-    and every corner, now in @thickness.values {
-      is_thinner_of(now, earlier.values[corner], was.thickness.values[corner])
-        or (now == was.thickness.values[corner] and was.is_holding_at(corner, sparks))
-    }
-}
-
-// Takes off what has been laid since the balm was as thick as `earlier`, except where one of the
-// sparks would be loose without it.
-pub fn Balm.take_back(edit self, earlier: Field, sparks: [Spark]) {
-  require earlier.values.size == @thickness.values.size
-  proved require is_thickness(earlier)
-  claim @is_taken_back(old self, earlier, sparks)
-  claim every spark in sparks {
-    if old @holds(spark.place) { @holds(spark.place) }
-  }
-
-  claim if every corner, was in old @thickness.values { was >= earlier.values[corner] } {
-    every corner, now in @thickness.values {
-      now == earlier.values[corner] or (old self).is_holding_at(corner, sparks)
-    }
-  }
-
-  // It starts no thaw, and stops none in the sticky balm that's left.
-  claim every corner, seconds in @thaw.values {
-    seconds == (old @thaw).values[corner]
-      or (seconds == 0.0 and @thickness.values[corner] <= sticky_thickness)
-  }
-
-  var older = Field { ..@thickness, values: earlier.values }
-  @wear_down(edit older)
-  left = @keeping_hold(older, sparks)
-
-  // A thaw goes with the balm that it was in, or it would spread to an older patch beside it.
+  // A thaw goes with the balm that it was in, or it would spread to another patch beside it.
   @thaw.values = List.filled_by(@thaw.values.size, corner => {
     is_bared =
       left.values[corner] < @thickness.values[corner] and left.values[corner] <= sticky_thickness
@@ -300,46 +221,4 @@ pub fn Balm.take_back(edit self, earlier: Field, sparks: [Spark]) {
   })
 
   @thickness = left
-}
-
-// The older balm, and the newer balm around each spark that the older doesn't hold by itself.
-fn Balm.keeping_hold(self, older: Field, sparks: [Spark]) -> Field {
-  proved require is_thickness(older) and older.is_under(@thickness)
-  claim every spark in sparks {
-    if @holds(spark.place) { result.at(spark.place) > sticky_thickness }
-  }
-
-  claim result.values.size == older.values.size
-  claim every corner, thickness in result.values {
-    identical(thickness, older.values[corner])
-      or (identical(thickness, @thickness.values[corner]) and @is_holding_at(corner, sparks))
-  }
-
-  var left = copy older
-  for done, spark in sparks {
-    invariant every corner, thickness in left.values {
-      identical(thickness, older.values[corner])
-        or (identical(thickness, @thickness.values[corner]) and @is_holding_at(corner, sparks))
-    }
-
-    invariant every earlier in sparks[..done] {
-      if @needs_newer(older, earlier.place) { left.has_square_of(@thickness, earlier.place) }
-    }
-
-    if @needs_newer(older, spark.place) { left.copy_square(@thickness, spark.place) }
-  }
-
-  prove is_thickness(left) and older.is_under(left)
-
-  prove every spark in sparks {
-    if @holds(spark.place) { left.at(spark.place) > sticky_thickness }
-  } by {
-    stays_held(self, older, left, spark.place)
-  }
-
-  left
-}
-
-fn Balm.needs_newer(self, older: Field, place: Point) -> Bool {
-  @holds(place) and not (older.at(place) > firm_thickness)
 }

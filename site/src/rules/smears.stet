@@ -1,8 +1,9 @@
-// Lays balm, and remembers what lies under the latest smear, so that it can be undone.
-import ./balm { Balm, dab_radius, dab_reach, is_left_of, is_thickness, sticky_thickness }
+// Lays balm, and decides which presses count as smears, and so can be undone.
+import ./balm { Balm, dab_radius, dab_reach, sticky_thickness }
 import ./field { Field }
 import ./geometry { Point }
 import ./itch { Spark }
+import ./older_balm { OlderBalm, is_left_of }
 
 // A dab on the wall would still leave a trace on balm that's near it. Less than this can't be seen.
 const faint_trace = 0.1
@@ -16,26 +17,24 @@ type Draft { over: Balm, dabbed: Balm }
 type Press = unused | grazing(Draft) | smearing
 
 pub type Smears {
-  // How thick the older balm is under the latest smear. It's none if there's nothing to undo.
-  // Balm only thins between dabs, so what has melted needn't be taken off until a dab or an undo.
-  pub readonly beneath: Field? = none,
+  // The balm under the latest smear. It's none if there's nothing to undo.
+  pub readonly older: OlderBalm? = none,
   press: Press = :unused,
 }
-  claim if @beneath is some(beneath) { is_thickness(beneath) }
-  claim if @press is :smearing { @beneath is not none }
+  claim if @press is :smearing { @older is not none }
 
-// How thick the balm was before the latest press.
-pub spec fn Smears.before_press(self, balm: Balm) -> Field {
-  if @has_press_laid() and @beneath is some(beneath) { beneath } else { balm.thickness }
+// How thick the balm is that's older than the latest press. Until that press counts, all of it is.
+pub spec fn Smears.older_thickness(self, balm: Balm) -> Field {
+  if @has_press_laid() and @older is some(older) { older.thickness } else { balm.thickness }
 }
 
 // Once a press has laid some balm, Undo goes back to what's left of the balm from before that
 // press. Until then, it keeps the step that it had. `balm` is how that was before the dabs.
-pub spec fn Smears.follows(self, earlier: Smears, balm: Balm) -> Bool {
+pub spec fn Smears.follows(self, was: Smears, balm: Balm) -> Bool {
   if @has_press_laid() {
-    is_left_of(@before_press(balm), earlier.before_press(balm), balm.thickness)
+    is_left_of(@older_thickness(balm), was.older_thickness(balm), balm.thickness)
   } else {
-    not earlier.has_press_laid() and identical(@beneath, earlier.beneath)
+    not was.has_press_laid() and identical(@older, was.older)
   }
 }
 
@@ -53,7 +52,7 @@ pub fn Smears.lay(edit self, edit balm: Balm, places: [Point], seconds: F64) {
   claim balm.has_all_of(old balm) and ((old balm).is_melting() or not balm.is_melting())
 
   if @press is :smearing {
-    if edit @beneath is some(beneath) { balm.wear_down(edit beneath) }
+    if edit @older is some(older) { older.wear_down(balm) }
     for place in places { balm.dab(place, seconds) }
     return
   }
@@ -62,7 +61,7 @@ pub fn Smears.lay(edit self, edit balm: Balm, places: [Point], seconds: F64) {
   var dabbed = if @press is :grazing(draft) and draft.over == balm { draft.dabbed } else { balm }
   for place in places { dabbed.dab(place, seconds) }
   if places.any(place => has_laid(balm.thickness, dabbed.thickness, place)) {
-    self = Smears { beneath: balm.thickness, press: :smearing }
+    self = Smears { older: OlderBalm(balm), press: :smearing }
     balm = dabbed
   } else {
     @press = :grazing(Draft { over: balm, dabbed })
@@ -78,6 +77,6 @@ fn has_laid(before: Field, now: Field, place: Point) -> Bool {
 }
 
 pub fn Smears.undo(edit self, edit balm: Balm, sparks: [Spark]) {
-  if @beneath is some(beneath) { balm.take_back(beneath, sparks) }
+  if @older is some(older) { older.uncover(edit balm, sparks) }
   self = Smears()
 }

@@ -1,7 +1,7 @@
 // Everything on the stage that changes, and how one moment leads to the next.
 import math { tau }
 import random
-import ./balm { Balm, is_left_of, sticky_thickness }
+import ./balm { Balm, sticky_thickness }
 import ./bear
 import ./course { away_from }
 import ./geometry { Point, distance, heading, limited, point, ramp, sunflower_seed, zero }
@@ -164,8 +164,8 @@ pub fn World.advance(edit self, seconds: F64, stroke: Stroke?) {
 // Strokes don't show where one press ends and the next begins, since no frame may come between.
 pub fn World.begin_press(edit self) {
   claim identical(self, World { ..old self, smears: @smears, has_jar_poured: false })
-  claim identical(@smears.beneath, old @smears.beneath) and not @smears.has_press_laid()
-  claim identical(@smears.before_press(@balm), @balm.thickness)
+  claim identical(@smears.older, old @smears.older) and not @smears.has_press_laid()
+  claim identical(@smears.older_thickness(@balm), @balm.thickness)
 
   @smears.begin_press()
   @has_jar_poured = false
@@ -173,10 +173,10 @@ pub fn World.begin_press(edit self) {
 
 // A smear is being drawn until its press ends, even if the hand has picked up another tool.
 pub fn World.can_undo(self, hand: Hand) -> Bool {
-  claim hand.is_down or result == (@smears.beneath is not none)
+  claim hand.is_down or result == (@smears.older is not none)
 
   is_drawing = hand.is_down and (hand.tool == :balm or @smears.has_press_laid())
-  @smears.beneath is not none and not is_drawing
+  @smears.older is not none and not is_drawing
 }
 
 pub fn World.undo(edit self, hand: Hand) {
@@ -186,16 +186,16 @@ pub fn World.undo(edit self, hand: Hand) {
   claim if hand.is_down and hand.tool == :balm { identical(self, old self) }
 
   // The smear goes, except where it's holding a spark, and what's left of the older balm stays.
-  claim if old @can_undo(hand) and old @smears.beneath is some(beneath) {
-    @balm.is_taken_back(old @balm, beneath, @itch.sparks)
+  claim if old @can_undo(hand) and old @smears.older is some(older) {
+    older.is_uncovered(@balm, old @balm, @itch.sparks)
   }
 
   // It never brings any balm back, takes older balm that's sticky, or sets any melting.
   claim (old @balm).has_all_of(@balm) and (old @balm.is_melting() or not @balm.is_melting())
-  claim if old @can_undo(hand) and old @smears.beneath is some(beneath) {
+  claim if old @can_undo(hand) and old @smears.older is some(older) {
     every corner, now in @balm.thickness.values {
-      older = min(beneath.values[corner], (old @balm).thickness.values[corner])
-      older <= sticky_thickness or now >= older
+      left = min(older.thickness.values[corner], (old @balm).thickness.values[corner])
+      left <= sticky_thickness or now >= left
     }
   }
 

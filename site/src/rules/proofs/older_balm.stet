@@ -1,19 +1,16 @@
-// The lemmas that balm.stet's claims need.
-part of balm
+// The lemmas that older_balm.stet's claims need.
+part of older_balm
 
 // A place has either kept its four corners, or has at least the older balm that held it firmly.
-proof fn stays_held(balm: Balm, older: Field, left: Field, place: Point) {
-  require is_thickness(older),
-    is_thickness(left),
-    older.is_under(left),
-    left.has_grid_of(balm.thickness)
-  require if balm.needs_newer(older, place) { left.has_square_of(balm.thickness, place) }
+proof fn stays_held(balm: Balm, older: OlderBalm, left: Field, place: Point) {
+  require is_thickness(left), older.thickness.is_under(left), left.has_grid_of(balm.thickness)
+  require if older.needs_smear(balm, place) { left.has_square_of(balm.thickness, place) }
   claim if balm.holds(place) { left.at(place) > sticky_thickness }
 
-  if balm.needs_newer(older, place) {
+  if older.needs_smear(balm, place) {
     same_corners_blend_the_same(balm.thickness, left, place)
   } else {
-    thicker_corners_blend_thicker(older, left, place)
+    thicker_corners_blend_thicker(older.thickness, left, place)
   }
 }
 
