@@ -51,21 +51,34 @@ pub fn Smears.lay(edit self, edit balm: Balm, places: [Point], seconds: F64) {
   claim @has_press_laid() or identical(balm, old balm)
   claim balm.has_all_of(old balm) and ((old balm).is_melting() or not balm.is_melting())
 
-  if @press is :smearing {
-    if edit @older is some(older) { older.wear_down(balm) }
-    for place in places { balm.dab(place, seconds) }
-    return
-  }
+  if @has_press_laid() { return @carry_on(edit balm, places, seconds) }
 
-  // If any balm has melted or been cut since the draft was begun, that would bring it back.
-  var dabbed = if @press is :grazing(draft) and draft.over == balm { draft.dabbed } else { balm }
-  for place in places { dabbed.dab(place, seconds) }
+  dabbed = @draft_with(balm, places, seconds)
   if places.any(place => has_laid(balm.thickness, dabbed.thickness, place)) {
-    self = Smears { older: OlderBalm(balm), press: :smearing }
-    balm = dabbed
+    @begin_smear(edit balm, dabbed)
   } else {
     @press = :grazing(Draft { over: balm, dabbed })
   }
+}
+
+// A dab may cover up where older balm has melted, so that comes off the record first.
+fn Smears.carry_on(edit self, edit balm: Balm, places: [Point], seconds: F64) {
+  if edit @older is some(older) { older.wear_down(balm) }
+  for place in places { balm.dab(place, seconds) }
+}
+
+// The balm as it would be with the press's dabs so far, and these.
+fn Smears.draft_with(self, balm: Balm, places: [Point], seconds: F64) -> Balm {
+  // If any balm has melted or been cut since the draft was begun, that would bring it back.
+  var dabbed = if @press is :grazing(draft) and draft.over == balm { draft.dabbed } else { balm }
+  for place in places { dabbed.dab(place, seconds) }
+  dabbed
+}
+
+// The draft goes on the fur, and the balm that was there becomes the older balm.
+fn Smears.begin_smear(edit self, edit balm: Balm, take dabbed: Balm) {
+  self = Smears { older: OlderBalm(balm), press: :smearing }
+  balm = dabbed
 }
 
 // Whether a dab has added to the sticky balm. The film around that is never drawn.
