@@ -19,13 +19,24 @@ const viscosity = 2.2
 const drag = 3.2
 const top_speed = 420.0
 
+// A scratch stirs the itch until its pull has faded to this, which takes about half a minute.
+const faintest_pull = 4.0
+
 // The fur can hold an idle pool against this much pull. That's more than all its restlessness, but
 // one that's poured into a corner still spreads out.
 const fur_grip = 80.0
 
-// What its surroundings do to a spark. `pull` is an acceleration, and `looseness` goes from 0, for
-// a liquid, to 1, for a gas. It `is_idle` if no warmth, water, balm or claw has any part in that.
-pub data Urge { pull: Point = zero, looseness: F64 = 0.0, is_idle: Bool = false }
+// What its surroundings do to a spark.
+pub data Urge {
+  // This is an acceleration.
+  pull: Point = zero,
+  // This goes from 0, for a liquid, to 1, for a gas.
+  looseness: F64 = 0.0,
+  // How much of the pull is owed to warmth, running water or the claw.
+  stirring: F64 = 0.0,
+  // Whether it's stuck on balm, or lies in a dead end's pond.
+  is_trapped: Bool = false,
+}
 
 // `nearness` is 1 for sparks that coincide, and 0 for those at the limit of their reach.
 data Pair { first: Int, second: Int, direction: Point, nearness: F64 }
@@ -42,8 +53,7 @@ pub fn next_velocities(sparks: [Spark], urges: [Urge], seconds: F64) -> List<Poi
 
   pressures = List.filled_by(sparks.size, i => pressure(density[i], urges[i].looseness))
   var pulls = List.filled_by(sparks.size, i => urges[i].pull + cushion(sparks[i].place))
-  pool = largest_pool(sparks.size, pairs)
-  if pool.all(spark => urges[spark].is_idle) { hold_in_place(edit pulls, pool) }
+  hold_idle_pool(edit pulls, urges, pairs)
 
   for Pair { first, second, direction, nearness } in pairs {
     crowding = close_stiffness * (close_density[first] + close_density[second]) * nearness
@@ -60,9 +70,13 @@ pub fn next_velocities(sparks: [Spark], urges: [Urge], seconds: F64) -> List<Poi
   )
 }
 
-// Whatever the pulls on a pool add up to would make it creep, so that's taken off them, and the
-// rest makes it shimmer. The pushes between its own sparks add up to nothing.
-fn hold_in_place(edit pulls: List<Point>, pool: [Int]) {
+// The largest pool stays put while nothing disturbs it. Whatever the pulls on it add up to would
+// make it creep, so that's taken off them, and the rest makes it shimmer. The pushes between its
+// own sparks add up to nothing.
+fn hold_idle_pool(edit pulls: List<Point>, urges: [Urge], pairs: [Pair]) {
+  pool = largest_pool(urges.size, pairs)
+  if pool.any(spark => urges[spark].stirring >= faintest_pull or urges[spark].is_trapped) { return }
+
   var average = zero
   for spark in pool { average += pulls[spark] / F64(pool.size) }
   grip = limited(average, fur_grip)

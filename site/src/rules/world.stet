@@ -3,14 +3,14 @@ import math { tau }
 import random
 import ./balm { Balm, sticky_thickness }
 import ./bear
-import ./course { away_from }
-import ./geometry { Point, distance, heading, limited, point, ramp, sunflower_seed, zero }
+import ./geometry { Point, distance, heading, point, sunflower_seed }
 import ./hand { Hand, Stroke }
 import ./itch { Itch, Spark, count_beyond }
-import ./liquid { Urge }
+import ./liquid
 import ./rain { Rain }
 import ./runoff { Drop }
 import ./smears { Smears }
+import ./urges { urges_of }
 import ./warmth { Warmth }
 
 pub const first_pool = 360
@@ -23,9 +23,6 @@ const drip_time = 0.55
 
 // This is in sparks a second.
 const pouring_rate = 150.0
-
-// A scratch stirs the itch until its pull has faded to this, which takes about half a minute.
-const faintest_pull = 4.0
 
 pub type World {
   pub readonly itch: Itch,
@@ -343,8 +340,7 @@ fn World.step(edit self, seconds: F64) {
   @balm.melt(@warmth, seconds)
   @rain.trickle(seconds, @balm, is_boiling: @warmth.is_frantic())
 
-  center = @itch.center()
-  urges = @itch.sparks.map(spark => @urge(spark, center))
+  urges = urges_of(@itch, @warmth, @balm, @rain, @seconds)
   @itch.drift(liquid.next_velocities(@itch.sparks, urges, seconds), seconds, @balm)
   @drain(seconds)
 }
@@ -360,49 +356,4 @@ fn World.drain(edit self, seconds: F64) {
     @landed.truncate(4)
     @itch.drip()
   }
-}
-
-// Once the rain has hold of a spark, it forgets about warmth. It also clings less, so the
-// pool is teased away a little at a time.
-fn World.urge(self, spark: Spark, center: Point) -> Urge {
-  warm = @warmth.urge(spark, @seconds)
-  current = @rain.current_at(spark.place)
-  depth_in_pond = @rain.depth_in_dead_end(spark.place)
-  idle_wish = match depth_in_pond {
-    some(depth) => sinking(depth)
-    none => restlessness(spark, center, @seconds)
-  }
-
-  dry_wish = warm.pull + idle_wish
-  rebound = if current.grip > 0.0 { backwash(spark.place, @balm) } else { zero }
-  wet_wish = (current.velocity - spark.velocity) * 7.0 + rebound
-  wish = dry_wish.mix(wet_wish, current.grip)
-  looseness = warm.looseness + (0.55 - warm.looseness) * current.grip
-  pull = wary(wish, spark, @itch.claw)
-  is_stirred = distance(pull, idle_wish) >= faintest_pull or depth_in_pond is not none
-  Urge { pull, looseness, is_idle: not is_stirred and not @balm.holds(spark.place) }
-}
-
-// Water rebounds from a bank, and that keeps most of the itch that it carries from sticking.
-fn backwash(place: Point, bank: Balm) -> Point {
-  is_beside = 0.0 < bank.thickness.at(place) <= sticky_thickness
-  if is_beside { away_from(place, near => bank.holds(near)) * 700.0 } else { zero }
-}
-
-// In a dead end the itch settles just under the surface, so gently that warmth can lure it out.
-fn sinking(depth: F64) -> Point { point(0, 90.0 * ramp(depth, 18, 6)) }
-
-// An itch that's left alone shimmers, and its stray beads slowly find the rest.
-fn restlessness(spark: Spark, center: Point, seconds: F64) -> Point {
-  Point { x, y } = spark.place
-  sway = Point { x: (y * 0.04 + seconds * 1.3).sin(), y: (x * 0.045 - seconds * 1.1).sin() }
-  sway * 34.0 + limited((center - spark.place) * 0.4, 26)
-}
-
-// The itch feels the claw coming and bulges away, and forgets what it wanted until the claw has
-// gone.
-fn wary(wish: Point, spark: Spark, claw: Point?) -> Point {
-  away = spark.place - (claw else return wish)
-  gap = away.length()
-  wish * ramp(gap, 40, 84) + away.normalize_or_zero() * (2000.0 * ramp(gap, 56, 28))
 }

@@ -1,5 +1,5 @@
 import ./games { drag, press, scrub, spark_places, sparks_near, still }
-import ./geometry { distance, distance_to_segment, point }
+import ./geometry { distance, distance_to_segment, point, zero }
 import ./hand { Tool }
 import ./seams { Seam }
 
