@@ -4,7 +4,7 @@ import random
 import ./balm { Balm, sticky_thickness }
 import ./bear
 import ./geometry { Point, distance, heading, point, sunflower_seed }
-import ./hand { Hand, Stroke }
+import ./hand { Hand, Stroke, Tool }
 import ./itch { Itch, Spark, count_beyond }
 import ./liquid
 import ./rain { Rain }
@@ -12,6 +12,8 @@ import ./runoff { Drop }
 import ./smears { Smears }
 import ./urges { urges_of }
 import ./warmth { Warmth }
+
+part promises
 
 pub const first_pool = 360
 
@@ -35,15 +37,15 @@ pub type World {
   // The drops whose ripples still show, latest first. Their sparks are already in the puddle.
   pub readonly landed: List<Drop> = [],
   pub readonly seconds: F64 = 0.0,
-  // Whether this press of the jar has poured anything yet.
+  // Whether the jar has poured anything since it was tipped. It's tipped afresh by a new press, and
+  // also when it's picked up again in the middle of one.
   has_jar_poured: Bool = false,
   rng: random.Rng,
 }
   claim 0.0 <= @drip_phase < 1.0
-  // Nothing that the page can call loses any itch, or takes any back from the puddle.
-  claim every pub method {
-    @itch.poured >= old @itch.poured and @itch.runoff.follows(old @itch.runoff)
-  }
+  // These two hold of anything that the page can call.
+  claim every pub method { keeps_all_itch(@itch, old @itch) }
+  claim every pub method { thickens_only_in_smear(@balm, old @balm, @smears) }
   // Only heat or the claw frees a spark, and they work only in a frame, which has its own claims.
   claim every pub method except [advance] {
     every spark in old @itch.sparks {
@@ -52,9 +54,6 @@ pub type World {
       }
     }
   }
-  // Balm gets thicker only in a press that counts as a smear, so Undo never has any unaccounted
-  // for.
-  claim every pub method { @smears.has_press_laid() or (old @balm).has_all_of(@balm) }
 
 pub fn World.new() -> World {
   var itch = Itch(), rng = random.new(1)
@@ -70,87 +69,37 @@ pub fn World.new() -> World {
 pub fn World.advance(edit self, seconds: F64, stroke: Stroke?) {
   require 0.0 <= seconds <= 60.0
 
-  spec is_pouring = stroke is some(Stroke { tool: :jar, .. })
-  claim @itch.poured == old @itch.poured or (is_pouring and @itch.poured > old @itch.poured)
-  claim @itch.runoff.puddle >= old @itch.runoff.puddle
+  // promises.stet spells out the conditions that are named here.
+  claim @follows(old self, stroke) and @has_claw_of(stroke)
 
-  // Nothing is left in the air. Whether the toe is wet or dry, it drips or gets nearer to its next
-  // drip, at a pace of at least one in 0.6 seconds.
-  claim @itch.runoff.has_dripped_since(old @itch.runoff)
-    or @drip_phase >= old @drip_phase + seconds / 0.6 - 1e-9
+  // No frame ends with water running on sticky balm.
+  claim @rain.is_off(@balm)
+
+  // Nothing is left in the air, since the toe drips at least once in 0.6 seconds.
+  claim @keeps_dripping(old self, seconds / 0.6 - 1e-9)
+
+  // A claw can push a spark further than it could drift.
+  claim is_using(stroke, :claw) or @keeps_far_sparks(old self, done: steps_in(seconds), left: 0)
 
   // Nothing leaves a bear whose toe is dry, whatever the hand does.
   claim before Itch.rinse_toe { last Rain.reaches_toe returned true }
-  claim Itch.rinse_toe called or @itch.runoff.total() == old @itch.runoff.total()
-  claim if old @rain.is_dry() {
-    @rain.is_dry() and @itch.runoff.total() == old @itch.runoff.total()
-  }
-
-  // No frame ends with water running on sticky balm, and not even a fever works the awning.
-  claim @rain.is_off(@balm)
-  claim @rain.has_seams_of(old @rain)
-
-  // Sparks that are too far away to have drifted to the toe are still in the bear. A claw can push
-  // them further.
-  claim if not is_clawing(stroke) {
-    @itch.sparks.size >= count_beyond(old @itch.sparks, steps_in(seconds))
-  }
-
-  // Balm lasts until there's heat, and only the claw brings any. Without it, a cool bear stays
-  // cool, and its balm neither thins nor starts to melt.
-  claim if old @warmth.is_cool() and not is_clawing(stroke) { @warmth.is_cool() }
-  claim if old @is_cool() and not is_clawing(stroke) { @is_cool() and @balm.has_all_of(old @balm) }
-
-  // Whatever the hand does, a spark stays put unless its balm gives way or the claw passes over it.
-  claim every held in old @itch.sparks {
-    if balm_kept_hold(held.place) and claw_missed(held.place) { @itch.has_spark_at(held.place) }
-  }
-
-  // Only balm changes what there is to undo.
-  claim stroke is some(Stroke { tool: :balm, .. }) or identical(@smears, old @smears)
 
   // Nothing is pushed, cut or scratched unless the claw is pressed.
-  claim before Itch.dodge { is_clawing(stroke) }
-  claim before Balm.cut { is_clawing(stroke) }
-  claim before Warmth.scratch { is_clawing(stroke) }
+  claim before Itch.dodge { is_using(stroke, :claw) }
+  claim before Balm.cut { is_using(stroke, :claw) }
+  claim before Warmth.scratch { is_using(stroke, :claw) }
 
-  // The claw that the itch keeps clear of is the one in the person's hand.
-  claim if stroke is some(Stroke { tool: :claw, to, .. }) { identical(@itch.claw, some(to)) }
-  claim is_clawing(stroke) or @itch.claw is none
-
+  // The jar can be put down without ending the press, so `begin_press` wouldn't hear of it.
   if stroke is not some(Stroke { tool: :jar, .. }) { @has_jar_poured = false }
+
   steps = steps_in(seconds)
   step_time = seconds / F64(steps)
   for index in 0..steps {
-    invariant Itch.rinse_toe called or @itch.runoff.total() == old @itch.runoff.total()
-    invariant if old @rain.is_dry() {
-      @rain.is_dry() and @itch.runoff.total() == old @itch.runoff.total()
-    }
-
-    invariant stroke is some(Stroke { tool: :balm, .. }) or identical(@smears, old @smears)
-    invariant @smears.has_press_laid() or (old @balm).has_all_of(@balm)
-    invariant index == 0 or @rain.is_off(@balm)
-    invariant @rain.has_seams_of(old @rain)
-    invariant if not is_clawing(stroke) {
-      count_beyond(@itch.sparks, steps - index) >= count_beyond(old @itch.sparks, steps)
-    }
-
-    invariant if index == steps and stroke is some(Stroke { tool: :claw, to, .. }) {
-      identical(@itch.claw, some(to))
-    }
-
-    invariant if old @warmth.is_cool() and not is_clawing(stroke) { @warmth.is_cool() }
-    invariant if old @is_cool() and not is_clawing(stroke) {
-      @is_cool() and @balm.has_all_of(old @balm)
-    }
-
-    invariant every held in old @itch.sparks {
-      if balm_kept_hold(held.place) and claw_missed(held.place) { @itch.has_spark_at(held.place) }
-    }
-
-    invariant @itch.runoff.follows(old @itch.runoff)
-    invariant @itch.runoff.has_dripped_since(old @itch.runoff)
-      or @drip_phase >= old @drip_phase + F64(index) * (step_time / 0.6 - 1e-13)
+    invariant @follows(old self, stroke)
+    invariant keeps_all_itch(@itch, old @itch) and thickens_only_in_smear(@balm, old @balm, @smears)
+    invariant index < steps or (@has_claw_of(stroke) and @rain.is_off(@balm))
+    invariant @keeps_dripping(old self, F64(index) * (step_time / 0.6 - 1e-13))
+    invariant is_using(stroke, :claw) or @keeps_far_sparks(old self, index, steps - index)
 
     @itch.lift_claw()
     if stroke is some(whole) { @use_tool(whole.part(index, steps), step_time) }
@@ -165,6 +114,8 @@ pub fn World.begin_press(edit self) {
   claim identical(@smears.older_thickness(@balm), @balm.thickness)
 
   @smears.begin_press()
+
+  // If no frame came between two taps of the jar, `advance` never saw it put down.
   @has_jar_poured = false
 }
 
@@ -201,53 +152,24 @@ pub fn World.undo(edit self, hand: Hand) {
 
 fn steps_in(seconds: F64) -> Int { (seconds / longest_step).ceil().to_int_clamped(1, 3000) }
 
-spec fn World.is_cool(self) -> Bool { @warmth.is_cool() and not @balm.is_melting() }
-
-// Balm still held the place after each step's melting.
-spec fn balm_kept_hold(place: Point) -> Bool {
-  every Balm.melt(left, _, _) returned _ { left.holds(place) }
-}
-
-// Wherever the claw was put down along its stroke, the place was outside its circle.
-spec fn claw_missed(place: Point) -> Bool {
-  every Itch.dodge(_, claw) returned _ { not itch.touches(claw, place) }
-}
-
-spec fn is_clawing(stroke: Stroke?) -> Bool { stroke is some(Stroke { tool: :claw, .. }) }
-
 fn World.use_tool(edit self, stroke: Stroke, seconds: F64) {
-  // Only the claw moves a spark.
-  claim if stroke.tool != :claw {
+  claim @follows(old self, stroke) and thickens_only_in_smear(@balm, old @balm, @smears)
+
+  // Only the claw moves a spark, warms the bear, takes balm away or sets it melting.
+  claim if stroke.tool == :claw {
+    @has_claw_of(stroke)
+  } else {
     @itch.sparks.size >= old @itch.sparks.size
       and identical(@itch.sparks[..old @itch.sparks.size], old @itch.sparks[..])
-  }
-
-  claim if stroke.tool != :claw {
-    every moves: u16 {
-      count_beyond(@itch.sparks, moves) >= count_beyond(old @itch.sparks, moves)
-    }
-  }
-
-  claim if stroke.tool == :claw {
-    identical(@itch.claw, some(stroke.to))
-  } else {
-    identical(@itch.claw, old @itch.claw)
-  }
-
-  claim every held in old @itch.sparks {
-    if claw_missed(held.place) { @itch.has_spark_at(held.place) }
-  }
-
-  // Nor does any other tool warm the bear, take balm away or set it melting.
-  claim if stroke.tool != :claw {
-    identical(@warmth, old @warmth)
+      and (every left: u16 { @keeps_far_sparks(old self, done: 0, left: left) })
+      and identical(@itch.claw, old @itch.claw)
+      and identical(@warmth, old @warmth)
       and @balm.has_all_of(old @balm)
       and (old @balm.is_melting() or not @balm.is_melting())
   }
 
-  // Balm gets thicker only in a smear, and a press that has become one stays one.
-  claim @smears.has_press_laid()
-    or (not old @smears.has_press_laid() and (old @balm).has_all_of(@balm))
+  // A press that has become a smear stays one.
+  claim if old @smears.has_press_laid() { @smears.has_press_laid() }
 
   // No tool takes itch off the bear, or touches the drips or the rain.
   claim identical(@itch.runoff, old @itch.runoff) and identical(@drip_phase, old @drip_phase)
@@ -261,11 +183,7 @@ fn World.use_tool(edit self, stroke: Stroke, seconds: F64) {
 }
 
 fn World.scratch(edit self, stroke: Stroke, seconds: F64) {
-  claim every held in old @itch.sparks {
-    if claw_missed(held.place) { @itch.has_spark_at(held.place) }
-  }
-
-  claim (old @balm).has_all_of(@balm)
+  claim @keeps_held_sparks(old self) and (old @balm).has_all_of(@balm)
 
   @warmth.scratch(stroke, seconds)
   for piece in stroke.pieces() {
@@ -301,22 +219,16 @@ fn World.step(edit self, seconds: F64) {
   proved require 0.0 <= seconds <= 0.021
 
   // These are one step's share of what `advance` claims.
-  claim identical(@itch.claw, old @itch.claw)
-  claim @rain.is_off(@balm) and @rain.has_seams_of(old @rain)
-  claim (old @balm).has_all_of(@balm)
-  claim if old @warmth.is_cool() { @warmth.is_cool() }
-  claim if old @is_cool() { @is_cool() and identical(@balm, old @balm) }
-  claim @itch.runoff.follows(old @itch.runoff)
-  claim @itch.runoff.has_dripped_since(old @itch.runoff)
-    or @drip_phase >= old @drip_phase + seconds / 0.6 - 1e-14
+  claim @follows(old self, none) and keeps_all_itch(@itch, old @itch) and @rain.is_off(@balm)
+  claim @keeps_dripping(old self, seconds / 0.6 - 1e-14)
+  claim every left: u16 { @keeps_far_sparks(old self, done: 1, left: left) }
+
+  // It doesn't move the claw or add any balm, and a cool bear's balm stays exactly as it is.
+  claim identical(@itch.claw, old @itch.claw) and (old @balm).has_all_of(@balm)
+  claim if old @is_cool() { identical(@balm, old @balm) }
 
   // Nothing leaves a bear whose toe is dry.
   claim @rain.reaches_toe() or @itch.sparks.size == old @itch.sparks.size
-
-  // A spark that's more than one move from the toe stays in the bear, and gets at most one nearer.
-  claim every moves: u16 {
-    count_beyond(@itch.sparks, moves) >= count_beyond(old @itch.sparks, Int(moves) + 1)
-  }
 
   // On a warm bear too, balm goes only by melting, and only where the heat or a thaw has got to.
   claim every corner in 0..@balm.thaw.values.size {
@@ -325,13 +237,7 @@ fn World.step(edit self, seconds: F64) {
 
   // Neither warmth nor rain can shift a spark from balm that hasn't melted.
   claim every held in old @itch.sparks {
-    if @balm.holds(held.place) {
-      any spark in @itch.sparks { identical(spark.place, held.place) }
-    }
-  }
-
-  claim every held in old @itch.sparks {
-    if balm_kept_hold(held.place) { @itch.has_spark_at(held.place) }
+    if @balm.holds(held.place) { @itch.has_spark_at(held.place) }
   }
 
   @seconds += seconds
