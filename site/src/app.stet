@@ -1,5 +1,5 @@
 import icons { Icon }
-import ./controls { Controls }
+import ./controls { Controls, Shortcuts }
 import ./help { Help }
 import ./keyboard
 import ./play
@@ -24,7 +24,7 @@ view Page() {
     class="dark"
     on.keydown={
       keyboard.key_down(event)
-      help.run_shortcut(event)
+      controls.run_shortcut(event)
     }
     on.keyup={keyboard.key_up(event)}
   >
@@ -35,6 +35,6 @@ view Page() {
       <p class="ring-hint"><Icon name={icons.arrow_up}/>"Press a ring for rain"</p>
     }
     <Controls/>
-    <Help/>
+    <Help><Shortcuts/></Help>
   </main>
 }

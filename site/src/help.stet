@@ -1,36 +1,12 @@
-// The shortcuts, and the dialog that explains the page.
+// The dialog that explains the page.
 import widgets/dialog
-import widgets/shortcuts { Command }
-import ./play
-import ./rules/hand { Tool }
 
-type Action = pick_up(Tool) | work_awning | undo | explain
-
-const commands: List<Command<Action>> = [
-  Command { id: :pick_up(:claw), label: "Claw", keys: "c" },
-  Command { id: :pick_up(:balm), label: "Balm", keys: "b" },
-  Command { id: :pick_up(:jar), label: "More itch", keys: "m" },
-  Command { id: :work_awning, label: "Rain", keys: "r" },
-  Command { id: :undo, label: "Undo", keys: "u" },
-  Command { id: :explain, label: "Help", keys: "?" },
-]
-
-var listener = shortcuts.Listener()
 var is_open = false
 
 pub fn open() { @is_open = true }
 
-pub fn run_shortcut(event: KeyEvent) {
-  if event.repeat { return }
-  match @listener.press(event, commands) else return {
-    :pick_up(tool) => play.pick_up(tool)
-    :work_awning => play.work_awning()
-    :undo => play.undo()
-    :explain => open()
-  }
-}
-
-pub view Help() {
+// `children` is the list of shortcuts.
+pub view Help(children: view()) {
   if @is_open {
     <dialog.Dialog aria-label="How to help a bear" on.close={@is_open = false}>
       <h2 tabindex="-1" autofocus>"How to help a bear"</h2>
@@ -61,7 +37,7 @@ pub view Help() {
       <details>
         <summary>"With a keyboard"</summary>
         <p>"Move with the arrow keys, and hold Space to press. Shift hurries."</p>
-        <shortcuts.Sheet commands={commands}/>
+        children()
       </details>
       <footer>
         <button class="primary" on.click={@is_open = false}>"Back to the bear"</button>
