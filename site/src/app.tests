@@ -1,4 +1,4 @@
-import test_tabs { BrowserTab, becomes_true, css, role, wait }
+import test_tabs { BrowserTab, css, role, wait }
 import ./helpers {
   color, drag, grid, hue, is_liquid, open_street, point_to, pour_speck, scrub, shows_itch, touch,
 }

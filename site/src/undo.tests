@@ -1,7 +1,7 @@
 // The Undo button and its key.
 import test_tabs { BrowserTab, css, role, wait }
 import ./camera { Camera }
-import ./helpers { color, drag, grid, hue, open_street, point_to, runs_down_the_leg, tap, touch }
+import ./helpers { drag, grid, hue, open_street, point_to, runs_down_the_leg, tap, touch }
 import ./rules/geometry { point, stage_width }
 
 with test_tabs

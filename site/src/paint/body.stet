@@ -4,7 +4,7 @@ import math { tau }
 import ../rules/bear
 import ../rules/geometry { Point, curve, heading, oval, point }
 import ../rules/pose { Pose }
-import ./neon { Pen, fill, honey, orange, rgb, stroke, trace, tube, tubes, white }
+import ./neon { Pen, fill, honey, orange, stroke, trace, tube, tubes, white }
 
 const inner_ears: List<List<Point>> = [
   curve([(243, 187), (238, 172), (248, 164), (260, 173)]),

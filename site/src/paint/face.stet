@@ -3,7 +3,7 @@ import browser
 import ../rules/geometry { Point, curve, limited, oval, point, zero }
 import ../rules/mood { Mood }
 import ../rules/pose { Pose }
-import ./neon { Pen, fill, glow, honey, night, pink, trace, trace_dot, tube, tubes, white }
+import ./neon { Pen, fill, honey, night, trace, trace_dot, tube, tubes, white }
 
 // Each number is about 1 at its strongest. `worry` raises the inner ends of the brows.
 pub data Face {

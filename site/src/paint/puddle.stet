@@ -34,17 +34,17 @@ pub fn paint_water(pen: Pen, sparks: Int) {
   stroke(pen, blue.mix(pink, ramp(tint, 0, 0.5)).mix(white, 0.25), 0.3 + 0.7 * tint, 2)
 }
 
-// The wet street mirrors the lights, foreshortened, in strips that waver. The puddle does so best.
-pub fn paint_reflection(pen: Pen, lights: Layer, seconds: F64) {
-  mirror(pen, lights, seconds, 0.2)
+// The wet street mirrors the bear, foreshortened, in strips that waver. The puddle does so best.
+pub fn paint_reflection(pen: Pen, mirrored: Layer, seconds: F64) {
+  mirror(pen, mirrored, seconds, 0.2)
   pen.save()
   trace_blobs(pen, [shore])
   pen.clip()
-  mirror(pen, lights, seconds, 0.4)
+  mirror(pen, mirrored, seconds, 0.4)
   pen.restore()
 }
 
-fn mirror(pen: Pen, lights: Layer, seconds: F64, opacity: F64) {
+fn mirror(pen: Pen, mirrored: Layer, seconds: F64, opacity: F64) {
   (sole, gutter, strip_height) = (862.0, 872.0, 10.0)
   pen.save()
   pen.global_composite_operation = :lighter
@@ -55,7 +55,7 @@ fn mirror(pen: Pen, lights: Layer, seconds: F64, opacity: F64) {
     depth = F64(strip)
     waver = (depth * 0.9 - seconds * 2.4).sin() + (depth * 0.37 + seconds * 1.3).sin()
     pen.global_alpha = opacity * ramp(depth, 58, 36)
-    lights.draw_strip_on(
+    mirrored.draw_strip_on(
       pen,
       sole - depth * strip_height,
       strip_height,

@@ -1,5 +1,5 @@
-// Puts each frame together. Whatever shines is drawn once, on a layer that's then used again,
-// blurred, for its halo.
+// Puts each frame together. Whatever shines is drawn on a layer that's then used again, blurred,
+// for its halo. The bear is also sketched on a second layer, for the street to reflect.
 import browser
 import ../camera { Camera }
 import ../rules/geometry { Point, point, stage_height, stage_width }

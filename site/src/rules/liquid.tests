@@ -1,4 +1,4 @@
-import ./geometry { distance, point }
+import ./geometry { point }
 
 test "the squares find the same neighbors as trying every pair" (places: List<(u8, u8)>) {
   sparks = places.map(((x, y)) => Spark { place: point(F64(x), F64(y)) / 3.0 + 200.0 })

@@ -4,7 +4,7 @@ import ./bear
 import ./games {
   drag, has_pond, is_wet, press, running, runs_down_its_parting, scrub, spark_places, still,
 }
-import ./geometry { Point, distance, point }
+import ./geometry { distance, point }
 import ./hand { Hand, Stroke, Tool }
 import ./world { World, without_itch }
 

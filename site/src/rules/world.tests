@@ -1,6 +1,5 @@
 import ./games { drag, press, scrub, spark_places, sparks_near, still }
-import ./geometry { distance, distance_to_segment, point, zero }
-import ./hand { Tool }
+import ./geometry { distance_to_segment, zero }
 import ./seams { Seam }
 
 // The longest frame that's played in one step, which is when the liquid is least steady.
