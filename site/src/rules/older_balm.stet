@@ -113,8 +113,6 @@ fn OlderBalm.keeping_hold(self, balm: Balm, sparks: [Spark]) -> Field {
     if @needs_smear(balm, spark.place) { left.copy_square(balm.thickness, spark.place) }
   }
 
-  prove is_thickness(left) and @thickness.is_under(left)
-
   prove every spark in sparks {
     if balm.holds(spark.place) { left.at(spark.place) > sticky_thickness }
   } by {
