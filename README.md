@@ -19,7 +19,7 @@ Each section says how a part of the game plays, and then what is proved of it. *
 
 ### The itch
 
-The bear starts with 360 sparks, and **More itch** pours from a jar until it holds 800. Even a tap on a free spot pours one. Every spark shows inside the liquid, which is drawn inside the outline and over the face, so the last speck can be seen.
+The bear starts with 360 sparks, and **More itch** pours from a jar until it holds 800. Even a tap on a free spot pours one. Every spark shows inside the liquid, which is drawn inside the outline. It and the balm go over the face, so the last speck can be seen even in an eye or a rivulet.
 
 Itch that leaves the bear drips pink, and each spark deepens the puddle's color. The puddle has no limit, but only its first 1,200 sparks glint.
 
@@ -30,7 +30,7 @@ These rules are proved:
 - Itch is neither made nor lost. The sparks in the bear, on the toe, in the air and in the puddle add up to those that were poured, and after the first pool only the jar adds any.
 - Every spark in the bear is on its fur, and can leave only from within 15 units of the toe. Unless the claw pushes it, it moves less than 10 units across or down in a step.
 - Itch leaves only while the program finds that rain reaches the toe, so a dry bear under a shut awning stays dry and loses none. Whether it finds that rightly on a wet bear is only tested.
-- Itch that has left lands within two drips, and stays in the puddle. The toe drips at least once in 0.6 seconds, even after the rain has stopped.
+- Itch that has left lands within two drips, and stays in the puddle. The toe drips at least once in 0.6 seconds of play, even after the rain has stopped.
 - Each picture traces a glint for every spark in the bear, and for the first 1,200 in the puddle.
 
 ### The claw
@@ -56,7 +56,7 @@ These rules are proved, and they hold in any rain:
 
 Press a ring to part the awning at that seam, and again to close it. **Rain** parts the left seam, or closes them all. Each seam's rivulet keeps to its own parting in the fur, down to the one toe that drips. The partings miss the first pool, but patient strokes toward any rivulet get every spark into the puddle, even after a scrubbing. The fur dries once the awning is shut.
 
-- Water stays on the fur. Where it meets sticky balm, it follows the edge downhill, or toward the toe if both ways are equal. From the edge's end it runs straight down, along any balm or outline in its way, until it meets any parting. Rain that lands on balm splashes off.
+- Water stays on the fur and off the balm, even in a pond. Where it meets sticky balm, it follows the edge downhill, or toward the toe if both ways are equal. From the edge's end it runs straight down, along any balm or outline in its way, until it meets any parting. Rain that lands on balm splashes off.
 - New balm turns a rivulet within a second, and the stretch that it has left dries. When balm goes, its pond runs off and the water finds its way afresh. A cool bear with no balm has every rivulet back in its parting.
 - Water with no way down fills a pond, and spills over the lowest lip. If that's more than 30 units above the bottom, the pond fills to 30 and is a dead end. Water in the raised foot goes on to the toe, unless balm is in the way. A pond that's no longer fed dries within ten seconds.
 - A rivulet carries loose itch, and takes most of it past a bank. At a dead end the itch stays, until it's lured or melted out.
@@ -66,11 +66,11 @@ It's proved that a seam never opens or shuts by itself, even in a fever. A rivul
 
 ### Undo
 
-A smear is the balm that's laid from one press to its release, even if the tool changes on the way. A press on the wall counts only if it's near enough, or held long enough, to put balm on the fur that can be seen. Otherwise it leaves nothing and stops no thaw.
+A smear is the balm that's laid from one press to its release, even if the tool changes on the way, so a tap is one. A press on the wall counts only if it's near enough, or held long enough, to put balm on the fur that can be seen. Otherwise it leaves nothing and stops no thaw.
 
-**Undo** takes the latest smear off at once, and leaves older balm with its exact outline. It leaves the seams and the chosen tool alone. Where older balm doesn't hold a stuck spark by itself, the smear stays, within 30 units of that spark, as ordinary balm. A thaw that has spread to older balm goes on, and one that the smear stopped stays stopped.
+**Undo** takes the latest smear off at once, whichever tool is chosen, and leaves older balm with its exact outline. It changes neither the seams nor the tool. Where older balm doesn't hold a stuck spark by itself, the smear stays, within 30 units of that spark, as ordinary balm. A thaw that has spread to older balm goes on, and one that the smear stopped stays stopped.
 
-There's one step, and no redo. The button is dimmed, and U does nothing, before the first smear, while one is being drawn or balm is pressed anywhere, and from an undo until the next smear. It stays lit if the smear melts away.
+There's one step, which pulling a ring doesn't use up, and no redo. The button is dimmed, and U does nothing, before the first smear, while one is being drawn or balm is pressed anywhere, and from an undo until the next smear. It stays lit if the smear melts away.
 
 Undo goes back to a record of the older balm, and these rules are proved:
 
