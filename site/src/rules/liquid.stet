@@ -29,13 +29,13 @@ const fur_grip = 80.0
 // What its surroundings do to a spark.
 pub data Urge {
   // This is an acceleration.
-  pull: Point = zero,
+  pull: Point,
   // This goes from 0, for a liquid, to 1, for a gas.
-  looseness: F64 = 0.0,
+  looseness: F64,
   // How much of the pull is owed to warmth, running water or the claw.
-  stirring: F64 = 0.0,
+  stirring: F64,
   // Whether it's stuck on balm, or lies in a dead end's pond.
-  is_trapped: Bool = false,
+  is_trapped: Bool,
 }
 
 // `nearness` is 1 for sparks that coincide, and 0 for those at the limit of their reach.

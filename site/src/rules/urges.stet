@@ -5,7 +5,7 @@ import ./course { away_from }
 import ./geometry { Point, distance, limited, point, ramp, zero }
 import ./itch { Itch, Spark }
 import ./liquid { Urge }
-import ./rain { Rain }
+import ./rain { Current, Rain }
 import ./warmth { Warmth }
 
 // There's one for each spark, in their order. `time` is how many seconds the game has lasted.
@@ -18,28 +18,25 @@ pub fn urges_of(itch: Itch, warmth: Warmth, balm: Balm, rain: Rain, time: F64) -
       none => restlessness(spark, center, time)
     }
 
-    warm = warmth.urge(spark, time)
-    wish = carried(Urge { ..warm, pull: warm.pull + idle_wish }, spark, rain, balm)
-    pull = wary(wish.pull, spark, itch.claw)
+    // Once the rain has hold of a spark, it forgets about warmth. It also clings less, so the pool
+    // is teased away a little at a time.
+    warm = warmth.effect_on(spark, time)
+    current = rain.current_at(spark.place)
+    wish = (warm.pull + idle_wish).mix(carried(spark, current, balm), current.grip)
+    pull = wary(wish, spark, itch.claw)
     Urge {
       pull,
-      looseness: wish.looseness,
+      looseness: warm.looseness + (0.55 - warm.looseness) * current.grip,
       stirring: distance(pull, idle_wish),
       is_trapped: depth_in_pond is not none or balm.holds(spark.place),
     }
   })
 }
 
-// Once the rain has hold of a spark, it forgets what it wanted on dry fur. It also clings less, so
-// the pool is teased away a little at a time.
-fn carried(dry: Urge, spark: Spark, rain: Rain, balm: Balm) -> Urge {
-  current = rain.current_at(spark.place)
+// A rivulet draws a spark up to its own speed.
+fn carried(spark: Spark, current: Current, balm: Balm) -> Point {
   rebound = if current.grip > 0.0 { backwash(spark.place, balm) } else { zero }
-  wet_pull = (current.velocity - spark.velocity) * 7.0 + rebound
-  Urge {
-    pull: dry.pull.mix(wet_pull, current.grip),
-    looseness: dry.looseness + (0.55 - dry.looseness) * current.grip,
-  }
+  (current.velocity - spark.velocity) * 7.0 + rebound
 }
 
 // Water rebounds from a bank, and that keeps most of the itch that it carries from sticking.

@@ -4,7 +4,6 @@ import ./field { Field }
 import ./geometry { Point, distance, heading, limited, point, ramp }
 import ./hand { Stroke }
 import ./itch { Spark }
-import ./liquid { Urge }
 
 // In this many seconds, a scratch cools to about a third of its heat.
 const cooling_time = 8.0
@@ -15,6 +14,9 @@ const most_marks = 900
 
 // A short stretch of a scratch. `glow` starts at 1, and fades as the heat does.
 pub data Mark { from: Point, to: Point, glow: F64 = 1.0 }
+
+// What warmth adds to a spark's urge.
+pub data Effect { pull: Point, looseness: F64 }
 
 pub type Warmth {
   // Heat builds up with each pass, and loosens the itch.
@@ -157,12 +159,12 @@ pub fn Warmth.cool(edit self, seconds: F64) {
 
 // A little heat leads the itch along. A lot of it makes the itch boil, and run everywhere that's
 // hot.
-pub fn Warmth.urge(self, spark: Spark, seconds: F64) -> Urge {
+pub fn Warmth.effect_on(self, spark: Spark, seconds: F64) -> Effect {
   place = spark.place
   looseness = ramp(@at(place), 0.1, 1.15)
   grain = point(@grain_across.at(place), @grain_down.at(place))
   toward_warmth = limited(@lure.slope(place) * lure_radius, 1)
   led = toward_warmth * 230.0 + grain * (90.0 + 150.0 * spark.eagerness)
   whim = heading(spark.eagerness * 700.0 + seconds * (spark.eagerness - 0.5) * 4.0) * 620.0
-  Urge { pull: led.mix(whim, looseness * looseness), looseness }
+  Effect { pull: led.mix(whim, looseness * looseness), looseness }
 }
